@@ -1,0 +1,22 @@
+import ./furniture { Facing }
+
+fn at(kind: Kind, anchor: Square, facing: Facing) -> Placement {
+  Placement { kind, anchor, facing }
+}
+
+test "two pieces may unfold over the same square, but not be stored on one" {
+  layout = Layout.of([at(:futon, 0, :front), at(:tub, 10, :back), at(:desk, 0, :right)])
+  expect layout.placements() == [at(:futon, 0, :front), at(:tub, 10, :back)]
+}
+
+test "a piece that's put down again moves, even onto a square of its own" {
+  layout = Layout.of([at(:wall_bed, 10, :front), at(:wall_bed, 11, :front)])
+  expect layout.placements() == [at(:wall_bed, 11, :front)]
+}
+
+test "removing a piece leaves the others" {
+  var layout = Layout.of([at(:futon, 0, :front), at(:tub, 10, :back)])
+  layout.remove(:futon)
+  layout.remove(:piano)
+  expect layout.placements() == [at(:tub, 10, :back)]
+}
