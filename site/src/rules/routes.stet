@@ -95,7 +95,7 @@ proof fn route_to_itself(blocked: [Square], from: Square) {
   prove is_route(Route { squares: [from] }, blocked, from, from)
 }
 
-proof fn one_step_further(blocked: [Square], from: Square, here: Square, next: Square) {
+pub proof fn one_step_further(blocked: [Square], from: Square, here: Square, next: Square) {
   require has_route(blocked, from, here) and are_neighbors(here, next)
   require here == from or not blocked.has(here)
   claim has_route(blocked, from, next)

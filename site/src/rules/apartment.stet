@@ -1,0 +1,220 @@
+// The apartment at one moment: where everyone is, and what's open. The page's three rules are
+// claims on this type, and only the methods here can change one. So whatever the residents decide
+// to try, they can't break them.
+import ./floor { Square, are_neighbors, door }
+import ./furniture { Piece }
+import ./layout { Layout, are_apart, overlap }
+import ./routes { has_route, reachable }
+
+// How many minutes a piece takes to open or to close.
+pub const hinge_minutes = 4
+
+pub type Progress = Int where 1 <= it <= hinge_minutes
+pub type Pose = stowed | opening(Progress) | open | closing(Progress)
+
+pub data Item { piece: Piece, pose: Pose }
+
+// A piece holds all that it will sweep from the moment that it starts to open, and holds its
+// working shape until it's fully closed.
+pub fn Item.held(self) -> [Square] {
+  match @pose {
+    :stowed => @piece.stored
+    :opening(_) => @piece.sweep
+    :open | :closing(_) => @piece.working
+  }
+}
+
+// Someone who's seated is using that item, whether they sit, stand or lie in it.
+pub type Place = hall | standing(Square) | seated(item: Size, seat: Square)
+
+pub fn Place.square(self) -> Square? {
+  match self {
+    :hall => none
+    :standing(square) | :seated(_, square) => square
+  }
+}
+
+pub type Apartment { pub readonly items: List<Item>, pub readonly people: List<Place> }
+  // No square holds two pieces, two people, or a piece and someone who isn't using it.
+  claim every i, a in @items {
+    every j, b in @items { i == j or are_apart(a.held(), b.held()) }
+  }
+  claim every i, a in @people {
+    every j, b in @people { i == j or a.square() is none or a.square() != b.square() }
+  }
+  claim every place in @people {
+    if place is :standing(square) { not covered(@items).has(square) }
+  }
+  // Everyone has a path to the door.
+  claim all_can_leave(@people, covered(@items))
+  // Whatever someone is using is fully open, and no move begins to fold it.
+  claim every place in @people {
+    if place is :seated(index, seat) {
+      index < @items.size and @items[index].pose == :open and @items[index].piece.seats.has(seat)
+    }
+  }
+  claim every method {
+    every place in old @people {
+      if place is :seated(index, _) { index < @items.size and @items[index].pose == :open }
+    }
+  }
+
+spec fn covered(items: [Item]) -> [Square] { items.flat_map(item => item.held()) }
+
+spec fn all_can_leave(people: [Place], blocked: [Square]) -> Bool {
+  every place in people {
+    if place.square() is some(square) { has_route(blocked, door, square) }
+  }
+}
+
+// A day starts with everything stowed and everyone out.
+pub fn Apartment.new(layout: Layout, headcount: Size) -> Apartment {
+  Apartment {
+    items: layout.pieces.map(piece => Item { piece, pose: :stowed }),
+    people: List.filled(headcount, Place.hall),
+  }
+}
+
+// The squares that furniture holds.
+pub fn Apartment.blocked(self) -> List<Square> {
+  claim result == covered(@items)
+
+  @items.flat_map(item => item.held().list())
+}
+
+pub fn Apartment.person_on(self, square: Square) -> Size? {
+  claim (result is none) == every place in @people { place.square() != square }
+
+  @people.find_where(place => place.square() == square)
+}
+
+pub fn Apartment.is_in_use(self, index: Size) -> Bool {
+  @people.any(place => place is :seated(item, _) and item == index)
+}
+
+// Comes in, takes one step, or gets up from a seat. Returns false if that isn't allowed.
+pub fn Apartment.walk(edit self, who: Size, to: Square) -> Bool {
+  require who < @people.size
+  claim if result { @people[who] == :standing(to) } else { identical(self, old self) }
+
+  is_one_step = if @people[who].square() is some(from) {
+    are_neighbors(from, to)
+  } else {
+    to == door
+  }
+
+  blocked = @blocked()
+  if not is_one_step or blocked.has(to) or @person_on(to) is not none { return false }
+
+  // The far side of a seat may be a corner with no way out.
+  if not reachable(blocked, door).has(to) { return false }
+  @people[who] = :standing(to)
+  true
+}
+
+// Two people who are standing side by side squeeze past each other.
+pub fn Apartment.trade_places(edit self, a: Size, b: Size) -> Bool {
+  require a < @people.size and b < @people.size
+
+  (:standing(first), :standing(second)) = (@people[a], @people[b]) else return false
+  if not are_neighbors(first, second) { return false }
+  @people[a] = :standing(second)
+  @people[b] = :standing(first)
+  true
+}
+
+pub fn Apartment.go_out(edit self, who: Size) -> Bool {
+  require who < @people.size
+
+  if @people[who] != :standing(door) { return false }
+  @people[who] = :hall
+  true
+}
+
+pub fn Apartment.sit(edit self, who: Size, index: Size, seat: Square) -> Bool {
+  require who < @people.size and index < @items.size
+
+  :standing(from) = @people[who] else return false
+  item = @items[index]
+  if item.pose != :open or not item.piece.seats.has(seat) { return false }
+  if not are_neighbors(from, seat) or @person_on(seat) is not none { return false }
+  proof routes.one_step_further(covered(@items), door, from, seat)
+  @people[who] = :seated(index, seat)
+  true
+}
+
+pub type Refusal =
+  | not_stowed
+  | furniture_there(item: Size)
+  | person_there(who: Size)
+  | cuts_off(who: Size)
+
+// Starts to open an item, or says why it can't be opened.
+pub fn Apartment.unfold(edit self, index: Size) -> Refusal? {
+  require index < @items.size
+
+  // It opens exactly when all that it would sweep is clear, and everyone would keep a way out.
+  spec sweep = (old @items)[index].piece.sweep
+  spec is_clear = (every i, other in old @items { i == index or are_apart(other.held(), sweep) })
+    and every place in old @people {
+      if place.square() is some(square) { not sweep.has(square) }
+    }
+
+  claim (result is none)
+    == ((old @items)[index].pose == :stowed
+      and is_clear
+      and all_can_leave(old @people, covered(old @items) + sweep))
+  claim if result is none { @items[index].pose == :opening(1) } else { identical(self, old self) }
+
+  if @refusal_to_unfold(index) is some(refusal) { return refusal }
+  spec before = covered(@items) + sweep
+  @items[index].pose = :opening(1)
+  proof routes.clearing_keeps_routes(before, covered(@items), door)
+  none
+}
+
+fn Apartment.refusal_to_unfold(self, index: Size) -> Refusal? {
+  require index < @items.size
+
+  if @items[index].pose != :stowed { return :not_stowed }
+  sweep = @items[index].piece.sweep
+  for i, other in @items {
+    if i != index and overlap(other.held(), sweep) { return :furniture_there(i) }
+  }
+
+  within_reach = reachable(@blocked() + sweep, door)
+  for who, place in @people {
+    square = place.square() else continue
+    if sweep.has(square) { return :person_there(who) }
+    if not within_reach.has(square) { return :cuts_off(who) }
+  }
+
+  none
+}
+
+// Starts to close an item. Returns false if it isn't open, or if someone is using it.
+pub fn Apartment.fold(edit self, index: Size) -> Bool {
+  require index < @items.size
+  claim result == ((old @items)[index].pose == :open and not (old self).is_in_use(index))
+  claim if result { @items[index].pose == :closing(1) } else { identical(self, old self) }
+
+  if @items[index].pose != :open or @is_in_use(index) { return false }
+  spec before = covered(@items)
+  @items[index].pose = :closing(1)
+  proof routes.clearing_keeps_routes(before, covered(@items), door)
+  true
+}
+
+// Moves an item that's opening or closing on by a minute.
+pub fn Apartment.turn_hinge(edit self, index: Size) {
+  require index < @items.size
+
+  spec before = covered(@items)
+  @items[index].pose = match @items[index].pose {
+    :opening(done) => if done < hinge_minutes { :opening(done + 1) } else { :open }
+    :closing(done) => if done < hinge_minutes { :closing(done + 1) } else { :stowed }
+    else => return
+  }
+
+  proof routes.clearing_keeps_routes(before, covered(@items), door)
+}

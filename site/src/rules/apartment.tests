@@ -1,0 +1,77 @@
+import ./furniture { Facing, Kind, Placement }
+
+fn furnished(spots: [(Kind, Square, Facing)]) -> Apartment {
+  layout = Layout.of(spots.map(((kind, anchor, facing)) => Placement { kind, anchor, facing }))
+  expect layout.pieces.size == spots.size
+  Apartment(layout, 2)
+}
+
+fn walk_along(edit home: Apartment, who: Size, squares: [Square]) {
+  for square in squares { expect home.walk(who, square) }
+}
+
+fn finish_moving(edit home: Apartment, index: Size) {
+  for _ in 0..hinge_minutes { home.turn_hinge(index) }
+}
+
+test "the mattress holds the square that it springs over, until it has settled" {
+  var home = furnished([(:mattress, 0, :front), (:futon, 16, :left)])
+  expect home.unfold(0) is none
+  expect home.unfold(1) == :furniture_there(0)
+  finish_moving(edit home, 0)
+  expect home.unfold(1) is none
+}
+
+test "a piece holds its floor until it's fully closed" {
+  var home = furnished([(:futon, 0, :front), (:tub, 10, :back)])
+  expect home.unfold(0) is none
+  finish_moving(edit home, 0)
+  expect home.fold(0)
+  expect home.unfold(1) == :furniture_there(0)
+  finish_moving(edit home, 0)
+  expect home.unfold(1) is none
+}
+
+test "nothing opens onto a person, or shuts one in" {
+  var home = furnished([(:mattress, 1, :front), (:futon, 9, :left)])
+  walk_along(edit home, 0, [2, 7, 6])
+  expect home.unfold(0) == :person_there(0)
+  walk_along(edit home, 0, [5])
+  expect home.unfold(0) == :cuts_off(0)
+  walk_along(edit home, 0, [6, 7])
+  expect home.unfold(0) is none
+}
+
+test "nobody is shut into bed, and a bed that's slept in stays open" {
+  var home = furnished([(:futon, 0, :front), (:mattress, 1, :front)])
+  expect home.unfold(0) is none
+  walk_along(edit home, 0, [2, 7, 6])
+  expect not home.sit(0, 0, 5)
+  finish_moving(edit home, 0)
+  expect home.sit(0, 0, 5)
+  expect home.unfold(1) == :cuts_off(0)
+  expect not home.fold(0)
+  walk_along(edit home, 0, [10])
+  expect home.fold(0)
+}
+
+test "nobody gets out of bed on a side that has no way out" {
+  var home = furnished([(:hammock, 1, :front), (:tub, 16, :right)])
+  expect home.unfold(0) is none
+  finish_moving(edit home, 0)
+  walk_along(edit home, 0, [2, 7])
+  expect home.sit(0, 0, 6)
+  expect not home.walk(0, 5)
+}
+
+test "people come in one at a time, take single steps, and can squeeze past each other" {
+  var home = furnished([(:futon, 1, :front)])
+  expect not home.walk(0, 7)
+  walk_along(edit home, 0, [door])
+  expect not home.walk(1, door) and not home.walk(0, 1) and not home.walk(0, 8)
+  walk_along(edit home, 0, [7])
+  walk_along(edit home, 1, [door])
+  expect not home.go_out(0)
+  expect home.trade_places(0, 1) and home.go_out(0)
+  expect home.people == [:hall, :standing(7)]
+}
