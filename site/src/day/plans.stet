@@ -39,7 +39,7 @@ pub fn open_floor(blocked: [Square]) -> List<Square> {
 pub fn make(home: Apartment, plans: [Plan], who: Size, index: Size) -> Plan {
   item = home.items[index]
   seats = item.piece.seats.filter(
-    seat => home.person_on(seat) is none
+    seat => not home.people.has(:seated(index, seat))
       and not plans.any(plan => plan.seat == seat and plan.item == index)
   )
   if seats.is_empty() or item.pose is :closing(_) { fail Obstacle.taken }

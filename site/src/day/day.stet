@@ -1,0 +1,56 @@
+// A whole day, played out ahead of time so that it can be wound forward and back.
+import ../rules/apartment { Apartment }
+import ../rules/layout { Layout }
+import ./agenda { Agenda, Holdup }
+import ./errands { Errand, day_length }
+import ./household { Detour, Household, Stage }
+
+// How the apartment is from `minute` until the next scene.
+pub data Scene { minute: Int, home: Apartment }
+
+// A stretch of one resident's day, up to but not including `to`.
+pub data Span { from: Int, to: Int, stage: Stage }
+
+pub data Day {
+  scenes: List<Scene>,
+  // These two have an entry for each resident.
+  spans: List<List<Span>>,
+  agendas: List<Agenda>,
+  detours: List<Detour>,
+}
+
+pub fn play(layout: Layout, schedules: [List<Errand>]) -> Day {
+  var life = Household(layout, schedules)
+  var scenes = List<Scene>(), spans = List.filled(schedules.size, List<Span>())
+  for minute in 0..day_length {
+    life.live_through(minute)
+    if scenes.last() is not some(last) or last.home != life.home {
+      scenes.push(Scene { minute, home: life.home })
+    }
+
+    for who, resident in life.residents { extend(edit spans[who], resident.stage, minute) }
+  }
+
+  var agendas = life.residents.map(resident => resident.agenda)
+  for edit agenda in agendas { agenda.expire(day_length + 1) }
+  Day { scenes, spans, agendas, detours: life.detours }
+}
+
+fn extend(edit spans: List<Span>, stage: Stage, minute: Int) {
+  if not spans.is_empty() and spans[spans.size - 1].stage == stage {
+    spans[spans.size - 1].to = minute + 1
+  } else {
+    spans.push(Span { from: minute, to: minute + 1, stage })
+  }
+}
+
+pub fn Day.scene_index(self, minute: Int) -> Size {
+  max(@scenes.partition_point(scene => scene.minute <= minute), 1) - 1
+}
+
+pub fn Day.home_at(self, minute: Int) -> read Apartment { @scenes[@scene_index(minute)].home }
+
+pub fn Day.stage_at(self, who: Size, minute: Int) -> read Stage {
+  spans = @spans[who]
+  spans[min(spans.partition_point(span => span.to <= minute), spans.size - 1)].stage
+}

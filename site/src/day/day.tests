@@ -1,0 +1,78 @@
+import ../rules/floor { Square }
+import ../rules/furniture { Facing, Kind, Placement }
+
+fn laid_out(spots: [(Kind, Square, Facing)]) -> Layout {
+  layout = Layout.of(spots.map(((kind, anchor, facing)) => Placement { kind, anchor, facing }))
+  expect layout.pieces.size == spots.size
+  layout
+}
+
+fn errand(kind: Kind, earliest: Int, latest: Int, minutes: Int) -> Errand {
+  Errand { verb: "", doing: "", furniture: kind, earliest, latest, length: :lasting(minutes) }
+}
+
+fn waits(day: Day, who: Size) -> List<(Int, Int, Holdup)> {
+  day.spans[who].filter_map(span => if span.stage is :waiting(holdup) {
+    some((span.from, span.to, holdup))
+  } else {
+    none
+  })
+}
+
+test "a resident walks in, opens a piece, uses it and stows it" {
+  day = play(laid_out([(:tub, 0, :front)]), [[errand(:tub, 0, 0, 10)]])
+
+  // She's at the door in minute 0 and beside the seat in minute 2, and opening takes four more.
+  expect day.home_at(0).people == [:standing(2)]
+  expect day.home_at(2).people == [:standing(6)]
+  expect [2, 3, 6, 7, 17, 18, 21, 22].map(minute => day.home_at(minute).items[0].pose)
+    == [:stowed, :opening(1), :opening(4), :open, :open, :closing(1), :closing(4), :stowed]
+  expect day.home_at(7).people == [:seated(0, 5)] and day.home_at(16).people == [:seated(0, 5)]
+  expect day.home_at(17).people == [:standing(6)]
+  expect day.agendas[0].outcomes == [:done]
+}
+
+test "someone waits for floor until the other piece is fully stowed" {
+  layout = laid_out([(:tub, 0, :front), (:futon, 10, :back)])
+  day = play(layout, [[errand(:tub, 0, 0, 10)], [errand(:futon, 1, 60, 10)]])
+  holdup = Holdup { errand: 0, other: 0, cause: :floor_held(:tub), squares: [5] }
+  expect waits(day, 0) == [] and waits(day, 1) == [(1, 22, holdup)]
+  expect day.agendas[1].outcomes == [:done]
+}
+
+test "someone who can't start one errand picks another" {
+  layout = laid_out([(:tub, 0, :front), (:futon, 10, :back), (:desk, 14, :front)])
+  second = [errand(:futon, 1, 90, 10), errand(:desk, 1, 90, 30)]
+  day = play(layout, [[errand(:tub, 0, 0, 10)], second])
+  expect waits(day, 1) == []
+  expect day.detours.map(it => (it.minute, it.who, it.holdup.errand, it.instead)) == [(1, 1, 0, 1)]
+  expect day.agendas[1].outcomes == [:done, :done]
+}
+
+test "a bed isn't opened while it would shut a sleeper in, even if that takes all night" {
+  layout = laid_out([(:futon, 0, :front), (:mattress, 1, :front)])
+  day = play(layout, [[errand(:futon, 0, 0, 400)], [errand(:mattress, 20, 120, 400)]])
+  holdup = Holdup { errand: 0, other: 0, cause: :would_trap(:futon), squares: [5] }
+  expect waits(day, 1) == [(20, 121, holdup)]
+  expect day.agendas[1].outcomes == [:crowded_out(holdup)]
+}
+
+test "two share the table, and the last to leave folds it" {
+  layout = laid_out([(:table, 17, :back)])
+  day = play(layout, [[errand(:table, 0, 0, 20)], [errand(:table, 0, 0, 60)]])
+  expect day.home_at(20).people.all(place => place is :seated(_, _))
+  expect day.home_at(50).items[0].pose == :open and day.stage_at(0, 50) == :idle
+  expect day.home_at(90).items[0].pose == :stowed
+}
+
+test "a piece is left open for someone who's waiting for it" {
+  day = play(laid_out([(:tub, 0, :front)]), [[errand(:tub, 0, 0, 10)], [errand(:tub, 0, 60, 10)]])
+  expect waits(day, 1).map(((from, to, why)) => (from, to, why.cause)) == [(0, 18, :taken(:tub))]
+  expect day.scenes.count(scene => scene.home.items[0].pose == :opening(1)) == 1
+}
+
+test "someone who's idle moves off the floor that another needs" {
+  day = play(laid_out([(:futon, 0, :right)]), [[], [errand(:futon, 10, 10, 10)]])
+  expect day.home_at(9).people[0] == :standing(1)
+  expect day.home_at(20).people[1] == :seated(0, 1)
+}

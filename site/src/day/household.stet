@@ -1,0 +1,205 @@
+// The residents, living in the apartment a minute at a time.
+import ../rules/apartment { Apartment }
+import ../rules/floor { Square, door }
+import ../rules/layout { Layout }
+import ./agenda { Agenda, Holdup }
+import ./errands { Errand }
+import ./plans { Obstacle, Plan }
+import ./walking { Wish }
+
+// What a resident is doing. Once they've set off on an errand, they see it through.
+pub type Stage =
+  | idle
+  | waiting(Holdup)
+  | heading(errand: Size, plan: Plan)
+  | using(errand: Size, item: Size, until: Int)
+  | stowing(errand: Size, item: Size)
+  | leaving(errand: Size)
+  | away(errand: Size, until: Int)
+
+pub fn Stage.is_free(self) -> Bool { self is :idle | :waiting(_) }
+
+// `spot` is where they keep out of the way while they're free.
+pub data Resident { agenda: Agenda, stage: Stage = :idle, spot: Square? = none }
+
+// Someone couldn't start one errand, and picked another instead of waiting.
+pub data Detour { minute: Int, who: Size, holdup: Holdup, instead: Size }
+
+pub type Household {
+  pub readonly home: Apartment,
+  pub readonly residents: List<Resident>,
+  pub readonly detours: List<Detour> = [],
+}
+
+pub fn Household.new(layout: Layout, schedules: [List<Errand>]) -> Household {
+  Household {
+    home: Apartment(layout, schedules.size),
+    residents: schedules.map(schedule => Resident { agenda: Agenda(schedule, layout) }),
+  }
+}
+
+// Everyone chooses before anyone acts, so that a piece is left open for whoever wants it next.
+pub fn Household.live_through(edit self, minute: Int) {
+  for index in 0..@home.items.size { @home.turn_hinge(index) }
+  for who in 0..@residents.size { @catch_up(who, minute) }
+  for who in 0..@residents.size {
+    if @residents[who].stage.is_free() { @choose(who, minute) }
+  }
+
+  var wishes = List.filled(@residents.size, Wish.stay)
+  for who in 0..@residents.size { wishes[who] = @act(who, minute) }
+  for who in 0..@residents.size {
+    if @residents[who].stage.is_free() { wishes[who] = @make_room(who, wishes) }
+  }
+
+  walking.take_steps(edit @home, wishes)
+}
+
+fn Household.plans(self) -> List<Plan> {
+  @residents.filter_map(it => if it.stage is :heading(_, plan) { some(plan) } else { none })
+}
+
+// Ends a stage that's over.
+fn Household.catch_up(edit self, who: Size, minute: Int) {
+  @residents[who].stage = match @residents[who].stage {
+    :using(errand, item, _) if @home.people[who] is :standing(_) => :stowing(errand, item)
+    :stowing(_, item) if @home.items[item].pose == :stowed => :idle
+    :away(_, until) if minute >= until => :idle
+    else => return
+  }
+}
+
+// Starts on the first errand that's possible, or else waits for the first that's due.
+fn Household.choose(edit self, who: Size, minute: Int) {
+  @residents[who].agenda.expire(minute)
+  var first_holdup: Holdup? = none
+  for errand in @residents[who].agenda.due(minute) {
+    stage = @set_about(who, errand)
+    if stage is :waiting(holdup) {
+      @residents[who].agenda.note(holdup)
+      if first_holdup is none { first_holdup = holdup }
+      continue
+    }
+
+    if first_holdup is some(holdup) {
+      @detours.push(Detour { minute, who, holdup, instead: errand })
+    }
+
+    @residents[who].stage = stage
+    @residents[who].spot = none
+    return
+  }
+
+  @residents[who].stage = if first_holdup is some(holdup) { :waiting(holdup) } else { :idle }
+}
+
+fn Household.set_about(self, who: Size, errand: Size) -> Stage {
+  kind = @residents[who].agenda.errands[errand].furniture else return :leaving(errand)
+  index = @home.items.find_where(item => item.piece.kind() == kind)
+    else panic("an errand is only due if its furniture is there")
+  plan = plans.make(@home, @plans(), who, index) catch obstacle {
+    return :waiting(@blame(errand, index, obstacle))
+  }
+
+  :heading(errand, plan)
+}
+
+fn Household.blame(self, errand: Size, index: Size, obstacle: Obstacle) -> Holdup {
+  wanted = @home.items[index].piece
+  (item, squares) = match obstacle {
+    // A piece that's due can only be walled in if the seat that's within reach is taken.
+    :taken | :walled_in => (index, wanted.seats)
+    :floor_held(item, squares) => (item, squares)
+    :way_blocked(item) => (item, @home.items[item].piece.working)
+    :would_trap(who, square) => {
+      item = @residents[who].stage.item() else panic("they have a seat, or a plan for one")
+      cause = agenda.Cause.would_trap(@home.items[item].piece.kind())
+      return Holdup { errand, other: who, cause, squares: [square] }
+    }
+  }
+
+  kind = @home.items[item].piece.kind()
+  cause: agenda.Cause = match obstacle {
+    :floor_held(_, _) => :floor_held(kind)
+    :way_blocked(_) => :way_blocked(kind)
+    else => :taken(kind)
+  }
+
+  other = @residents.find_where(it => it.stage.item() == item) else panic("nothing is left open")
+  Holdup { errand, other, cause, squares }
+}
+
+// The item that someone is busy with.
+pub fn Stage.item(self) -> Size? {
+  match self {
+    :heading(_, plan) => plan.item
+    :using(_, item, _) | :stowing(_, item) => item
+    else => none
+  }
+}
+
+fn Household.act(edit self, who: Size, minute: Int) -> Wish {
+  match copy @residents[who].stage {
+    :heading(errand, plan) => @carry_out(plan, errand, minute)
+    :using(_, _, until) if minute >= until and @home.people[who] is :seated(_, seat) =>
+      walking.off_seat(@home, @plans(), seat)
+    :stowing(_, item) => @stow(who, item)
+    :leaving(errand) => @leave(who, errand, minute)
+    else => :stay
+  }
+}
+
+fn Household.carry_out(edit self, plan: Plan, errand: Size, minute: Int) -> Wish {
+  if @home.people[plan.who] != :standing(plan.stand) {
+    return walking.toward(@home, plan.who, plan.stand)
+  }
+
+  if @home.sit(plan.who, plan.item, plan.seat) {
+    edit resident = @residents[plan.who]
+    resident.agenda.finish(errand)
+    resident.stage = :using(errand, plan.item, resident.agenda.errands[errand].ends(minute))
+    return :stay
+  }
+
+  // This is refused while someone who's in the way is still moving aside.
+  _ = @home.unfold(plan.item)
+  if @home.items[plan.item].pose == :stowed { :stay } else { :hands_full }
+}
+
+// The last one to leave a piece folds it away.
+fn Household.stow(edit self, who: Size, item: Size) -> Wish {
+  if @home.is_in_use(item) or @plans().any(plan => plan.item == item) {
+    @residents[who].stage = :idle
+    return :stay
+  }
+
+  _ = @home.fold(item)
+  :hands_full
+}
+
+fn Household.leave(edit self, who: Size, errand: Size, minute: Int) -> Wish {
+  if @home.people[who] != :hall and not @home.go_out(who) {
+    return walking.toward(@home, who, door)
+  }
+
+  edit resident = @residents[who]
+  resident.agenda.finish(errand)
+  resident.stage = :away(errand, resident.agenda.errands[errand].ends(minute))
+  :stay
+}
+
+// Someone who's free keeps out of the others' way, in the hall if there's nowhere else.
+fn Household.make_room(edit self, who: Size, wishes: [Wish]) -> Wish {
+  var needed = List<Square>()
+  for other, resident in @residents {
+    if other != who and resident.spot is some(spot) { needed.push(spot) }
+    if resident.stage is :using(_, _, _) and wishes[other] is :step(exit) { needed.push(exit) }
+  }
+
+  from = @residents[who].spot else @home.people[who].square() else door
+  spot = walking.quiet_spot(@home, @plans(), from, needed)
+  @residents[who].spot = spot
+  if spot is some(square) { return walking.toward(@home, who, square) }
+  if @home.people[who] == :hall or @home.go_out(who) { return :stay }
+  walking.toward(@home, who, door)
+}

@@ -1,0 +1,60 @@
+// How people get past each other on a small floor.
+import ../rules/apartment { Apartment }
+import ../rules/floor { Square, door, neighbors }
+import ../rules/routes { reachable }
+import ./plans { Plan }
+
+// What someone wants their feet to do this minute. Those who stay will let others squeeze past,
+// unless they have their hands full.
+pub type Wish = stay | hands_full | step(Square)
+
+pub fn toward(home: Apartment, who: Size, goal: Square) -> Wish {
+  here = home.people[who].square() else return :step(door)
+  if routes.step_toward(home.blocked(), here, goal) is some(next) { :step(next) } else { :stay }
+}
+
+// Gets up on a side that has a way out, and if possible one that nobody else needs.
+pub fn off_seat(home: Apartment, all_plans: [Plan], seat: Square) -> Wish {
+  spoken_for = plans.spoken_for(home, all_plans)
+  exit = plans.open_floor(home.blocked())
+    .filter(square => neighbors(seat).has(square))
+    .min_by(square => (spoken_for.has(square), home.person_on(square) is not none))
+
+  :step(exit else panic("everyone has a path to the door"))
+}
+
+// The nearest square where someone with nothing to do would be in nobody's way.
+pub fn quiet_spot(home: Apartment, all_plans: [Plan], from: Square, needed: [Square]) -> Square? {
+  clear = plans.open_floor(plans.spoken_for(home, all_plans))
+  reachable(home.blocked(), from).first_where(
+    square => square != door
+      and clear.has(square)
+      and not needed.has(square)
+      and not all_plans.any(plan => plan.stand == square)
+  )
+}
+
+// Moves everyone who can by one square.
+pub fn take_steps(edit home: Apartment, wishes: [Wish]) {
+  var has_moved = List.filled(wishes.size, false)
+  for who, wish in wishes {
+    :step(to) = wish else continue
+    if has_moved[who] { continue }
+    other = home.person_on(to) else {
+      has_moved[who] = home.walk(who, to)
+      continue
+    }
+
+    // Someone who's walking on will soon be out of the way, so only the others are passed.
+    will_trade = match wishes[other] {
+      :stay => true
+      :hands_full => false
+      :step(theirs) => home.people[who].square() == theirs
+    }
+
+    if will_trade and not has_moved[other] and home.trade_places(who, other) {
+      has_moved[who] = true
+      has_moved[other] = true
+    }
+  }
+}
