@@ -50,7 +50,7 @@ pub fn Agenda.finish(edit self, errand: Size) { @outcomes[errand] = :done }
 pub fn Agenda.expire(edit self, minute: Int) {
   for index in 0..@errands.size {
     if @outcomes[index] is :pending(holdup) and @errands[index].latest < minute {
-      @outcomes[index] = if holdup is some(why) { :crowded_out(why) } else { :out_of_time }
+      @outcomes[index] = if holdup is some(why) { :crowded_out(copy why) } else { :out_of_time }
     }
   }
 }

@@ -22,13 +22,19 @@ pub data Day {
 pub fn play(layout: Layout, schedules: [List<Errand>]) -> Day {
   var life = Household(layout, schedules)
   var scenes = List<Scene>(), spans = List.filled(schedules.size, List<Span>())
-  for minute in 0..day_length {
+  var minute = 0
+  while minute < day_length {
+    before = copy life
     life.live_through(minute)
+
+    // Most of the day, nothing stirs. It then stays that way until somebody's alarm rings.
+    next = if life == before { life.next_alarm(minute) } else { minute + 1 }
     if scenes.last() is not some(last) or last.home != life.home {
       scenes.push(Scene { minute, home: life.home })
     }
 
-    for who, resident in life.residents { extend(edit spans[who], resident.stage, minute) }
+    for who, resident in life.residents { extend(edit spans[who], resident.stage, minute, next) }
+    minute = next
   }
 
   var agendas = life.residents.map(resident => resident.agenda)
@@ -36,11 +42,11 @@ pub fn play(layout: Layout, schedules: [List<Errand>]) -> Day {
   Day { scenes, spans, agendas, detours: life.detours }
 }
 
-fn extend(edit spans: List<Span>, stage: Stage, minute: Int) {
+fn extend(edit spans: List<Span>, stage: Stage, from: Int, to: Int) {
   if not spans.is_empty() and spans[spans.size - 1].stage == stage {
-    spans[spans.size - 1].to = minute + 1
+    spans[spans.size - 1].to = to
   } else {
-    spans.push(Span { from: minute, to: minute + 1, stage })
+    spans.push(Span { from, to, stage })
   }
 }
 

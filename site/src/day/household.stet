@@ -3,7 +3,7 @@ import ../rules/apartment { Apartment }
 import ../rules/floor { Square, door }
 import ../rules/layout { Layout }
 import ./agenda { Agenda, Holdup }
-import ./errands { Errand }
+import ./errands { Errand, day_length }
 import ./plans { Obstacle, Plan }
 import ./walking { Wish }
 
@@ -53,6 +53,17 @@ pub fn Household.live_through(edit self, minute: Int) {
   }
 
   walking.take_steps(edit @home, wishes)
+}
+
+// The next minute at which something falls due, is given up or comes to its end.
+pub fn Household.next_alarm(self, minute: Int) -> Int {
+  var alarms = List<Int>()
+  for resident in @residents {
+    for errand in resident.agenda.errands { alarms.extend([errand.earliest, errand.latest + 1]) }
+    if resident.stage is :using(_, _, until) | :away(_, until) { alarms.push(until) }
+  }
+
+  min(alarms.filter(alarm => alarm > minute).min() else day_length, day_length)
 }
 
 fn Household.plans(self) -> List<Plan> {

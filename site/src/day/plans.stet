@@ -88,11 +88,13 @@ fn what_blocks_the_way(
   seats: [Square],
   needed: [Square],
 ) -> Obstacle {
-  var blocked = spoken_for(home, plans)
+  var blocked = spoken_for(home, plans) + needed
   for index, item in home.items {
     area = area_of(home, plans, index)
-    blocked.retain(square => item.piece.stored.has(square) or not area.has(square))
-    if not ways_in(seats, blocked + needed).is_empty() { return :way_blocked(index) }
+    blocked.retain(
+      square => needed.has(square) or item.piece.stored.has(square) or not area.has(square)
+    )
+    if not ways_in(seats, blocked).is_empty() { return :way_blocked(index) }
   }
 
   :walled_in
