@@ -41,8 +41,8 @@ test "someone waits for floor until the other piece is fully stowed" {
 }
 
 test "someone who can't start one errand picks another" {
-  layout = laid_out([(:tub, 0, :front), (:futon, 10, :back), (:desk, 14, :front)])
-  second = [errand(:futon, 1, 90, 10), errand(:desk, 1, 90, 30)]
+  layout = laid_out([(:tub, 0, :front), (:futon, 10, :back), (:piano, 14, :front)])
+  second = [errand(:futon, 1, 90, 10), errand(:piano, 1, 90, 30)]
   day = play(layout, [[errand(:tub, 0, 0, 10)], second])
   expect waits(day, 1) == []
   expect day.detours.map(it => (it.minute, it.who, it.holdup.errand, it.instead)) == [(1, 1, 0, 1)]

@@ -38,8 +38,8 @@ test "a piece that would wall off another is blamed, whichever comes first" {
 
 test "a piece that could never be used says why" {
   layout = laid_out([
-    (:mattress, 0, :front), (:tub, 15, :right), (:futon, 4, :front), (:desk, 8, :front),
-    (:piano, 14, :left),
+    (:mattress, 0, :front), (:tub, 15, :right), (:futon, 4, :front), (:piano, 8, :front),
+    (:kitchen, 14, :left),
   ])
   expect fault_of(layout, :table) == :not_placed
   expect fault_of(layout, :mattress) == :hits(:tub)

@@ -56,7 +56,7 @@ test "nobody is shut into bed, and a bed that's slept in stays open" {
 }
 
 test "nobody gets out of bed on a side that has no way out" {
-  var home = furnished([(:hammock, 1, :front), (:tub, 16, :right)])
+  var home = furnished([(:futon, 1, :front), (:tub, 10, :front)])
   expect home.unfold(0) is none
   finish_moving(edit home, 0)
   walk_along(edit home, 0, [2, 7])

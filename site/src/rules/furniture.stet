@@ -1,16 +1,14 @@
 // The kinds of furniture, and the squares that a piece takes when it's stowed, open or unfolding.
 import ./floor { Square, column_of, door, row_of, square_at }
 
-pub table Kind | label: Str         | noun: Str  | hue: Int {
-  futon        | "Roll-up futon"    | "futon"    | 345
-  kitchen      | "Trunk kitchen"    | "kitchen"  | 150
-  tub          | "Telescope tub"    | "tub"      | 192
-  mattress     | "Spring mattress"  | "mattress" | 222
-  table        | "Drop-leaf table"  | "table"    | 36
-  wall_bed     | "Wall bed"         | "wall bed" | 275
-  desk         | "Suitcase desk"    | "desk"     | 72
-  hammock      | "Pull-out hammock" | "hammock"  | 14
-  piano        | "Folding piano"    | "piano"    | 310
+pub table Kind | label: Str        | noun: Str  | hue: Int {
+  futon        | "Roll-up futon"   | "futon"    | 345
+  kitchen      | "Trunk kitchen"   | "kitchen"  | 150
+  tub          | "Telescope tub"   | "tub"      | 192
+  mattress     | "Spring mattress" | "mattress" | 222
+  table        | "Drop-leaf table" | "table"    | 36
+  wall_bed     | "Wall bed"        | "wall bed" | 275
+  piano        | "Folding piano"   | "piano"    | 310
 }
 
 // The body is always there. Leaves and seats fold out, and a seat is where someone gets in. A
@@ -30,9 +28,7 @@ pub fn Kind.cells(self) -> List<Cell> {
     :mattress => [anchor, cell(0, 1, :seat), cell(0, 2, :leaf), cell(0, 3, :spring)]
     :table => [anchor, cell(0, 1, :leaf), cell(-1, 1, :seat), cell(1, 1, :seat)]
     :wall_bed => [anchor, cell(1, 0, :body), cell(0, 1, :seat), cell(1, 1, :leaf)]
-    :desk => [anchor, cell(-1, 0, :leaf), cell(0, 1, :seat)]
-    :hammock => [anchor, cell(0, 1, :seat), cell(0, 2, :leaf)]
-    :piano => [anchor, cell(-1, 0, :leaf), cell(1, 0, :leaf), cell(0, 1, :seat)]
+    :piano => [anchor, cell(-1, 0, :leaf), cell(0, 1, :seat)]
   }
 }
 

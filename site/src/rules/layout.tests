@@ -5,7 +5,7 @@ fn at(kind: Kind, anchor: Square, facing: Facing) -> Placement {
 }
 
 test "two pieces may unfold over the same square, but not be stored on one" {
-  layout = Layout.of([at(:futon, 0, :front), at(:tub, 10, :back), at(:desk, 0, :right)])
+  layout = Layout.of([at(:futon, 0, :front), at(:tub, 10, :back), at(:kitchen, 0, :right)])
   expect layout.placements() == [at(:futon, 0, :front), at(:tub, 10, :back)]
 }
 

@@ -1,0 +1,108 @@
+// These play whole days in layouts that nobody chose, and check them in ways of their own.
+import ../day/errands { day_length }
+import ../day/household { Household }
+import ../rules/apartment { Apartment }
+import ../rules/floor { are_neighbors, door }
+import ../rules/furniture { Piece }
+
+// Starting from a solution keeps the apartment full and most of its furniture usable.
+fn shuffled(chapter: Chapter, moves: [Placement]) -> Layout {
+  var layout = chapter.solution()
+  for placement in moves {
+    piece = Piece.at(placement) else continue
+    if chapter.furniture().has(placement.kind) { _ = layout.put(piece) }
+  }
+
+  layout
+}
+
+// Nobody moves by more than a square, and only someone beside a seat sets a piece moving.
+fn expect_one_minute_apart(before: Apartment, after: Apartment) {
+  for who, place in after.people {
+    match (before.people[who].square(), place.square()) {
+      (some(from), some(to)) => { expect from == to or are_neighbors(from, to) }
+      (some(square), none) | (none, some(square)) => { expect square == door }
+      (none, none) => {}
+    }
+  }
+
+  for item in after.items {
+    if item.pose is :opening(1) | :closing(1) {
+      expect after.people.any(
+        place => place is :standing(square)
+          and item.piece.seats.any(seat => are_neighbors(square, seat))
+      )
+    }
+  }
+}
+
+test "nobody jumps, gets stuck or leaves anything open" (chapter: Chapter, moves: [Placement; 4]) {
+  day = chapter.play(shuffled(chapter, moves))
+  for i in 1..day.scenes.size {
+    expect_one_minute_apart(day.scenes[i - 1].home, day.scenes[i].home)
+  }
+
+  for spans in day.spans {
+    for span in spans {
+      if span.stage is :heading(_, _) | :stowing(_, _) | :leaving(_) {
+        expect span.to - span.from <= 30
+      }
+    }
+  }
+
+  end = day.home_at(day_length)
+  expect end.people.all(place => place == :hall)
+  expect end.items.all(item => item.pose == :stowed)
+}
+
+test "whoever is shown using a piece is in it, while it's open" (
+  chapter: Chapter,
+  moves: [Placement; 4],
+) {
+  day = chapter.play(shuffled(chapter, moves))
+  for who, spans in day.spans {
+    for span in spans {
+      :using(errand, index, _) = span.stage else continue
+
+      // The span's last minute is the one in which they step off.
+      for minute in span.from..span.to - 1 {
+        home = day.home_at(minute)
+        expect home.people[who] is :seated(item, _) and item == index
+        expect home.items[index].pose == :open
+        expect home.items[index].piece.kind() == day.agendas[who].errands[errand].furniture
+      }
+    }
+  }
+}
+
+test "whoever is waited for is busy with the piece that's named" (
+  chapter: Chapter,
+  moves: [Placement; 4],
+) {
+  layout = shuffled(chapter, moves)
+  day = chapter.play(layout)
+  for who, spans in day.spans {
+    for span in spans {
+      :waiting(holdup) = span.stage else continue
+      :taken(kind) | :floor_held(kind) | :way_blocked(kind) | :would_trap(kind) = holdup.cause
+      expect holdup.other != who and not holdup.squares.is_empty()
+
+      // They may have let go of it in the very minute that the wait began.
+      items =
+        [span.from - 1, span.from].filter_map(minute => day.stage_at(holdup.other, minute).item())
+      expect items.any(item => layout.pieces[item].kind() == kind)
+    }
+  }
+}
+
+test "skipping the quiet minutes changes nothing" (chapter: Chapter, moves: [Placement; 4]) {
+  set_time_limit(120s)
+  layout = shuffled(chapter, moves)
+  day = chapter.play(layout)
+  var life = Household(layout, chapter.residents().map(person => person.schedule()))
+  for minute in 0..day_length {
+    life.live_through(minute)
+    expect day.home_at(minute) == life.home
+    for who, resident in life.residents { expect day.stage_at(who, minute) == resident.stage }
+  }
+}

@@ -1,0 +1,22 @@
+import ../rules/layout
+import ./chapters { Chapter }
+
+fn score_of(chapter: Chapter, layout: layout.Layout) -> Score {
+  Score.of(chapter.play(layout), chapter.par)
+}
+
+test "every chapter can be won with three stars" (chapter: Chapter) {
+  expect chapter.solution().pieces.size == chapter.furniture().size
+  expect score_of(chapter, chapter.solution()).stars() == 3
+}
+
+test "no chapter is won by keeping the last one's solution" (chapter: Chapter) {
+  next = chapter.next() else return
+  expect score_of(next, chapter.solution()).stars() < 2
+}
+
+test "furniture that's left in the hall earns no stars, though nobody waits" {
+  score = score_of(:bo, layout.Layout())
+  expect score.minutes_waited() == 0 and score.stars() == 0
+  expect score.misses.size == 11 and score.errand_count == 11
+}
