@@ -49,7 +49,7 @@ pub fn take_steps(edit home: Apartment, wishes: [Wish]) {
     will_trade = match wishes[other] {
       :stay => true
       :hands_full => false
-      :step(theirs) => home.people[who].square() == theirs
+      :step(_) => is_held_up_by(home, wishes, other, who)
     }
 
     if will_trade and not has_moved[other] and home.trade_places(who, other) {
@@ -57,4 +57,17 @@ pub fn take_steps(edit home: Apartment, wishes: [Wish]) {
       has_moved[other] = true
     }
   }
+}
+
+// Whether the queue that `first` is in leads to `last`. If `last` is also waiting for `first`, they
+// have met head on, or are in a ring of four, and nobody can move unless two of them trade.
+fn is_held_up_by(home: Apartment, wishes: [Wish], first: Size, last: Size) -> Bool {
+  var who = first
+  for _ in wishes {
+    :step(to) = wishes[who] else return false
+    who = home.person_on(to) else return false
+    if who == last { return true }
+  }
+
+  false
 }

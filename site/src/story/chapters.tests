@@ -36,8 +36,7 @@ fn expect_one_minute_apart(before: Apartment, after: Apartment) {
   }
 }
 
-test "nobody jumps, gets stuck or leaves anything open" (chapter: Chapter, moves: [Placement; 4]) {
-  day = chapter.play(shuffled(chapter, moves))
+fn expect_a_tidy_day(day: Day) {
   for i in 1..day.scenes.size {
     expect_one_minute_apart(day.scenes[i - 1].home, day.scenes[i].home)
   }
@@ -53,6 +52,18 @@ test "nobody jumps, gets stuck or leaves anything open" (chapter: Chapter, moves
   end = day.home_at(day_length)
   expect end.people.all(place => place == :hall)
   expect end.items.all(item => item.pose == :stowed)
+}
+
+test "nobody jumps, gets stuck or leaves anything open" (chapter: Chapter, moves: [Placement; 4]) {
+  expect_a_tidy_day(chapter.play(shuffled(chapter, moves)))
+}
+
+test "four people who each want the next one's square get past each other" {
+  layout = laid_out([
+    (:futon, 10, :front), (:kitchen, 13, :front), (:tub, 5, :right), (:mattress, 19, :left),
+    (:table, 12, :back), (:piano, 1, :front),
+  ])
+  expect_a_tidy_day(Chapter.elif.play(layout))
 }
 
 test "whoever is shown using a piece is in it, while it's open" (

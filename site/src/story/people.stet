@@ -91,7 +91,7 @@ pub fn Person.schedule(self) -> List<Errand> {
       chore(:bathe, at(20, 30), at(22, 30), 25),
       outing("playing at the club", at(21, 50), at(8, 15)),
       sleep(:futon, at(8, 15), at(14, 45)),
-      chore(:practice, at(14, 45), at(16, 45), 60),
+      chore(:practice, at(14, 45), at(16, 15), 60),
       chore(:brew, at(14, 45), at(16, 45), 15),
       outing("giving a lesson", at(17, 15), day_length),
     ]
