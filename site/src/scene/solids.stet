@@ -74,10 +74,10 @@ fn middle_of(corners: [Point]) -> Point {
   total.times(1.0 / F64(corners.size))
 }
 
-pub data Face { outline: Text, paint: Paint }
+data Side { corners: List<Point>, normal: Point }
 
 // The sides that face the viewer. They never cover each other, since a solid is convex.
-pub fn Solid.faces(self) -> List<Face> {
+fn Solid.visible_sides(self) -> List<Side> {
   var sides: List<List<Point>> = [@ring, @ring.map(corner => corner.plus(@reach))]
   for i, a in @ring {
     b = @ring[(i + 1) % @ring.size]
@@ -85,11 +85,17 @@ pub fn Solid.faces(self) -> List<Face> {
   }
 
   center = @center()
-  sides.filter_map(side => {
-    normal = try outward_normal(side, center)
-    if normal.dot(camera.outward) <= 0.0 { return none }
-    some(Face { outline: camera.outline(side), paint: lit(@paint, normal) })
+  sides.filter_map(corners => {
+    normal = try outward_normal(corners, center)
+    if normal.dot(camera.outward) > 0.0 { some(Side { corners, normal }) } else { none }
   })
+}
+
+pub data Face { outline: Text, paint: Paint }
+
+pub fn Solid.faces(self) -> List<Face> {
+  @visible_sides()
+    .map(side => Face { outline: camera.outline(side.corners), paint: lit(@paint, side.normal) })
 }
 
 // It's none for a side that has shrunk to nothing.
@@ -107,33 +113,24 @@ fn lit(color: Paint, normal: Point) -> Paint {
   Paint { ..color, lightness: lightness.round().to_int_clamped(0, 100) }
 }
 
-data Bounds { low: Point, high: Point }
+// What's needed to tell which of two solids is in front.
+data Hull { corners: List<Point>, sides: List<Side> }
 
-fn Solid.bounds(self) -> Bounds {
-  var low = @ring[0], high = @ring[0]
-  for p in @corners() {
-    low = point(min(low.x, p.x), min(low.y, p.y), min(low.z, p.z))
-    high = point(max(high.x, p.x), max(high.y, p.y), max(high.z, p.z))
-  }
-
-  Bounds { low, high }
-}
-
-fn Bounds.is_beyond(self, other: Bounds) -> Bool {
-  gap = other.low.minus(@high)
-  max(gap.x, max(gap.y, gap.z)) > -0.001
+// Whether the other is wholly on the viewer's side of one of this one's faces.
+fn Hull.is_behind(self, other: Hull) -> Bool {
+  @sides.any(
+    side => other.corners.all(corner => corner.minus(side.corners[0]).dot(side.normal) > -0.001)
+  )
 }
 
 // Puts solids in the order to paint them. Those that run into each other keep the order they had.
 pub fn back_to_front(solids: [Solid]) -> List<Solid> {
-  var rest = solids.map(solid => (solid, solid.bounds())), ordered = List<Solid>()
+  hulls = solids.map(solid => Hull { corners: solid.corners(), sides: solid.visible_sides() })
+  is_behind = hulls.map(a => hulls.map(b => a.is_behind(b)))
+  var rest = List.filled_by(solids.size, i => i), ordered = List<Solid>()
   while not rest.is_empty() {
-    rearmost = rest.find_where(
-      ((_, this)) => not rest.any(
-        ((_, other)) => other.is_beyond(this) and not this.is_beyond(other)
-      )
-    )
-    ordered.push(rest.remove(rearmost else 0).0)
+    rearmost = rest.find_where(a => not rest.any(b => is_behind[b][a] and not is_behind[a][b]))
+    ordered.push(solids[rest.remove(rearmost else 0)])
   }
 
   ordered

@@ -19,3 +19,9 @@ test "half a turn lays a lid on the other side of its hinge" {
   flipped = cube(0.0, 0.0, 0.0).rolled(1.0, 1.0, 0.5).center()
   expect (flipped.x - 1.5).abs() < 0.001 and (flipped.z - 1.5).abs() < 0.001
 }
+
+test "a tilted board hides what lies on its far side" {
+  board = block((0.0, 1.0), (0.0, 1.0), (0.0, 0.1), gray).tipped(0.0, 0.0, 0.22)
+  sheet = block((0.0, 1.0), (0.0, 1.0), (0.1, 0.3), gray).tipped(0.0, 0.0, 0.22)
+  expect back_to_front([board, sheet]) == [sheet, board]
+}

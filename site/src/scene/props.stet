@@ -1,0 +1,56 @@
+// Draws the furniture, a square at a time.
+import ../rules/floor { Square }
+import ../rules/furniture { Kind }
+import ./camera { center_of }
+import ./models { Motion }
+import ./shell { Solids }
+import ./solids { Solid }
+import ./tableau { Prop }
+
+fn solids_of(prop: Prop) -> List<Solid> {
+  var parts = models.build(prop.placement.kind, prop.motion)
+  if prop.quilt is some(color) and models.berth(prop.placement.kind, color) is some(berth) {
+    parts.extend(berth.quilt)
+  }
+
+  parts.map(part => part.changed(corner => models.in_room(prop.placement, corner)))
+}
+
+fn square_under(prop: Prop, solid: Solid) -> Square? {
+  center = solid.center()
+  prop.squares.min_by(square => {
+    offset = center.minus(center_of(square))
+    (offset.dot(offset) * 1000.0).to_int_clamped(0, 1_000_000)
+  })
+}
+
+// The part of a piece that's over one square. Since no square holds two things, painting the
+// squares from back to front is all it takes to hide what should be hidden.
+pub view Part(prop: Prop, square: Square) {
+  live parts =
+    solids.back_to_front(solids_of(prop).filter(solid => square_under(prop, solid) == square))
+
+  <Solids solids={@parts}/>
+}
+
+// A piece by itself, at the size of an icon.
+pub view Thumbnail(kind: Kind) {
+  parts = solids.back_to_front(models.build(kind, Motion { openness: 1.0 }))
+  corners = parts.flat_map(part => part.corners())
+  (left, right) = extent(corners.map(corner => corner.across()))
+  (top, bottom) = extent(corners.map(corner => corner.down()))
+
+  <svg
+    class="thumbnail"
+    viewBox="{(left + right) / 2.0 - 130.0} {(top + bottom) / 2.0 - 100.0} 260 200"
+    aria-hidden="true"
+  >
+    <Solids solids={parts}/>
+  </svg>
+}
+
+fn extent(values: [F64]) -> (F64, F64) {
+  var low = values[0], high = values[0]
+  for value in values { (low, high) = (min(low, value), max(high, value)) }
+  (low, high)
+}

@@ -1,0 +1,7 @@
+.boards { fill: #f0dcb8; stroke: #cfb084; stroke-width: 1.5 }
+.odd .boards { fill: #ead2a8 }
+.grain { stroke: #cfb084; stroke-width: 0.8; opacity: 0.4 }
+.name { fill: #96764a; font: 600 14px var(--font-sans); text-anchor: end }
+.mat { fill: #a8744a; stroke: #865835; stroke-width: 4 }
+.mat-text { fill: #f6e5c6; font: 700 17px var(--font-heading); text-anchor: middle }
+.marks { pointer-events: none }

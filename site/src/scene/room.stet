@@ -1,0 +1,80 @@
+// Draws a tableau: the shell, the floor, and all that stands on it.
+import ../rules/floor { Square, column_of, door, row_of }
+import ../rules/furniture { Kind }
+import ./camera { center_of }
+import ./props
+import ./shell
+import ./tableau { Prop, Tableau }
+
+type Subject = part(Prop, Square)
+data Sprite { key id: Text, nearness: F64, subject: Subject }
+
+fn sprites_of(scene: Tableau) -> List<Sprite> {
+  var sprites = List<Sprite>()
+  for prop in scene.props {
+    for square in prop.squares {
+      id = "{prop.placement.kind.name} {square}"
+      sprites.push(Sprite {
+        id,
+        nearness: center_of(square).nearness(),
+        subject: :part(prop, square),
+      })
+    }
+  }
+
+  sprites.sorted_by(sprite => (sprite.nearness * 1000.0).to_int_clamped(-10_000, 10_000))
+}
+
+// The children are drawn flat on the floor, with a hundred units to a square.
+pub view Room(scene: Tableau, children: view(), on.press_square: Square, on.press_piece: Kind) {
+  <shell.Shell minute={scene.minute} door_swing={0.0}/>
+  <g transform={shell.floor_plane}>
+    for square in 0..floor.square_count {
+      <Tile square={Square(square)} on.press={on.press_square(Square(square))}/>
+    }
+    <g class="marks">children()</g>
+  </g>
+  for sprite in sprites_of(scene) {
+    match sprite.subject {
+      :part(prop, square) => <g
+        class="part"
+        data-kind={prop.placement.kind.name}
+        data-square={floor.name_of(square)}
+        on.pointerdown={if event.button == 0 { on.press_piece(prop.placement.kind) }}
+      >
+        <props.Part prop={prop} square={square}/>
+      </g>
+    }
+  }
+}
+
+pub fn corner_of(square: Square) -> Text {
+  "translate({column_of(square) * 100} {row_of(square) * 100})"
+}
+
+view Tile(square: Square, on.press) {
+  <g
+    class="tile"
+    class.odd={square % 2 == 1}
+    data-square={floor.name_of(square)}
+    transform={corner_of(square)}
+    on.pointerdown={if event.button == 0 { on.press() }}
+  >
+    <rect class="boards" width="100" height="100"/>
+    <path
+      class="grain"
+      d={
+        if square % 2 == 1 {
+          "M 25 0 v 100 M 50 0 v 100 M 75 0 v 100"
+        } else {
+          "M 0 25 h 100 M 0 50 h 100 M 0 75 h 100"
+        }
+      }
+    />
+    if square == door {
+      <rect class="mat" x="12" y="8" width="76" height="56" rx="8"/>
+      <text class="mat-text" x="50" y="42">"HOME"</text>
+    }
+    <text class="name" x="93" y="93">{floor.name_of(square)}</text>
+  </g>
+}

@@ -1,0 +1,27 @@
+// Everything that's in the room at one instant, ready to draw.
+import ../rules/floor { Square }
+import ../rules/furniture { Kind, Placement }
+import ../rules/layout { Layout }
+import ./models { Motion }
+import ./solids { Paint }
+
+// A piece as it looks now. It has a quilt while someone is asleep in it.
+pub data Prop { placement: Placement, squares: List<Square>, motion: Motion, quilt: Paint? = none }
+
+pub data Tableau { minute: F64 = 0.0, props: List<Prop> }
+
+// One piece shows how it opens, while the rest are stowed.
+pub data Demonstration { kind: Kind, motion: Motion }
+
+pub fn of_layout(layout: Layout, shown: Demonstration?) -> Tableau {
+  props = layout.pieces.map(piece => {
+    has_room = layout.in_the_way(piece.kind(), piece.sweep) is none
+    if shown is some(demonstration) and demonstration.kind == piece.kind() and has_room {
+      return Prop { placement: piece.placement, squares: piece.sweep, motion: demonstration.motion }
+    }
+
+    Prop { placement: piece.placement, squares: piece.stored, motion: Motion { openness: 0.0 } }
+  })
+
+  Tableau { props }
+}
