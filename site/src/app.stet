@@ -1,17 +1,13 @@
-import ./scene/camera
-import ./scene/room { Room }
-import ./scene/tableau
-import ./story/chapters
+// A puzzle about fitting folding furniture, and the people who use it, into twenty squares.
+import widgets/tooltips
+import ./views/stage { Stage }
+import ./views/tray { Tray }
 
 view Page() {
-  <main class="light">
-    <h1>"The Fold Away Apartment"</h1>
-    <svg
-      viewBox="{camera.left} {camera.top} {camera.width} {camera.height}"
-      role="img"
-      aria-label="The apartment"
-    >
-      <Room scene={tableau.of_layout(chapters.first_layout(), none)}></Room>
-    </svg>
+  <main class="light page">
+    <header class="masthead"><h1>"The Fold Away Apartment"</h1></header>
+    <Tray/>
+    <Stage/>
+    <tooltips.Tooltips/>
   </main>
 }

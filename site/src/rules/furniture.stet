@@ -1,4 +1,5 @@
 // The kinds of furniture, and the squares that a piece takes when it's stowed, open or unfolding.
+import json { Json }
 import ./floor { Square, column_of, door, row_of, square_at }
 
 pub table Kind | label: Str        | noun: Str  | hue: Int {
@@ -44,6 +45,7 @@ pub table Facing | dx: Int | dy: Int {
 pub fn Facing.turned(self, turns: Int) -> Facing { Facing.all[(Int(self) + turns).floor_mod(4)] }
 
 pub data Placement { kind: Kind, anchor: Square, facing: Facing }
+Placement is Json
 
 // A piece of furniture that has room to unfold within the walls, and off the doormat.
 pub type Piece {

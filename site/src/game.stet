@@ -1,0 +1,55 @@
+// The chapter that's open and its layout, which are saved in the browser, and the day that follows
+// from them.
+import json { Json }
+import storage
+import extra/undo
+import ./rules/furniture { Placement }
+import ./rules/layout { Layout }
+import ./story/chapters { Chapter }
+import ./story/score { Score }
+
+data Saved { chapter: Chapter = :bo, layouts: Map<Chapter, List<Placement>> = Map() }
+Saved is Json
+
+var history = undo.History<Layout>.new()
+
+live store = storage.slot("fold-away-apartment", Saved {}, on.outside_change: @history.clear())
+
+pub live chapter = @store.value.chapter
+pub live layout = @store.value.layout_for(@chapter)
+pub live residents = @chapter.residents()
+pub live day = @chapter.play(@layout)
+pub live score = Score.of(@day, @chapter.par)
+pub live can_undo = @history.can_undo()
+pub live can_redo = @history.can_redo()
+
+// A chapter that hasn't been touched starts with the furniture where the one before left it.
+fn Saved.layout_for(self, wanted: Chapter) -> Layout {
+  for earlier in reverse Chapter.all[..Int(wanted) + 1] {
+    placements = @layouts.get(earlier) else continue
+    return Layout.of(placements.filter(placement => wanted.furniture().has(placement.kind)))
+  }
+
+  chapters.first_layout()
+}
+
+fn save(changed: Layout) {
+  open = @chapter
+  @store.change(saved => saved.layouts[open] = changed.placements())
+}
+
+pub fn rearrange(changed: Layout) {
+  if changed == @layout { return }
+  @history.record(@layout)
+  save(changed)
+}
+
+pub fn undo_change() {
+  var changed = copy @layout
+  if @history.undo(edit changed) { save(changed) }
+}
+
+pub fn redo_change() {
+  var changed = copy @layout
+  if @history.redo(edit changed) { save(changed) }
+}

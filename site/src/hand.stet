@@ -1,0 +1,124 @@
+// The piece that the player has hold of, and all that they can do with it.
+import ./game
+import ./rules/floor { Square }
+import ./rules/furniture { Facing, Kind, Piece }
+import ./rules/layout { Layout }
+import ./scene/models { Motion }
+import ./scene/tableau { Demonstration }
+import ./story/arranging
+import ./story/words
+
+pub var selected: Kind? = none
+pub var demonstration: Demonstration? = none
+
+// Why the last thing that the player tried didn't work.
+pub var complaint: Text? = none
+
+pub live selected_piece: Piece? = if @selected is some(kind) {
+  game.layout.find(kind)
+} else {
+  none
+}
+
+pub fn select(kind: Kind?) {
+  @complaint = none
+  @selected = kind
+  @demonstration = none
+  demonstrate.stop()
+}
+
+// Picks a piece, which shows how it opens.
+pub fn pick(kind: Kind) {
+  select(kind)
+  demonstrate(kind)
+}
+
+action demonstrate(kind: Kind) {
+  restart if running
+
+  if Window.matches_media("(prefers-reduced-motion: reduce)") { return }
+  await swing(kind, is_opening: true)
+  await sleep(700ms)
+  await swing(kind, is_opening: false)
+  @demonstration = none
+}
+
+const swing_ms = 800.0
+
+fn swing(kind: Kind, is_opening: Bool = false) {
+  start = await Window.next_frame()
+  var share = 0.0
+  while share < 1.0 {
+    share = min((await Window.next_frame() - start) / swing_ms, 1.0)
+    openness = if is_opening { share } else { 1.0 - share }
+    @demonstration = Demonstration { kind, motion: Motion { openness, is_opening } }
+  }
+}
+
+fn with_piece(piece: Piece) -> Layout {
+  var changed = copy game.layout
+  _ = changed.put(piece)
+  changed
+}
+
+fn without(kind: Kind) -> Layout {
+  var changed = copy game.layout
+  changed.remove(kind)
+  changed
+}
+
+fn place(piece: Piece?, otherwise: Str) {
+  found = piece else {
+    @complaint = otherwise
+    return
+  }
+
+  game.rearrange(with_piece(found))
+  pick(found.kind())
+}
+
+// Picks what's stored on a square, or else puts the selected piece there.
+pub fn press_square(square: Square) {
+  if game.layout.pieces.first_where(piece => piece.stored.has(square)) is some(piece) {
+    return pick(piece.kind())
+  }
+
+  kind = @selected else {
+    @complaint = "Pick a piece first, and then a square for it."
+    return
+  }
+
+  place(arranging.put_down(game.layout, kind, square), words.why_not_here(kind, square))
+}
+
+pub fn turn() {
+  piece = @selected_piece else return
+  place(
+    arranging.turn(game.layout, piece.placement),
+    "That's the only way the {piece.kind().noun} fits here.",
+  )
+}
+
+pub fn slide(way: Facing) {
+  kind = @selected else return
+  moved = if @selected_piece is some(piece) {
+    arranging.slide(game.layout, piece.placement, way)
+  } else {
+    arranging.anywhere(game.layout, kind)
+  }
+
+  place(moved, "There's no room for the {kind.noun} that way.")
+}
+
+pub fn take_out() {
+  kind = @selected else return
+  game.rearrange(without(kind))
+  select(none)
+}
+
+pub fn take_hint() {
+  var changed = copy game.layout
+  kind = arranging.take_hint(edit changed, game.chapter.solution()) else return
+  game.rearrange(changed)
+  pick(kind)
+}

@@ -1,0 +1,21 @@
+import test_tabs { BrowserTab, css }
+
+pub fn press_square(tab: BrowserTab, name: Str) { tab.click(css(".tile[data-square={name}]")) }
+
+pub fn put(tab: BrowserTab, piece: Str, square: Str) {
+  tab.click(piece)
+  press_square(tab, square)
+}
+
+// What the list of furniture says about a piece.
+pub fn status_of(tab: BrowserTab, kind: Str) -> Text {
+  tab.texts(css(".piece[data-kind={kind}] small")).join("")
+}
+
+// The squares that are chalked on the floor for a piece, in order of their names.
+pub fn footprint_of(tab: BrowserTab, kind: Str) -> List<Text> {
+  names = ["A", "B", "C", "D", "E"].flat_map(column => [1, 2, 3, 4].map(row => "{column}{row}"))
+  names.filter(name => tab.count(css(".footprint[data-kind={kind}] [data-square={name}]")) > 0)
+}
+
+pub fn guidance(tab: BrowserTab) -> Text { tab.texts(css(".guidance")).join("") }

@@ -1,0 +1,62 @@
+// Where a piece ends up when the player puts it down, turns it, slides it or asks for a hint.
+import ../rules/floor { Square, column_of, row_of, square_at }
+import ../rules/furniture { Facing, Kind, Piece, Placement }
+import ../rules/layout { Layout, overlap }
+
+// It's none unless the piece can be stored there, and would unfold within the walls.
+fn fitted(layout: Layout, placement: Placement) -> Piece? {
+  piece = try Piece.at(placement)
+  if layout.in_the_way(placement.kind, piece.stored) is none { piece } else { none }
+}
+
+// A piece keeps its facing if it can. Otherwise it turns, by choice to where it has room to open.
+pub fn put_down(layout: Layout, kind: Kind, anchor: Square) -> Piece? {
+  if layout.find(kind) is some(piece)
+      and fitted(layout, Placement { ..piece.placement, anchor }) is some(moved) {
+    return moved
+  }
+
+  Facing.all
+    .filter_map(facing => fitted(layout, Placement { kind, anchor, facing }))
+    .min_by(piece => layout.in_the_way(kind, piece.sweep) is not none)
+}
+
+// The next facing clockwise that fits.
+pub fn turn(layout: Layout, placement: Placement) -> Piece? {
+  for turns in 1..4 {
+    turned = Placement { ..placement, facing: placement.facing.turned(turns) }
+    if fitted(layout, turned) is some(piece) { return piece }
+  }
+
+  none
+}
+
+// The next square that fits in one direction, jumping over any that don't.
+pub fn slide(layout: Layout, placement: Placement, way: Facing) -> Piece? {
+  var anchor = placement.anchor
+  loop {
+    anchor = try square_at(column_of(anchor) + way.dx, row_of(anchor) + way.dy)
+    if put_down(layout, placement.kind, anchor) is some(piece) { return piece }
+  }
+}
+
+// Somewhere to start from, for a piece that's brought in by the keyboard.
+pub fn anywhere(layout: Layout, kind: Kind) -> Piece? {
+  for anchor in 0..floor.square_count {
+    if put_down(layout, kind, anchor) is some(piece) { return piece }
+  }
+
+  none
+}
+
+// Moves one piece to where the solution has it, and sends back to the hall whatever is stored
+// there. Returns the piece that moved, or none if the layout is already the solution.
+pub fn take_hint(edit layout: Layout, solution: Layout) -> Kind? {
+  piece = try solution.pieces.first_where(piece => not layout.pieces.has(piece))
+  for other in copy layout.pieces {
+    if overlap(other.stored, piece.stored) { layout.remove(other.kind()) }
+  }
+
+  if not layout.put(piece) { panic("its squares have just been cleared") }
+  piece.kind()
+}

@@ -1,0 +1,59 @@
+// What's chalked on the floor: where each piece will unfold.
+import ../day/plans
+import ../rules/floor
+import ../rules/furniture { Piece }
+import ../rules/layout { Layout }
+import ../scene/room { corner_of }
+
+pub view Footprints(layout: Layout, selected: furniture.Kind?) {
+  for piece in layout.pieces key piece.kind() {
+    <Footprint
+      layout={layout}
+      piece={piece}
+      is_selected={piece.kind() == selected}
+      is_dimmed={selected is some(kind) and kind != piece.kind()}
+    />
+  }
+}
+
+view Footprint(layout: Layout, piece: Piece, is_selected: Bool, is_dimmed: Bool) {
+  live has_no_way_in = plans.fault_of(layout, piece.kind()) == :no_way_in
+
+  <g
+    class="footprint"
+    class.selected={is_selected}
+    class.dimmed={is_dimmed}
+    data-kind={piece.kind().name}
+    style.--hue={piece.kind().hue}
+  >
+    for square in piece.sweep {
+      // Pieces that share a square are drawn one inside another.
+      earlier = layout.pieces.count(
+        other => Int(other.kind()) < Int(piece.kind()) and other.sweep.has(square)
+      )
+      inset = 4 + 8 * min(earlier, 4)
+      is_blocked = layout.in_the_way(piece.kind(), [square]) is not none
+      <g transform={corner_of(square)} data-square={floor.name_of(square)}>
+        <rect
+          class="chalk"
+          class.spring={not piece.working.has(square)}
+          class.blocked={is_blocked}
+          x={if is_blocked { 2 } else { inset }}
+          y={if is_blocked { 2 } else { inset }}
+          width={if is_blocked { 96 } else { 100 - 2 * inset }}
+          height={if is_blocked { 96 } else { 100 - 2 * inset }}
+          rx="9"
+        />
+        if piece.seats.has(square) and not is_blocked { <Feet is_cut_off={@has_no_way_in}/> }
+      </g>
+    }
+  </g>
+}
+
+view Feet(is_cut_off: Bool) {
+  <g class="feet" class.cut-off={is_cut_off}>
+    <path d="M 40 33 c 8 0 8 13 6 20 h -11 c -3 -7 -3 -20 5 -20 M 35 57 h 11 c 1 12 -12 12 -11 0"/>
+    <path d="M 60 33 c 8 0 8 13 5 20 h -11 c -2 -7 -2 -20 6 -20 M 54 57 h 11 c 1 12 -12 12 -11 0"/>
+    if is_cut_off { <path class="cross" d="M 26 26 L 74 74 M 74 26 L 26 74"/> }
+  </g>
+}

@@ -1,0 +1,39 @@
+.tray { display: flex; flex-direction: column }
+ul { list-style: none; margin: 0; padding: 0; display: grid; gap: 4px }
+
+.piece {
+  display: grid;
+  grid-template-columns: 54px minmax(0, 1fr) 40px;
+  align-items: center;
+  gap: 7px;
+  width: 100%;
+  padding: 3px 6px 3px 2px;
+  border: 1.5px solid transparent;
+  border-radius: 10px;
+  text-align: start;
+  cursor: grab;
+  user-select: none;
+}
+
+.piece:hover { background: hsl(var(--hue) 55% 96%) }
+.piece.waiting { border: 1.5px dashed var(--gold); background: #fff6df }
+.piece[aria-pressed="true"] { border: 1.5px solid hsl(var(--hue) 48% 50%); background: hsl(var(--hue) 60% 95%) }
+.piece :global(.thumbnail) { width: 54px; height: 44px; overflow: visible }
+
+.about { display: grid; line-height: 1.2 }
+.about b { font-size: 13px; font-weight: 600 }
+.about small { font-size: 11.5px; color: var(--faint-ink) }
+.waiting small { color: #855a00; font-weight: 600 }
+.faulty small { color: var(--trouble); font-weight: 600 }
+
+.hours { width: 100%; height: 5px; margin-top: 3px; border-radius: 3px; background: #ece3d2; fill: hsl(var(--hue) 52% 54%) }
+.shape { width: 40px; height: 30px }
+.cell { fill: hsl(var(--hue) 55% 84%); stroke: hsl(var(--hue) 42% 50%); stroke-width: 0.8 }
+.cell.body { fill: hsl(var(--hue) 42% 50%) }
+.cell.spring { fill: none; stroke-dasharray: 1.8 1.4 }
+.way-in { fill: hsl(var(--hue) 42% 32%) }
+
+.legend { --hue: 186; display: flex; flex-wrap: wrap; gap: 2px 9px; margin-top: auto; padding-top: 8px; font-size: 11px; color: var(--faint-ink) }
+.legend li { display: flex; align-items: center; gap: 3px }
+.legend svg { width: 11px; height: 11px }
+.hours-sample { width: 30px; height: 5px; border-radius: 3px; background: linear-gradient(90deg, #ece3d2 25%, #4a9aa3 0 65%, #ece3d2 0) }
