@@ -15,7 +15,8 @@
   --gold: #e5a423;
 }
 
-body { background: var(--paper); color: var(--ink) }
+html:root, body, main.page { background: var(--paper); color: var(--ink); color-scheme: light }
+.stage button:not(.primary, [aria-pressed="true"]) { background: var(--sheet); box-shadow: 0 1px 2px rgb(0 0 0 / 0.15) }
 
 .page {
   display: grid;

@@ -1,4 +1,5 @@
 // The piece that the player has hold of, and all that they can do with it.
+import ./playback
 import ./game
 import ./rules/floor { Square }
 import ./rules/furniture { Facing, Kind, Piece }
@@ -20,11 +21,18 @@ pub live selected_piece: Piece? = if @selected is some(kind) {
   none
 }
 
-pub fn select(kind: Kind?) {
+pub fn let_go() {
   @complaint = none
-  @selected = kind
+  @selected = none
   @demonstration = none
   demonstrate.stop()
+}
+
+// Reaching for the furniture puts the day away, since it's about to change.
+pub fn select(kind: Kind?) {
+  playback.put_away()
+  let_go()
+  @selected = kind
 }
 
 // Picks a piece, which shows how it opens.
@@ -55,26 +63,29 @@ fn swing(kind: Kind, is_opening: Bool = false) {
   }
 }
 
-fn with_piece(piece: Piece) -> Layout {
+pub fn with_piece(piece: Piece) -> Layout {
   var changed = copy game.layout
   _ = changed.put(piece)
   changed
 }
 
-fn without(kind: Kind) -> Layout {
+pub fn without(kind: Kind) -> Layout {
   var changed = copy game.layout
   changed.remove(kind)
   changed
 }
 
-fn place(piece: Piece?, otherwise: Str) {
-  found = piece else {
-    @complaint = otherwise
-    return
-  }
+pub fn settle(piece: Piece) {
+  game.rearrange(with_piece(piece))
+  pick(piece.kind())
+}
 
-  game.rearrange(with_piece(found))
-  pick(found.kind())
+fn settle_or_complain(piece: Piece?, reason: Str) {
+  if piece is some(found) { settle(found) } else { @complaint = reason }
+}
+
+pub fn refuse(kind: Kind, square: Square) {
+  @complaint = words.why_not_here(game.layout, kind, square)
 }
 
 // Picks what's stored on a square, or else puts the selected piece there.
@@ -88,12 +99,16 @@ pub fn press_square(square: Square) {
     return
   }
 
-  place(arranging.put_down(game.layout, kind, square), words.why_not_here(kind, square))
+  if arranging.put_down(game.layout, kind, square) is some(piece) {
+    settle(piece)
+  } else {
+    refuse(kind, square)
+  }
 }
 
 pub fn turn() {
   piece = @selected_piece else return
-  place(
+  settle_or_complain(
     arranging.turn(game.layout, piece.placement),
     "That's the only way the {piece.kind().noun} fits here.",
   )
@@ -107,7 +122,7 @@ pub fn slide(way: Facing) {
     arranging.anywhere(game.layout, kind)
   }
 
-  place(moved, "There's no room for the {kind.noun} that way.")
+  settle_or_complain(moved, "There's no room for the {kind.noun} that way.")
 }
 
 pub fn take_out() {
@@ -121,4 +136,14 @@ pub fn take_hint() {
   kind = arranging.take_hint(edit changed, game.chapter.solution()) else return
   game.rearrange(changed)
   pick(kind)
+}
+
+pub fn undo() {
+  select(none)
+  game.undo_change()
+}
+
+pub fn redo() {
+  select(none)
+  game.redo_change()
 }

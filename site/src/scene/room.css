@@ -5,3 +5,5 @@
 .mat { fill: #a8744a; stroke: #865835; stroke-width: 4 }
 .mat-text { fill: #f6e5c6; font: 700 17px var(--font-heading); text-anchor: middle }
 .marks { pointer-events: none }
+.night { fill: #949dd8; mix-blend-mode: multiply; pointer-events: none; transition: fill 500ms }
+.night.lit { fill: #f7dfc0 }

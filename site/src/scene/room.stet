@@ -4,9 +4,11 @@ import ../rules/furniture { Kind }
 import ./camera { center_of }
 import ./props
 import ./shell
-import ./tableau { Prop, Tableau }
+import ./tableau { Figure, Prop, Tableau }
+import ./figures
+import ./daylight
 
-type Subject = part(Prop, Square)
+type Subject = part(Prop, Square) | doll(Figure)
 data Sprite { key id: Text, nearness: F64, subject: Subject }
 
 fn sprites_of(scene: Tableau) -> List<Sprite> {
@@ -22,12 +24,21 @@ fn sprites_of(scene: Tableau) -> List<Sprite> {
     }
   }
 
+  // The sort is stable, so people come after the square that they're on.
+  for figure in scene.figures {
+    sprites.push(Sprite {
+      id: figure.person.name,
+      nearness: figure.nearness,
+      subject: :doll(figure),
+    })
+  }
+
   sprites.sorted_by(sprite => (sprite.nearness * 1000.0).to_int_clamped(-10_000, 10_000))
 }
 
 // The children are drawn flat on the floor, with a hundred units to a square.
 pub view Room(scene: Tableau, children: view(), on.press_square: Square, on.press_piece: Kind) {
-  <shell.Shell minute={scene.minute} door_swing={0.0}/>
+  <shell.Shell minute={scene.minute} door_swing={scene.door_swing}/>
   <g transform={shell.floor_plane}>
     for square in 0..floor.square_count {
       <Tile square={Square(square)} on.press={on.press_square(Square(square))}/>
@@ -44,8 +55,25 @@ pub view Room(scene: Tableau, children: view(), on.press_square: Square, on.pres
       >
         <props.Part prop={prop} square={square}/>
       </g>
+      :doll(figure) => <figures.Doll figure={figure}/>
     }
   }
+  <Night scene={scene}/>
+  for figure in scene.figures key figure.person {
+    if figure.waiting_for is some(other) { <figures.Thought figure={figure} other={other}/> }
+  }
+}
+
+// The lamps are lit for as long as anyone is up.
+view Night(scene: Tableau) {
+  live is_lit = scene.figures.any(figure => figure.posture != :sleeping)
+
+  <polygon
+    class="night"
+    class.lit={@is_lit}
+    points={shell.silhouette}
+    opacity={daylight.darkness(scene.minute)}
+  />
 }
 
 pub fn corner_of(square: Square) -> Text {

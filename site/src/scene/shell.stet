@@ -24,9 +24,9 @@ pub const silhouette: Text = outline([
   point(5.0, -wall_depth, wall_height),
   point(5.0, -wall_depth, 0.0),
   point(5.1, -wall_depth, 0.0),
-  point(5.1, -wall_depth, -base_height),
-  point(5.1, 4.1, -base_height),
-  point(-wall_depth, 4.1, -base_height),
+  point(5.1, -wall_depth, -0.1),
+  point(5.1, 4.1, -0.1),
+  point(-wall_depth, 4.1, -0.1),
   point(-wall_depth, 4.1, 0.0),
   point(-wall_depth, 4.0, 0.0),
   point(-wall_depth, 4.0, wall_height),

@@ -1,4 +1,6 @@
 // Everything that's in the room at one instant, ready to draw.
+import ../story/people { Person }
+import ./camera { Point }
 import ../rules/floor { Square }
 import ../rules/furniture { Kind, Placement }
 import ../rules/layout { Layout }
@@ -8,7 +10,24 @@ import ./solids { Paint }
 // A piece as it looks now. It has a quilt while someone is asleep in it.
 pub data Prop { placement: Placement, squares: List<Square>, motion: Motion, quilt: Paint? = none }
 
-pub data Tableau { minute: F64 = 0.0, props: List<Prop> }
+pub type Posture = standing | cooking | sitting | playing | bathing | sleeping
+
+// `spot` is where their feet are, or their head if they're asleep.
+pub data Figure {
+  person: Person,
+  spot: Point,
+  nearness: F64,
+  posture: Posture,
+  opacity: F64 = 1.0,
+  waiting_for: Person? = none,
+}
+
+pub data Tableau {
+  minute: F64 = 0.0,
+  props: List<Prop>,
+  figures: List<Figure> = [],
+  door_swing: F64 = 0.0,
+}
 
 // One piece shows how it opens, while the rest are stowed.
 pub data Demonstration { kind: Kind, motion: Motion }

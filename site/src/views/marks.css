@@ -6,3 +6,4 @@
 .footprint .chalk.blocked { fill: rgb(220 60 40 / 0.6); stroke: var(--trouble); stroke-width: 6 }
 .feet { fill: hsl(var(--hue) 42% 38%) }
 .cross { stroke: var(--trouble); stroke-width: 7; stroke-linecap: round }
+.disputed { fill: rgb(230 70 45 / 0.55); stroke: var(--trouble); stroke-width: 6 }

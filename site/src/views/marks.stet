@@ -1,4 +1,5 @@
-// What's chalked on the floor: where each piece will unfold.
+// What's chalked on the floor: where each piece will unfold, and what people are waiting for.
+import ../day/day { Day }
 import ../day/plans
 import ../rules/floor
 import ../rules/furniture { Piece }
@@ -56,4 +57,23 @@ view Feet(is_cut_off: Bool) {
     <path d="M 60 33 c 8 0 8 13 5 20 h -11 c -2 -7 -2 -20 6 -20 M 54 57 h 11 c 1 12 -12 12 -11 0"/>
     if is_cut_off { <path class="cross" d="M 26 26 L 74 74 M 74 26 L 26 74"/> }
   </g>
+}
+
+pub view Disputes(day: Day, minute: Int) {
+  for who in 0..day.spans.size {
+    :waiting(holdup) = day.stage_at(who, minute) else continue
+    for square in holdup.squares {
+      <g transform={corner_of(square)}>
+        <rect
+          class="disputed"
+          data-square={floor.name_of(square)}
+          x="2"
+          y="2"
+          width="96"
+          height="96"
+          rx="9"
+        />
+      </g>
+    }
+  }
 }

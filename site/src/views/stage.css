@@ -21,3 +21,6 @@
 .tools { position: absolute; display: flex; gap: 6px }
 .history { top: 12px; left: 12px }
 .handling { bottom: 12px; left: 12px }
+#room.dragging { cursor: grabbing }
+.guidance p { margin: 0 }
+.guidance p + p { margin-top: 6px }

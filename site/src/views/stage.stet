@@ -1,5 +1,11 @@
 // The miniature, with the tools for arranging it.
 import icons { Icon }
+import ../playback
+import ../scene/replay
+import ./controls
+import ../rules/floor { Square }
+import ../rules/furniture { Kind }
+import ../dragging
 import ../day/plans
 import ../game
 import ../hand
@@ -11,8 +17,27 @@ import ../story/words
 import ./marks
 
 pub view Stage() {
-  live scene = tableau.of_layout(game.layout, hand.demonstration)
+  live scene = match playback.time {
+    some(time) => replay.tableau_at(game.day, game.residents, time)
+    none => tableau.of_layout(dragging.layout, hand.demonstration)
+  }
+
   live sky = daylight.sky(@scene.minute)
+
+  // The piece under a press. The press then bubbles to the picture, which follows the pointer,
+  // since the piece's own elements come and go as it moves.
+  var pressed: Kind? = none
+
+  fn press_piece(kind: Kind) {
+    hand.pick(kind)
+    @pressed = kind
+  }
+
+  fn press_square(square: Square) {
+    if playback.is_watching { return }
+    hand.press_square(square)
+    if hand.selected_piece is some(piece) and piece.stored.has(square) { @pressed = piece.kind() }
+  }
 
   <section
     class="stage"
@@ -24,18 +49,46 @@ pub view Stage() {
       viewBox="{camera.left} {camera.top} {camera.width} {camera.height}"
       role="img"
       aria-label="A floor of five squares by four, with the door at C1"
+      class.dragging={dragging.is_dragging}
+      on.pointerdown={
+        if @pressed is some(kind) { dragging.begin(kind, event, is_from_room: true) }
+        @pressed = none
+      }
+      on.pointermove={}
     >
       <Room
         scene={@scene}
-        on.press_square={hand.press_square(value)}
-        on.press_piece={hand.pick(value)}
+        on.press_square={press_square(value)}
+        on.press_piece={press_piece(value)}
       >
-        <marks.Footprints layout={game.layout} selected={hand.selected}/>
+        if playback.minute is some(minute) {
+          <marks.Disputes day={game.day} minute={minute}/>
+        } else {
+          <marks.Footprints layout={dragging.layout} selected={hand.selected}/>
+        }
       </Room>
     </svg>
-    <Guidance/>
-    <Tools/>
+    if playback.minute is some(minute) {
+      <controls.Clock minute={minute}/>
+      <Commentary minute={minute}/>
+      <div class="tools handling">
+        <button on.click={playback.put_away()}><Icon name={icons.move}/>"Rearrange"</button>
+      </div>
+    } else {
+      <Guidance/>
+      <Tools/>
+    }
+    <controls.Controls/>
   </section>
+}
+
+// Says who is waiting just now, and why.
+view Commentary(minute: Int) {
+  live waits = game.score.waits.filter(wait => wait.from <= minute < wait.to)
+
+  <div class="guidance" hidden={@waits.is_empty()}>
+    for wait in @waits key wait.who { <p>{words.wait_in_progress(game.day, wait)}</p> }
+  </div>
 }
 
 view Guidance() {
@@ -70,10 +123,7 @@ view Tools() {
       aria-label="Undo"
       data-tip="Undo"
       disabled={not game.can_undo}
-      on.click={
-        hand.select(none)
-        game.undo_change()
-      }
+      on.click={hand.undo()}
     >
       <Icon name={icons.undo_2}/>
     </button>
@@ -82,10 +132,7 @@ view Tools() {
       aria-label="Redo"
       data-tip="Redo"
       disabled={not game.can_redo}
-      on.click={
-        hand.select(none)
-        game.redo_change()
-      }
+      on.click={hand.redo()}
     >
       <Icon name={icons.redo_2}/>
     </button>

@@ -1,9 +1,9 @@
 // The list of furniture, from which pieces are picked up.
+import ../dragging
 import ../day/errands { day_length }
 import ../day/plans
 import ../game
 import ../hand
-import ../rules/floor
 import ../rules/furniture { Kind }
 import ../scene/props
 import ../story/words
@@ -22,9 +22,13 @@ view Card(kind: Kind) {
   live fault = plans.fault_of(game.layout, kind)
   live status = match (@fault, game.layout.find(kind)) {
     (some(problem), _) => words.fault_label(problem)
-    (none, some(piece)) =>
-      "Stored on {piece.stored.map(square => floor.name_of(square)).join(" and ")}"
+    (none, some(piece)) => "Stored on {words.square_names(piece.stored)}"
     (none, none) => panic("a piece that's missing has a fault")
+  }
+
+  // A drag ends with a click too, which mustn't wipe what the drop had to say.
+  fn pick() {
+    if hand.selected != kind { hand.pick(kind) }
   }
 
   <button
@@ -36,7 +40,9 @@ view Card(kind: Kind) {
     aria-label={kind.label}
     aria-description={@status}
     aria-pressed={hand.selected == kind}
-    on.click={hand.pick(kind)}
+    on.click={pick()}
+    on.pointerdown={dragging.begin(kind, event)}
+    on.pointermove={}
   >
     <props.Thumbnail kind={kind}/>
     <span class="about">

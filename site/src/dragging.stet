@@ -1,0 +1,101 @@
+// Dragging a piece, from the list or about the room. The layout only changes at the drop, so a drag
+// is one step to undo, and one that's interrupted leaves nothing behind.
+import page
+import ./game
+import ./hand
+import ./rules/floor { Square }
+import ./rules/furniture { Kind, Piece }
+import ./scene/camera { Point }
+import ./story/arranging
+
+// A press that wanders by fewer pixels than this is only a click.
+const slack = 6.0
+
+// A piece that's dragged this many squares past a wall has left the room.
+const margin = 0.9
+
+type Spot = unmoved | at(Piece) | outside
+
+data Drag {
+  kind: Kind,
+  pointer: Int,
+  start: (F64, F64),
+  is_from_room: Bool,
+  spot: Spot = :unmoved,
+  // The last square that the piece was held over, whether or not it fitted.
+  square: Square? = none,
+}
+
+var drag: Drag? = none
+
+pub live is_dragging = @drag is some(held) and held.spot != :unmoved
+
+// The layout as it would be if the piece were dropped now.
+pub live layout = match @drag {
+  some(Drag { spot: :at(piece), .. }) => hand.with_piece(piece)
+  some(Drag { spot: :outside, kind, .. }) => hand.without(kind)
+  else => game.layout
+}
+
+pub fn begin(kind: Kind, event: PointerEvent, is_from_room: Bool = false) {
+  if event.button != 0 or @is_dragging { return }
+  @drag = Drag { kind, pointer: event.id, start: (event.client_x, event.client_y), is_from_room }
+}
+
+pub fn follow(event: PointerEvent) {
+  var held = @drag else return
+  distance = (event.client_x - held.start.0).abs() + (event.client_y - held.start.1).abs()
+  if event.id != held.pointer or (held.spot == :unmoved and distance < slack) { return }
+
+  hand.select(held.kind)
+  if square_near(anchor_at(held, event) else return) is some(square) {
+    held.square = square
+    if arranging.put_down(game.layout, held.kind, square) is some(piece) { held.spot = :at(piece) }
+  } else {
+    held.square = none
+    if held.is_from_room or held.spot != :unmoved { held.spot = :outside }
+  }
+
+  @drag = held
+}
+
+pub fn drop(event: PointerEvent) {
+  if @drag?.pointer != event.id { return }
+  held = replace(edit @drag, none) else return
+  match held.spot {
+    :at(piece) => hand.settle(piece)
+    :outside => hand.take_out()
+    :unmoved => if held.square is some(square) { hand.refuse(held.kind, square) }
+  }
+}
+
+pub fn cancel() { @drag = none }
+
+// A piece in the room keeps its place under the pointer, though it may have been grabbed by its
+// top.
+fn anchor_at(held: Drag, event: PointerEvent) -> Point? {
+  now = try floor_at(event.client_x, event.client_y)
+  piece = game.layout.find(held.kind) else return now
+  if not held.is_from_room { return now }
+  moved = now.minus(try floor_at(held.start.0, held.start.1))
+  camera.center_of(piece.placement.anchor).plus(moved)
+}
+
+// The picture is centered in its element, and as large as will fit.
+fn floor_at(client_x: F64, client_y: F64) -> Point? {
+  box = try page.rect("#room")
+  scale = min(box.width / camera.width, box.height / camera.height)
+  camera.floor_under(
+    camera.left + camera.width / 2.0 + (client_x - box.x - box.width / 2.0) / scale,
+    camera.top + camera.height / 2.0 + (client_y - box.y - box.height / 2.0) / scale,
+  )
+}
+
+fn square_near(spot: Point) -> Square? {
+  if not (-margin < spot.x < F64(floor.columns) + margin) { return none }
+  if not (-margin < spot.y < F64(floor.rows) + margin) { return none }
+  floor.square_at(
+    spot.x.floor().to_int_clamped(0, floor.columns - 1),
+    spot.y.floor().to_int_clamped(0, floor.rows - 1),
+  )
+}

@@ -1,0 +1,64 @@
+import test_tabs { BrowserTab, css, open_tab }
+import ./helpers { guidance, put, status_of }
+
+with test_tabs
+
+fn hover_square(tab: BrowserTab, name: Str) {
+  box = tab.bounding_box(css(".tile[data-square={name}]"))
+  main = tab.bounding_box(css("main"))
+  tab.point_at(css("main"), box.x + box.width / 2.0 - main.x, box.y + box.height / 2.0 - main.y)
+}
+
+fn lift(tab: BrowserTab, selector: Str) {
+  tab.hover(css(selector))
+  tab.pointer_down()
+}
+
+test "a piece is dragged in from the list, moved, and dragged out again" {
+  tab = open_tab("/")
+  lift(tab, ".piece[data-kind=table]")
+  hover_square(tab, "B3")
+  hover_square(tab, "C3")
+  expect tab.attribute(css(".part[data-kind=table]"), "data-square") == "C3"
+  expect status_of(tab, "table") == "Still in the hall"
+  tab.pointer_up()
+  expect status_of(tab, "table") == "Stored on C3"
+
+  lift(tab, ".part[data-kind=futon]")
+  hover_square(tab, "A3")
+  tab.pointer_up()
+  expect status_of(tab, "futon") == "Stored on A3"
+
+  lift(tab, ".part[data-kind=kitchen]")
+  tab.hover(css("h1"))
+  tab.pointer_up()
+  expect status_of(tab, "kitchen") == "Still in the hall"
+
+  for _ in 0..3 { tab.click("Undo") }
+  expect status_of(tab, "table") == "Still in the hall" and tab.is_disabled("Undo")
+}
+
+test "Escape ends a drag, and letting go afterward does nothing" {
+  tab = open_tab("/")
+  lift(tab, ".part[data-kind=futon]")
+  hover_square(tab, "A3")
+  tab.press("escape")
+  hover_square(tab, "B3")
+  tab.pointer_up()
+  expect status_of(tab, "futon") == "Stored on A1" and tab.is_disabled("Undo")
+}
+
+test "a piece that's dropped where it doesn't fit says so" {
+  tab = open_tab("/")
+  lift(tab, ".piece[data-kind=mattress]")
+  hover_square(tab, "C3")
+  tab.pointer_up()
+  expect guidance(tab) == "The mattress doesn't fit on C3, whichever way it faces."
+}
+
+test "a click on a placed piece's card leaves it where it is" {
+  tab = open_tab("/")
+  put(tab, "Spring mattress", "A4")
+  tab.click("Spring mattress")
+  expect status_of(tab, "mattress") == "Stored on A4"
+}

@@ -1,0 +1,44 @@
+// The keyboard's shortcuts.
+import widgets/shortcuts { Command }
+import ./views/controls
+import ./dragging
+import ./game
+import ./hand
+import ./rules/furniture { Facing }
+
+pub type Shortcut = slide(Facing) | turn | take_out | let_go | undo | redo | run_or_pause
+
+pub const for_the_piece: List<Command<Shortcut>> = [
+  Command { id: :slide(:left), label: "Move the piece left", keys: "left" },
+  Command { id: :slide(:right), label: "Move it right", keys: "right" },
+  Command { id: :slide(:back), label: "Move it back", keys: "up" },
+  Command { id: :slide(:front), label: "Move it forward", keys: "down" },
+  Command { id: :turn, label: "Turn it", keys: "r" },
+  Command { id: :take_out, label: "Take it out", keys: "delete" },
+  Command { id: :let_go, label: "Let go of it", keys: "escape" },
+]
+
+pub const for_any_time: List<Command<Shortcut>> = [
+  Command { id: :run_or_pause, label: "Run or pause the day", keys: "p" },
+  Command { id: :undo, label: "Undo", keys: "mod+z" },
+  Command { id: :redo, label: "Redo", keys: "mod+shift+z" },
+]
+
+var listener = shortcuts.Listener()
+
+pub fn press(event: KeyEvent) {
+  commands = if hand.selected is none { for_any_time } else { for_the_piece + for_any_time }
+  shortcut = @listener.press(event, commands) else return
+
+  // A key ends a drag, since the drop would otherwise overrule it.
+  dragging.cancel()
+  match shortcut {
+    :slide(way) => hand.slide(way)
+    :turn => hand.turn()
+    :take_out => hand.take_out()
+    :let_go => hand.select(none)
+    :undo => hand.undo()
+    :redo => hand.redo()
+    :run_or_pause => controls.run_or_pause()
+  }
+}

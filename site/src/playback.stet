@@ -1,0 +1,49 @@
+// Where the day's clock stands, and whether it's running.
+import ./day/errands { day_length }
+import ./game
+import ./scene/replay
+
+// It's none while the player is arranging the furniture.
+pub var time: F64? = none
+pub var is_running = false
+pub var is_fast = false
+
+pub live minute = @time.map(it => replay.whole_minute(it))
+pub live is_watching = @time is not none
+pub live is_over = @minute == day_length
+
+const fast_pace = 3.0
+
+task tick {
+  run while @is_running
+
+  var last_frame = await Window.next_frame()
+  while not @is_over {
+    now = await Window.next_frame()
+
+    // A hidden tab gets no frames, so a long gap counts as a short one.
+    seconds = min(now - last_frame, 100.0) / 1000.0 * if @is_fast { fast_pace } else { 1.0 }
+    last_frame = now
+    @time = replay.advance(game.day, @time else return, seconds)
+  }
+
+  @is_running = false
+}
+
+pub fn run_or_pause() {
+  if @time is none or @is_over { @time = 0.0 }
+  @is_running = not @is_running
+}
+
+// It stops at the end of the minute, when everyone has finished their step.
+pub fn go_to(wanted: Int) {
+  @is_running = false
+  @time = min(F64(wanted) + 0.999, F64(day_length))
+}
+
+pub fn put_away() {
+  @is_running = false
+  @time = none
+}
+
+pub fn change_pace() { @is_fast = not @is_fast }

@@ -1,0 +1,23 @@
+import ../story/chapters { Chapter }
+
+test "the clock never skips a minute in which something moves" (chapter: Chapter) {
+  day = chapter.play(chapter.solution())
+  var time = 0.0, seen = Set<Int>()
+  while time < F64(day_length) {
+    seen.add(whole_minute(time))
+    time = advance(day, time, 0.15)
+  }
+
+  expect day.scenes.all(scene => seen.has(scene.minute))
+}
+
+test "a piece opens and closes smoothly from one minute to the next" {
+  day = Chapter.bo.play(Chapter.bo.solution())
+  var last = List.filled(5, 0.0)
+  for step in 0..400 {
+    now = tableau_at(day, Chapter.bo.residents(), F64(step) / 4.0).props
+      .map(it => it.motion.openness)
+    for i, openness in now { expect (openness - last[i]).abs() < 0.07 }
+    last = now
+  }
+}
