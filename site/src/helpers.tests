@@ -19,3 +19,17 @@ pub fn footprint_of(tab: BrowserTab, kind: Str) -> List<Text> {
 }
 
 pub fn guidance(tab: BrowserTab) -> Text { tab.texts(css(".guidance")).join("") }
+
+// The table opens across the middle of the room, which cuts off the kitchen and the tub.
+pub fn arrange_badly(tab: BrowserTab) {
+  put(tab, "Spring mattress", "A4")
+  put(tab, "Drop-leaf table", "C3")
+  tab.click("Turn")
+  tab.click("Turn")
+}
+
+pub fn arrange_well(tab: BrowserTab) {
+  put(tab, "Spring mattress", "A4")
+  put(tab, "Drop-leaf table", "C3")
+  tab.click("Turn")
+}

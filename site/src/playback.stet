@@ -1,4 +1,5 @@
 // Where the day's clock stands, and whether it's running.
+import ./rules/floor { Square }
 import ./day/errands { day_length }
 import ./game
 import ./scene/replay
@@ -7,6 +8,9 @@ import ./scene/replay
 pub var time: F64? = none
 pub var is_running = false
 pub var is_fast = false
+
+// The square that the player has asked to follow through the day.
+pub var inspected: Square? = none
 
 pub live minute = @time.map(it => replay.whole_minute(it))
 pub live is_watching = @time is not none
@@ -47,3 +51,5 @@ pub fn put_away() {
 }
 
 pub fn change_pace() { @is_fast = not @is_fast }
+
+pub fn inspect(square: Square) { @inspected = square }

@@ -36,8 +36,15 @@ fn sprites_of(scene: Tableau) -> List<Sprite> {
   sprites.sorted_by(sprite => (sprite.nearness * 1000.0).to_int_clamped(-10_000, 10_000))
 }
 
-// The children are drawn flat on the floor, with a hundred units to a square.
-pub view Room(scene: Tableau, children: view(), on.press_square: Square, on.press_piece: Kind) {
+// The children are drawn flat on the floor, with a hundred units to a square. The overlay is too,
+// but it shows through the furniture.
+pub view Room(
+  scene: Tableau,
+  children: view(),
+  overlay: view() = view() {},
+  on.press_square: Square,
+  on.press_piece: Kind,
+) {
   <shell.Shell minute={scene.minute} door_swing={scene.door_swing}/>
   <g transform={shell.floor_plane}>
     for square in 0..floor.square_count {
@@ -59,6 +66,7 @@ pub view Room(scene: Tableau, children: view(), on.press_square: Square, on.pres
     }
   }
   <Night scene={scene}/>
+  <g class="marks" transform={shell.floor_plane}>overlay()</g>
   for figure in scene.figures key figure.person {
     if figure.waiting_for is some(other) { <figures.Thought figure={figure} other={other}/> }
   }

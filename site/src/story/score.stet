@@ -8,6 +8,11 @@ pub data Miss { who: Size, errand: Errand, outcome: Outcome }
 
 pub fn Wait.minutes(self) -> Int { @to - @from }
 
+// When they gave up, or when they would have started on something that was never possible.
+pub fn Miss.minute(self) -> Int {
+  if @outcome is :impossible(_) { @errand.earliest } else { @errand.latest }
+}
+
 // Both lists are in order of time.
 pub data Score { waits: List<Wait>, misses: List<Miss>, errand_count: Int, par: Int }
 
@@ -32,7 +37,7 @@ pub fn Score.of(day: Day, par: Int) -> Score {
   }
 
   score.waits.sort_by(wait => wait.from)
-  score.misses.sort_by(miss => miss.errand.earliest)
+  score.misses.sort_by(miss => miss.minute())
   score
 }
 

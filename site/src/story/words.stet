@@ -1,4 +1,5 @@
 // The sentences that the page uses to explain itself.
+import ../day/errands { Errand }
 import ../day/agenda { Holdup }
 import ../day/day { Day }
 import ./people { Person }
@@ -36,14 +37,15 @@ pub fn fault_advice(kind: Kind, fault: Fault) -> Text {
 
 pub fn name_of(who: Size) -> Str { Person.all[who].label }
 
-// Completes "… because", in a form that suits both the present and a report afterward.
-pub fn reason(holdup: Holdup) -> Text {
+fn reason(errand: Errand, holdup: Holdup) -> Text {
+  wanted = errand.furniture else panic("nobody waits to go out")
   other = name_of(holdup.other)
   match holdup.cause {
     :taken(kind) => "{other} has the {kind.noun}"
     :floor_held(kind) => "{other} needs {square_names(holdup.squares)} for the {kind.noun}"
     :way_blocked(kind) => "{other} has the {kind.noun} open across the way"
-    :would_trap(kind) => "it would cut {other} off from the door, at the {kind.noun}"
+    :would_trap(kind) =>
+      "the {wanted.noun} would block {other}'s path from the {kind.noun} to the door"
   }
 }
 
@@ -54,6 +56,22 @@ pub fn square_names(squares: [Square]) -> Text {
 }
 
 pub fn wait_in_progress(day: Day, wait: Wait) -> Text {
-  verb = day.agendas[wait.who].errands[wait.holdup.errand].verb
-  "{name_of(wait.who)} is waiting to {verb}: {reason(wait.holdup)}."
+  errand = day.agendas[wait.who].errands[wait.holdup.errand]
+  "{name_of(wait.who)} is waiting to {errand.verb}: {reason(errand, wait.holdup)}."
+}
+
+// A few words on what someone is doing, to go beside their name.
+pub fn status(day: Day, who: Size, minute: Int) -> Text {
+  (home, errands) = (day.home_at(minute), day.agendas[who].errands)
+  match day.stage_at(who, minute) {
+    :idle => if home.people[who] == :hall { "making room, in the hall" } else { "at a loose end" }
+    :waiting(holdup) => "waiting for {name_of(holdup.other)}"
+    :heading(errand, plan) => match home.items[plan.item].pose {
+      :opening(_) => "opening the {home.items[plan.item].piece.kind().noun}"
+      else => "going to {errands[errand].verb}"
+    }
+    :using(errand, _, _) | :away(errand, _) => errands[errand].doing
+    :stowing(_, item) => "stowing the {home.items[item].piece.kind().noun}"
+    :leaving(_) => "going out"
+  }
 }

@@ -6,4 +6,6 @@
 .footprint .chalk.blocked { fill: rgb(220 60 40 / 0.6); stroke: var(--trouble); stroke-width: 6 }
 .feet { fill: hsl(var(--hue) 42% 38%) }
 .cross { stroke: var(--trouble); stroke-width: 7; stroke-linecap: round }
-.disputed { fill: rgb(230 70 45 / 0.55); stroke: var(--trouble); stroke-width: 6 }
+.disputed { fill: rgb(230 70 45 / 0.14); stroke: #e0341c; stroke-width: 5 }
+.wanted { stroke-width: 4; stroke-dasharray: 10 7 }
+.inspected { fill: none; stroke: #2f6f75; stroke-width: 4 }

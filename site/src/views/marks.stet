@@ -59,6 +59,27 @@ view Feet(is_cut_off: Bool) {
   </g>
 }
 
+// The floor that each person who's waiting would like to unfold over.
+pub view Wanted(day: Day, minute: Int) {
+  for who, agenda in day.agendas key who {
+    :waiting(holdup) = day.stage_at(who, minute) else continue
+    kind = agenda.errands[holdup.errand].furniture else continue
+    item = day.home_at(minute).items.first_where(item => item.piece.kind() == kind) else continue
+    for square in item.piece.sweep {
+      <rect
+        class="chalk wanted"
+        style.--hue={kind.hue}
+        transform={corner_of(square)}
+        x="6"
+        y="6"
+        width="88"
+        height="88"
+        rx="9"
+      />
+    }
+  }
+}
+
 pub view Disputes(day: Day, minute: Int) {
   for who in 0..day.spans.size {
     :waiting(holdup) = day.stage_at(who, minute) else continue
@@ -76,4 +97,8 @@ pub view Disputes(day: Day, minute: Int) {
       </g>
     }
   }
+}
+
+pub view Inspected(square: floor.Square) {
+  <rect class="inspected" transform={corner_of(square)} x="3" y="3" width="94" height="94" rx="9"/>
 }

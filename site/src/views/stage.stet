@@ -34,7 +34,7 @@ pub view Stage() {
   }
 
   fn press_square(square: Square) {
-    if playback.is_watching { return }
+    if playback.is_watching { return playback.inspect(square) }
     hand.press_square(square)
     if hand.selected_piece is some(piece) and piece.stored.has(square) { @pressed = piece.kind() }
   }
@@ -62,9 +62,13 @@ pub view Stage() {
         on.press_piece={press_piece(value)}
       >
         if playback.minute is some(minute) {
-          <marks.Disputes day={game.day} minute={minute}/>
+          if playback.inspected is some(square) { <marks.Inspected square={square}/> }
+          <marks.Wanted day={game.day} minute={minute}/>
         } else {
           <marks.Footprints layout={dragging.layout} selected={hand.selected}/>
+        }
+        view overlay() {
+          if playback.minute is some(minute) { <marks.Disputes day={game.day} minute={minute}/> }
         }
       </Room>
     </svg>
