@@ -1,5 +1,6 @@
 // A puzzle about fitting folding furniture, and the people who use it, into twenty squares.
 import widgets/tooltips
+import ./views/brief { Brief }
 import ./views/timeline { Timeline }
 import ./dragging
 import ./keys
@@ -17,6 +18,7 @@ view Page() {
     <header class="masthead"><h1>"The Fold Away Apartment"</h1></header>
     <Tray/>
     <Stage/>
+    <Brief/>
     <Timeline/>
     <tooltips.Tooltips/>
   </main>

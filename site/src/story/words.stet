@@ -37,7 +37,7 @@ pub fn fault_advice(kind: Kind, fault: Fault) -> Text {
 
 pub fn name_of(who: Size) -> Str { Person.all[who].label }
 
-fn reason(errand: Errand, holdup: Holdup) -> Text {
+pub fn reason(errand: Errand, holdup: Holdup) -> Text {
   wanted = errand.furniture else panic("nobody waits to go out")
   other = name_of(holdup.other)
   match holdup.cause {
@@ -75,3 +75,11 @@ pub fn status(day: Day, who: Size, minute: Int) -> Text {
     :leaving(_) => "going out"
   }
 }
+
+pub fn duration(minutes: Int) -> Text {
+  if minutes < 60 { return "{minutes} min" }
+  if minutes % 60 == 0 { "{minutes / 60} h" } else { "{minutes / 60} h {minutes % 60} min" }
+}
+
+expect [0, 59, 60, 135].map(duration) == ["0 min", "59 min", "1 h", "2 h 15 min"]
+expect square_names([7, 0, 5]) == "A1, A2 and C2"

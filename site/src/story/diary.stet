@@ -1,0 +1,57 @@
+// The day's troubles, told in order.
+import ../day/day { Day }
+import ../day/household { Detour }
+import ./score { Miss, Score, Wait }
+import ./words { name_of }
+
+pub type Trouble = wait | detour | miss
+
+pub data Entry { minute: Int, who: Size, trouble: Trouble, headline: Text, detail: Text }
+
+// Furniture that can't be used at all is left out, since the list of furniture reports that.
+pub fn entries(day: Day, score: Score) -> List<Entry> {
+  all = score.waits.map(wait => of_wait(day, wait))
+    + day.detours.map(detour => of_detour(day, detour))
+    + score.misses.filter_map(miss => of_miss(miss))
+
+  all.sorted_by(entry => entry.minute)
+}
+
+fn of_wait(day: Day, wait: Wait) -> Entry {
+  errand = day.agendas[wait.who].errands[wait.holdup.errand]
+  Entry {
+    minute: wait.from,
+    who: wait.who,
+    trouble: :wait,
+    headline: "{name_of(wait.who)} waits {words.duration(wait.minutes())} for {name_of(wait.holdup.other)}",
+    detail: "Can't {errand.verb} yet: {words.reason(errand, wait.holdup)}.",
+  }
+}
+
+fn of_detour(day: Day, detour: Detour) -> Entry {
+  errands = day.agendas[detour.who].errands
+  wanted = errands[detour.holdup.errand]
+  Entry {
+    minute: detour.minute,
+    who: detour.who,
+    trouble: :detour,
+    headline: "{name_of(detour.who)} goes to {errands[detour.instead].verb} instead",
+    detail: "Can't {wanted.verb} yet: {words.reason(wanted, detour.holdup)}.",
+  }
+}
+
+fn of_miss(miss: Miss) -> Entry? {
+  detail: Text = match miss.outcome {
+    :crowded_out(holdup) => "{name_of(holdup.other)} was in the way, and now it's too late."
+    :out_of_time => "Other things ran on too long."
+    else => return none
+  }
+
+  Entry {
+    minute: miss.minute(),
+    who: miss.who,
+    trouble: :miss,
+    headline: "{name_of(miss.who)} doesn't get to {miss.errand.verb}",
+    detail,
+  }
+}

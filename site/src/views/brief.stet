@@ -1,0 +1,82 @@
+// What this chapter asks for, how the layout measures up, and the diary of what went wrong.
+import icons { Icon }
+import ../day/errands
+import ../day/plans
+import ../game
+import ../playback
+import ../scene/figures { Portrait }
+import ../story/diary { Entry }
+import ../story/words
+import ./timeline
+
+pub view Brief() {
+  <section class="panel brief" aria-label="This chapter">
+    <header>
+      <Portrait person={game.chapter.newcomer}/>
+      <h2>"{game.chapter.newcomer.label} is moving in"</h2>
+    </header>
+    <p class="intro">{game.chapter.intro()}</p>
+    <Goals/>
+    <h3>"Who waits for whom"</h3>
+    <Diary/>
+  </section>
+}
+
+pub view Goals() {
+  live furniture = game.chapter.furniture()
+  live usable = @furniture.count(kind => plans.fault_of(game.layout, kind) is none)
+  live done = game.score.errand_count - game.score.misses.size
+  live limit = if game.score.par == 0 {
+    "Nobody has to wait"
+  } else {
+    "Waiting is {words.duration(game.score.par)} at most"
+  }
+
+  <ol class="goals">
+    <Goal star={1} figure="{@usable} of {@furniture.size}">"Every piece can be used"</Goal>
+    <Goal star={2} figure="{@done} of {game.score.errand_count}">"Every task gets done"</Goal>
+    <Goal star={3} figure={words.duration(game.score.minutes_waited())}>{@limit}</Goal>
+  </ol>
+}
+
+view Goal(star: Int, figure: Str, children: view()) {
+  live is_met = game.score.stars() >= star
+
+  <li class.met={@is_met}>
+    <span class="star" role="img" aria-label={if @is_met { "Earned" } else { "Not earned yet" }}>
+      <Icon name={icons.star}/>
+    </span>
+    <span class="aim">children()</span>
+    <b>{figure}</b>
+  </li>
+}
+
+view Diary() {
+  live entries = diary.entries(game.day, game.score)
+
+  if @entries.is_empty() {
+    <p class="quiet">
+      if game.score.stars() == 0 {
+        "Nobody yet, but not all of the furniture is in use."
+      } else {
+        "Nobody. The whole day runs like clockwork."
+      }
+    </p>
+  } else {
+    <ol class="diary">
+      for i, entry in @entries key i { <li><Line entry={entry}/></li> }
+    </ol>
+  }
+}
+
+view Line(entry: Entry) {
+  <button
+    class="plain entry {entry.trouble.name}"
+    aria-current={playback.minute == entry.minute}
+    on.click={timeline.show(entry.minute)}
+  >
+    <time>{errands.clock_text(entry.minute)}</time>
+    <b>{entry.headline}</b>
+    <small>{entry.detail}</small>
+  </button>
+}

@@ -1,0 +1,48 @@
+import test_tabs { css, open_tab }
+import ../helpers { arrange_badly, arrange_well }
+
+with test_tabs
+
+// Ada has six tasks and Bo has five. Ada's meal and her drawing need the table, as Bo's meal does,
+// and his sleep needs the mattress.
+test "with furniture still in the hall, no star is earned" {
+  tab = open_tab("/")
+  expect tab.texts(css(".goals b")) == ["3 of 5", "7 of 11", "0 min"]
+  expect tab.count(css(".goals .met")) == 0
+  expect tab.is_visible("Nobody yet, but not all of the furniture is in use.")
+}
+
+test "a good layout earns every star" {
+  tab = open_tab("/")
+  arrange_well(tab)
+  expect tab.texts(css(".goals b")) == ["5 of 5", "11 of 11", "0 min"]
+  expect tab.count(css(".goals .met")) == 3
+  expect tab.is_visible("Nobody. The whole day runs like clockwork.")
+}
+
+test "the diary tells who waits for whom, and each line leads to its moment" {
+  tab = open_tab("/")
+  arrange_badly(tab)
+
+  // Bo has stowed the tub by 19:17, and would start cooking until 20:15. Ada sat down at 19:25, so
+  // she's off the only stool within reach at 20:30.
+  expect tab.texts(css(".entry time")) == ["18:56", "19:17", "20:15", "20:16"]
+  expect tab.texts(css(".entry b")) == [
+    "Ada waits 17 min for Bo",
+    "Bo waits 59 min for Ada",
+    "Bo doesn't get to cook",
+    "Bo waits 15 min for Ada",
+  ]
+  expect tab.texts(css(".entry small")) == [
+    "Can't eat yet: the table would block Bo's path from the tub to the door.",
+    "Can't cook yet: Ada needs D2 for the table.",
+    "Ada was in the way, and now it's too late.",
+    "Can't eat yet: Ada has the table.",
+  ]
+  expect tab.texts(css(".goals b")) == ["5 of 5", "10 of 11", "1 h 31 min"]
+  expect tab.count(css(".goals .met")) == 1
+
+  tab.click(css(".diary li:nth-child(2) button"))
+  expect tab.texts(css(".time")) == ["19:17"]
+  expect tab.attribute(css(".disputed"), "data-square") == "D2"
+}
