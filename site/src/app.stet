@@ -1,13 +1,20 @@
 // A puzzle about fitting folding furniture, and the people who use it, into twenty squares.
+import icons { Icon }
+import widgets/tabs
 import widgets/tooltips
-import ./views/brief { Brief }
-import ./views/timeline { Timeline }
 import ./dragging
 import ./keys
+import ./playback
+import ./views/brief { Brief }
+import ./views/chapter_tabs { ChapterTabs }
+import ./views/dialogs
 import ./views/stage { Stage }
+import ./views/timeline { Timeline }
 import ./views/tray { Tray }
 
 view Page() {
+  var shows_help = false
+
   <main
     class="light page"
     on.keydown={keys.press(event)}
@@ -15,11 +22,29 @@ view Page() {
     on.pointerup={dragging.drop(event)}
     on.pointercancel={dragging.cancel()}
   >
-    <header class="masthead"><h1>"The Fold Away Apartment"</h1></header>
-    <Tray/>
-    <Stage/>
-    <Brief/>
-    <Timeline/>
+    <header class="masthead">
+      <h1>"The Fold Away Apartment"</h1>
+      <ChapterTabs/>
+      <button
+        class="icon ghost"
+        aria-label="How to play"
+        data-tip="How to play"
+        on.click={@shows_help = true}
+      >
+        <Icon name={icons.circle_question_mark}/>
+      </button>
+    </header>
+    <tabs.Panel id="chapter" class="board">
+      <Tray/>
+      <Stage/>
+      <Brief/>
+      <Timeline/>
+    </tabs.Panel>
+    if @shows_help {
+      <dialogs.Help on.close={@shows_help = false}/>
+    } else if playback.has_verdict {
+      <dialogs.Verdict/>
+    }
     <tooltips.Tooltips/>
   </main>
 }

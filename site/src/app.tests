@@ -1,4 +1,5 @@
-import test_tabs { css, open_tab }
+import test_tabs { BrowserTab, becomes_true, css, open_tab, wait }
+import ./helpers { arrange_badly, arrange_well, status_of }
 
 with test_tabs
 
@@ -6,4 +7,98 @@ test "the apartment has twenty squares, and starts with Ada's things in it" {
   tab = open_tab("/")
   expect tab.count(css(".tile")) == 20 and tab.count(css(".part")) == 3
   expect tab.attribute(css(".part[data-kind=kitchen]"), "data-square") == "D1"
+}
+
+fn stars_in_tabs(tab: BrowserTab) -> List<Int> {
+  [1, 2, 3, 4].map(n => Int(tab.count(css("[role=tab]:nth-child({n}) .earned"))))
+}
+
+fn open_chapter(tab: BrowserTab, number: Int) { tab.click(css("[role=tab]:nth-child({number})")) }
+
+fn run_to_the_end(tab: BrowserTab) {
+  tab.set_frame_rate(10)
+  tab.type("Time of day", "1400")
+  tab.click("Carry on")
+  wait(3s)
+}
+
+test "a good day ends by letting the next roommate in, who finds the furniture where it was" {
+  tab = open_tab("/")
+  arrange_well(tab)
+  tab.set_frame_rate(10)
+  tab.click("Run the day")
+  tab.click("Fast")
+  expect becomes_true(30s, () => tab.is_visible("Like clockwork"))
+  tab.click("Let Cleo in")
+  expect tab.is_visible("Cleo is moving in") and tab.count(css("dialog")) == 0
+  expect status_of(tab, "table") == "Stored on C3"
+  expect status_of(tab, "wall_bed") == "Still in the hall"
+  expect tab.texts(css(".names b")) == ["Ada", "Bo", "Cleo"]
+  expect stars_in_tabs(tab) == [3, 0, 0, 0] and tab.is_disabled("Undo")
+}
+
+test "a bad day ends by going back to the furniture" {
+  tab = open_tab("/")
+  arrange_badly(tab)
+  run_to_the_end(tab)
+  expect tab.is_visible("It fits, but somebody missed out")
+  expect tab.count(css("dialog button")) == 1
+  tab.click("Back to the furniture")
+  expect tab.count(css("dialog")) == 0 and tab.is_visible("Hint")
+}
+
+test "the verdict can be dismissed, and winding to the end by hand doesn't bring it up" {
+  tab = open_tab("/")
+  run_to_the_end(tab)
+  expect tab.count(css("dialog")) == 1
+  tab.press("escape")
+  tab.type("Time of day", "600")
+  tab.type("Time of day", "1440")
+  expect tab.count(css("dialog")) == 0
+  tab.click("Run the day")
+  wait(1s)
+  expect tab.count(css("dialog")) == 0 and tab.is_visible("Pause")
+}
+
+test "each chapter keeps its own layout, and hints win the last one" {
+  tab = open_tab("/")
+  arrange_badly(tab)
+  open_chapter(tab, 4)
+  for _ in 0..7 {
+    if not tab.is_disabled("Hint") { tab.click("Hint") }
+  }
+
+  tab.reload()
+  expect tab.is_visible("Elif is moving in") and stars_in_tabs(tab) == [1, 0, 0, 3]
+  open_chapter(tab, 1)
+  expect status_of(tab, "table") == "Stored on C3" and tab.count(css(".piece")) == 5
+}
+
+test "a saved layout that breaks the rules loses only the pieces at fault" {
+  tab = open_tab("/")
+  pieces = [
+    `{"kind":"futon","anchor":0,"facing":"front"}`,
+    `{"kind":"tub","anchor":0,"facing":"right"}`,
+    `{"kind":"kitchen","anchor":2,"facing":"front"}`,
+    `{"kind":"piano","anchor":12,"facing":"front"}`,
+  ]
+
+  tab.store(:local, "fold-away-apartment", `{"layouts":[["bo",[` + pieces.join(",") + "]]]}")
+  tab.reload()
+  expect tab.count(css(".part")) == 1 and status_of(tab, "futon") == "Stored on A1"
+}
+
+test "the instructions open and close" {
+  tab = open_tab("/")
+  tab.click("How to play")
+  expect tab.is_visible("House rules")
+  tab.click("Got it")
+  expect not tab.is_visible("House rules")
+}
+
+test "no run of clicks and keys breaks the page" {
+  set_time_limit(120s)
+  tab = open_tab("/")
+  tab.set_frame_rate(4)
+  tab.run_random_steps(80)
 }

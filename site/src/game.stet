@@ -33,9 +33,20 @@ fn Saved.layout_for(self, wanted: Chapter) -> Layout {
   chapters.first_layout()
 }
 
+// It's none for a chapter that hasn't been touched.
+pub fn saved_layout(wanted: Chapter) -> Layout? {
+  if @store.value.layouts.has(wanted) { @store.value.layout_for(wanted) } else { none }
+}
+
+pub fn open(wanted: Chapter) {
+  if wanted == @chapter { return }
+  @history.clear()
+  @store.change(saved => saved.chapter = wanted)
+}
+
 fn save(changed: Layout) {
-  open = @chapter
-  @store.change(saved => saved.layouts[open] = changed.placements())
+  current = @chapter
+  @store.change(saved => saved.layouts[current] = changed.placements())
 }
 
 pub fn rearrange(changed: Layout) {

@@ -9,6 +9,9 @@ pub var time: F64? = none
 pub var is_running = false
 pub var is_fast = false
 
+// A day only gets a verdict if it runs to its end, and not if it's wound there by hand.
+pub var has_verdict = false
+
 // The square that the player has asked to follow through the day.
 pub var inspected: Square? = none
 
@@ -31,11 +34,13 @@ task tick {
     @time = replay.advance(game.day, @time else return, seconds)
   }
 
+  @has_verdict = true
   @is_running = false
 }
 
 pub fn run_or_pause() {
   if @time is none or @is_over { @time = 0.0 }
+  @has_verdict = false
   @is_running = not @is_running
 }
 
@@ -47,8 +52,11 @@ pub fn go_to(wanted: Int) {
 
 pub fn put_away() {
   @is_running = false
+  @has_verdict = false
   @time = none
 }
+
+pub fn dismiss_verdict() { @has_verdict = false }
 
 pub fn change_pace() { @is_fast = not @is_fast }
 

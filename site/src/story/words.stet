@@ -83,3 +83,10 @@ pub fn duration(minutes: Int) -> Text {
 
 expect [0, 59, 60, 135].map(duration) == ["0 min", "59 min", "1 h", "2 h 15 min"]
 expect square_names([7, 0, 5]) == "A1, A2 and C2"
+
+pub table verdict(stars: Int) -> Str {
+  3    => "Like clockwork"
+  2    => "Everyone managed, with some waiting"
+  1    => "It fits, but somebody missed out"
+  else => "Some furniture never came out"
+}

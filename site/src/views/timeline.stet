@@ -225,6 +225,7 @@ view Scrubber() {
     value={@minute}
     on.input={show(value)}
     on.click={show(@minute)}
+    on.focus={hand.let_go()}
   />
 }
 

@@ -1,0 +1,56 @@
+// The verdict at the end of a day, and the instructions.
+import widgets/dialog
+import widgets/shortcuts
+import ../game
+import ../keys
+import ../playback
+import ../story/words
+import ./brief
+import ./chapter_tabs { Stars }
+
+pub view Verdict() {
+  live stars = game.score.stars()
+
+  <dialog.Dialog
+    class="verdict"
+    aria-label="The end of the day"
+    on.close={playback.dismiss_verdict()}
+  >
+    <Stars count={@stars}/>
+    <h2>{words.verdict(@stars)}</h2>
+    <brief.Goals/>
+    if @stars >= 2 and game.chapter.next() is none {
+      <p>"Five people live on twenty squares, and nobody else is coming. Well folded!"</p>
+    }
+    <footer>
+      <button autofocus={@stars < 2} on.click={playback.put_away()}>"Back to the furniture"</button>
+      if @stars >= 2 and game.chapter.next() is some(next) {
+        <button class="primary" autofocus on.click={chapter_tabs.open(next)}>
+          "Let {next.newcomer.label} in"
+        </button>
+      }
+    </footer>
+  </dialog.Dialog>
+}
+
+pub view Help(on.close) {
+  <dialog.Dialog class="help" aria-label="How to play" on.close={on.close()}>
+    <h2 tabindex="-1" autofocus>"How to play"</h2>
+    <p>
+      "Every piece is small when it's stowed and larger when it's open. Drag the furniture about, or pick a piece and then a square. "
+      "Two pieces can unfold over the same floor if they're wanted at different hours. "
+      "People get in at the footprints, so leave a path to those."
+    </p>
+    <h3>"House rules"</h3>
+    <ul>
+      <li>"No square ever holds two things, even while one is unfolding."</li>
+      <li>
+        "Nobody opens a piece unless everyone keeps a path to the door. They wait, or do something else first."
+      </li>
+      <li>"Nothing is folded away while someone is using it."</li>
+    </ul>
+    <h3>"Keys"</h3>
+    <shortcuts.Sheet commands={keys.for_the_piece + keys.for_any_time}/>
+    <footer><button class="primary" on.click={on.close()}>"Got it"</button></footer>
+  </dialog.Dialog>
+}
