@@ -8,11 +8,10 @@ pub type Trouble = wait | detour | miss
 
 pub data Entry { minute: Int, who: Size, trouble: Trouble, headline: Text, detail: Text }
 
-// Furniture that can't be used at all is left out, since the list of furniture reports that.
 pub fn entries(day: Day, score: Score) -> List<Entry> {
   all = score.waits.map(wait => of_wait(day, wait))
     + day.detours.map(detour => of_detour(day, detour))
-    + score.misses.filter_map(miss => of_miss(miss))
+    + score.misses.map(miss => of_miss(miss))
 
   all.sorted_by(entry => entry.minute)
 }
@@ -40,11 +39,12 @@ fn of_detour(day: Day, detour: Detour) -> Entry {
   }
 }
 
-fn of_miss(miss: Miss) -> Entry? {
+fn of_miss(miss: Miss) -> Entry {
+  kind = miss.errand.furniture else panic("going out is never missed")
   detail: Text = match miss.outcome {
     :crowded_out(holdup) => "{name_of(holdup.other)} was in the way, and now it's too late."
-    :out_of_time => "Other things ran on too long."
-    else => return none
+    :impossible(fault) => words.fault_sentence(kind, fault)
+    else => "Other things ran on too long."
   }
 
   Entry {

@@ -27,9 +27,9 @@ pub fn fault_label(fault: Fault) -> Text {
   }
 }
 
-pub fn fault_advice(kind: Kind, fault: Fault) -> Text {
+pub fn fault_sentence(kind: Kind, fault: Fault) -> Text {
   match fault {
-    :not_placed => "Choose a square for the {kind.noun}."
+    :not_placed => "The {kind.noun} is still in the hall."
     :hits(other) => "The {kind.noun} can't open, because the {other.noun} is stored in its way."
     :no_way_in => "Once the {kind.noun} is open, there's no path from the door to its footprints."
   }

@@ -17,7 +17,7 @@ pub view Brief() {
     </header>
     <p class="intro">{game.chapter.intro()}</p>
     <Goals/>
-    <h3>"Who waits for whom"</h3>
+    <h3>"Who waits, and who misses out"</h3>
     <Diary/>
   </section>
 }
@@ -55,13 +55,7 @@ view Diary() {
   live entries = diary.entries(game.day, game.score)
 
   if @entries.is_empty() {
-    <p class="quiet">
-      if game.score.stars() == 0 {
-        "Nobody yet, but not all of the furniture is in use."
-      } else {
-        "Nobody. The whole day runs like clockwork."
-      }
-    </p>
+    <p class="quiet">"Nobody. The whole day runs like clockwork."</p>
   } else {
     <ol class="diary">
       for i, entry in @entries key i { <li><Line entry={entry}/></li> }

@@ -9,7 +9,13 @@ test "with furniture still in the hall, no star is earned" {
   tab = open_tab("/")
   expect tab.texts(css(".goals b")) == ["3 of 5", "7 of 11", "0 min"]
   expect tab.count(css(".goals .met")) == 0
-  expect tab.is_visible("Nobody yet, but not all of the furniture is in use.")
+  expect tab.texts(css(".entry b")) == [
+    "Ada doesn't get to eat",
+    "Bo doesn't get to eat",
+    "Bo doesn't get to sleep",
+    "Ada doesn't get to draw",
+  ]
+  expect tab.texts(css(".entry small"))[2] == "The mattress is still in the hall."
 }
 
 test "a good layout earns every star" {

@@ -6,14 +6,13 @@ import ./controls
 import ../rules/floor { Square }
 import ../rules/furniture { Kind }
 import ../dragging
-import ../day/plans
 import ../game
 import ../hand
 import ../scene/camera
 import ../scene/daylight
 import ../scene/room { Room }
 import ../scene/tableau
-import ../story/words
+import ./guidance
 import ./marks
 
 pub view Stage() {
@@ -74,50 +73,16 @@ pub view Stage() {
     </svg>
     if playback.minute is some(minute) {
       <controls.Clock minute={minute}/>
-      <Commentary minute={minute}/>
+      <guidance.Commentary minute={minute}/>
       <div class="tools handling">
         <button on.click={playback.put_away()}><Icon name={icons.move}/>"Rearrange"</button>
       </div>
     } else {
-      <Guidance/>
+      <guidance.Advice/>
       <Tools/>
     }
     <controls.Controls/>
   </section>
-}
-
-// Says who is waiting just now, and why.
-view Commentary(minute: Int) {
-  live waits = game.score.waits.filter(wait => wait.from <= minute < wait.to)
-
-  <div class="guidance" hidden={@waits.is_empty()}>
-    for wait in @waits key wait.who { <p>{words.wait_in_progress(game.day, wait)}</p> }
-  </div>
-}
-
-view Guidance() {
-  <p class="guidance" class.complaint={hand.complaint is not none} role="status">
-    {hand.complaint else advice()}
-  </p>
-}
-
-// The next thing to see to, starting with the piece that's selected.
-fn advice() -> Text {
-  if hand.selected is some(kind) {
-    if plans.fault_of(game.layout, kind) is some(fault) { return words.fault_advice(kind, fault) }
-    return "The {kind.noun} has room to open. Turn it, move it, or pick another piece."
-  }
-
-  for kind in game.chapter.furniture() {
-    fault = plans.fault_of(game.layout, kind) else continue
-    if fault == :not_placed {
-      return "The {kind.noun} is still in the hall. Drag it in, or pick it and then a square."
-    }
-
-    return words.fault_advice(kind, fault)
-  }
-
-  "Everything has room to open. Run the day to see who gets in whose way."
 }
 
 view Tools() {

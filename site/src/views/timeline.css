@@ -25,7 +25,8 @@ text { font-size: 11px; text-anchor: middle }
 .waiting { stroke: var(--trouble); stroke-width: 1.2 }
 .block rect { fill: hsl(var(--hue) 55% 76%) }
 .block text { fill: hsl(var(--hue) 50% 18%) }
-.miss, .arrow, .playhead { overflow: visible }
+.emblem { color: hsl(var(--hue) 50% 22%); font-size: 12px }
+.miss, .arrow, .playhead, .emblem { overflow: visible }
 .miss circle { fill: var(--trouble); stroke: var(--sheet) }
 .miss path { stroke: white; stroke-width: 1.8; stroke-linecap: round }
 .detour { fill: var(--sheet); stroke: #a86a00; stroke-width: 2 }

@@ -1,4 +1,5 @@
 // The whole day at a glance: a lane for each resident, with arrows to whoever they waited for.
+import icons { Icon }
 import ../day/day { Span }
 import ../day/errands { day_length }
 import ../day/tenancy
@@ -173,9 +174,23 @@ view Block(from: Int, to: Int, kind: Kind, label: Str) {
     style.--hue={kind.hue}
   >
     <rect width="100%" height="20" rx="4"/>
-    // A narrow block is known by its color alone.
-    if to - from >= 9 * label.size + 8 { <text x="50%" y="14">{label}</text> }
+    // A short stretch only has room for an icon, and the very shortest only for its color.
+    if to - from >= 9 * label.size + 8 {
+      <text x="50%" y="14">{label}</text>
+    } else if to - from >= 20 {
+      <svg class="emblem" x="50%"><g transform="translate(-6 4)"><Emblem kind={kind}/></g></svg>
+    }
   </svg>
+}
+
+view Emblem(kind: Kind) {
+  match kind {
+    :kitchen => <Icon name={icons.cooking_pot}/>
+    :tub => <Icon name={icons.bath}/>
+    :table => <Icon name={icons.utensils}/>
+    :piano => <Icon name={icons.music}/>
+    :futon | :mattress | :wall_bed => <Icon name={icons.bed}/>
+  }
 }
 
 view SquareLane(square: Square, top: Int) {
