@@ -10,7 +10,7 @@ import ./views/chapter_tabs { ChapterTabs }
 import ./views/dialogs
 import ./views/stage { Stage }
 import ./views/timeline { Timeline }
-import ./views/tray { Tray }
+import ./views/tray { PieceInTheAir, Tray }
 
 view Page() {
   var shows_help = false
@@ -45,6 +45,7 @@ view Page() {
     } else if playback.has_verdict {
       <dialogs.Verdict/>
     }
+    <PieceInTheAir/>
     <tooltips.Tooltips/>
   </main>
 }

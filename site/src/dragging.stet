@@ -24,11 +24,19 @@ data Drag {
   spot: Spot = :unmoved,
   // The last square that the piece was held over, whether or not it fitted.
   square: Square? = none,
+  // Where the pointer is in the window, once it has moved.
+  position: (F64, F64)? = none,
 }
 
 var drag: Drag? = none
 
-pub live is_dragging = @drag is some(held) and held.spot != :unmoved
+pub live is_dragging = @drag is some(held) and held.position is not none
+
+// The piece and the pointer's position, while the piece has nowhere to land.
+pub live in_the_air: (Kind, (F64, F64))? = match @drag {
+  some(Drag { kind, position: some(position), spot: :unmoved | :outside, .. }) => (kind, position)
+  else => none
+}
 
 // The layout as it would be if the piece were dropped now.
 pub live layout = match @drag {
@@ -45,9 +53,10 @@ pub fn begin(kind: Kind, event: PointerEvent, is_from_room: Bool = false) {
 pub fn follow(event: PointerEvent) {
   var held = @drag else return
   distance = (event.client_x - held.start.0).abs() + (event.client_y - held.start.1).abs()
-  if event.id != held.pointer or (held.spot == :unmoved and distance < slack) { return }
+  if event.id != held.pointer or (held.position is none and distance < slack) { return }
 
   hand.select(held.kind)
+  held.position = (event.client_x, event.client_y)
   if square_near(anchor_at(held, event) else return) is some(square) {
     held.square = square
     if arranging.put_down(game.layout, held.kind, square) is some(piece) { held.spot = :at(piece) }

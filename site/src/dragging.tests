@@ -52,7 +52,9 @@ test "a piece that's dropped where it doesn't fit says so" {
   tab = open_tab("/")
   lift(tab, ".piece[data-kind=mattress]")
   hover_square(tab, "C3")
+  expect tab.count(css(".in-the-air")) == 1
   tab.pointer_up()
+  expect tab.count(css(".in-the-air")) == 0
   expect guidance(tab) == "The mattress doesn't fit on C3, whichever way it faces."
 }
 

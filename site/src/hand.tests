@@ -15,7 +15,7 @@ test "a piece is picked, put down, turned and taken out" {
   expect footprint_of(tab, "mattress") == ["A1", "A2", "A3", "A4"]
   expect status_of(tab, "mattress") == "Opens into the futon"
   expect guidance(tab) == "The mattress can't open, because the futon is stored in its way."
-  expect tab.count(css(".footprint [data-square=A1] .blocked")) == 1
+  expect tab.attribute(css(".disputed"), "data-square") == "A1"
 
   tab.click("Take out")
   expect status_of(tab, "mattress") == "Still in the hall" and footprint_of(tab, "mattress") == []

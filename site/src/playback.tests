@@ -29,7 +29,7 @@ test "reaching for the furniture puts the day away, and it then starts over" {
   wait(3s)
   put(tab, "Spring mattress", "A4")
   wait(1s)
-  expect clock(tab) == "" and tab.count(css(".doll")) == 0
+  expect clock(tab) == "" and tab.count(css(".doll[data-person=ada]")) == 0
   tab.click("Run the day")
   expect clock(tab) == "18:00"
 }

@@ -42,7 +42,7 @@ pub view Thumbnail(kind: Kind) {
 
   <svg
     class="thumbnail"
-    viewBox="{(left + right) / 2.0 - 130.0} {(top + bottom) / 2.0 - 100.0} 260 200"
+    viewBox="{left - 12.0} {top - 12.0} {right - left + 24.0} {bottom - top + 24.0}"
     aria-hidden="true"
   >
     <Solids solids={parts}/>

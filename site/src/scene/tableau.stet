@@ -32,7 +32,8 @@ pub data Tableau {
 // One piece shows how it opens, while the rest are stowed.
 pub data Demonstration { kind: Kind, motion: Motion }
 
-pub fn of_layout(layout: Layout, shown: Demonstration?) -> Tableau {
+// The newcomer waits on the doormat, which is the one square that furniture never takes.
+pub fn of_layout(layout: Layout, newcomer: Person, shown: Demonstration?) -> Tableau {
   props = layout.pieces.map(piece => {
     has_room = layout.in_the_way(piece.kind(), piece.sweep) is none
     if shown is some(demonstration) and demonstration.kind == piece.kind() and has_room {
@@ -42,5 +43,7 @@ pub fn of_layout(layout: Layout, shown: Demonstration?) -> Tableau {
     Prop { placement: piece.placement, squares: piece.stored, motion: Motion { openness: 0.0 } }
   })
 
-  Tableau { props }
+  spot = camera.center_of(floor.door)
+  figure = Figure { person: newcomer, spot, nearness: spot.nearness(), posture: :standing }
+  Tableau { props, figures: [figure], door_swing: 1.0 }
 }

@@ -33,22 +33,29 @@ view Footprint(layout: Layout, piece: Piece, is_selected: Bool, is_dimmed: Bool)
         other => Int(other.kind()) < Int(piece.kind()) and other.sweep.has(square)
       )
       inset = 4 + 8 * min(earlier, 4)
-      is_blocked = layout.in_the_way(piece.kind(), [square]) is not none
       <g transform={corner_of(square)} data-square={floor.name_of(square)}>
-        <rect
-          class="chalk"
-          class.spring={not piece.working.has(square)}
-          class.blocked={is_blocked}
-          x={if is_blocked { 2 } else { inset }}
-          y={if is_blocked { 2 } else { inset }}
-          width={if is_blocked { 96 } else { 100 - 2 * inset }}
-          height={if is_blocked { 96 } else { 100 - 2 * inset }}
-          rx="9"
-        />
-        if piece.seats.has(square) and not is_blocked { <Feet is_cut_off={@has_no_way_in}/> }
+        <rect class="chalk" class.spring={not piece.working.has(square)} x={inset} y={inset} width={100 - 2 * inset} height={100 - 2 * inset} rx="9"/>
+        if piece.seats.has(square) { <Feet is_cut_off={@has_no_way_in}/> }
       </g>
     }
   </g>
+}
+
+// The selected piece's squares, and any on which one piece would open into another.
+pub view Outlines(layout: Layout, selected: furniture.Kind?) {
+  for piece in layout.pieces key piece.kind() {
+    for square in piece.sweep {
+      if layout.in_the_way(piece.kind(), [square]) is not none {
+        <Dispute square={square}/>
+      } else if piece.kind() == selected and not piece.stored.has(square) {
+        <rect class="outline" class.spring={not piece.working.has(square)} style.--hue={piece.kind().hue} transform={corner_of(square)} x="3" y="3" width="94" height="94" rx="10"/>
+      }
+    }
+  }
+}
+
+view Dispute(square: floor.Square) {
+  <rect class="disputed" data-square={floor.name_of(square)} transform={corner_of(square)} x="2" y="2" width="96" height="96" rx="9"/>
 }
 
 view Feet(is_cut_off: Bool) {
@@ -83,19 +90,7 @@ pub view Wanted(day: Day, minute: Int) {
 pub view Disputes(day: Day, minute: Int) {
   for who in 0..day.spans.size {
     :waiting(holdup) = day.stage_at(who, minute) else continue
-    for square in holdup.squares {
-      <g transform={corner_of(square)}>
-        <rect
-          class="disputed"
-          data-square={floor.name_of(square)}
-          x="2"
-          y="2"
-          width="96"
-          height="96"
-          rx="9"
-        />
-      </g>
-    }
+    for square in holdup.squares { <Dispute square={square}/> }
   }
 }
 

@@ -18,7 +18,7 @@ import ./marks
 pub view Stage() {
   live scene = match playback.time {
     some(time) => replay.tableau_at(game.day, game.residents, time)
-    none => tableau.of_layout(dragging.layout, hand.demonstration)
+    none => tableau.of_layout(dragging.layout, game.chapter.newcomer, hand.demonstration)
   }
 
   live sky = daylight.sky(@scene.minute)
@@ -67,7 +67,11 @@ pub view Stage() {
           <marks.Footprints layout={dragging.layout} selected={hand.selected}/>
         }
         view overlay() {
-          if playback.minute is some(minute) { <marks.Disputes day={game.day} minute={minute}/> }
+          if playback.minute is some(minute) {
+            <marks.Disputes day={game.day} minute={minute}/>
+          } else {
+            <marks.Outlines layout={dragging.layout} selected={hand.selected}/>
+          }
         }
       </Room>
     </svg>

@@ -37,3 +37,6 @@ ul { list-style: none; margin: 0; padding: 0; display: grid; gap: 4px }
 .legend li { display: flex; align-items: center; gap: 3px }
 .legend svg { width: 11px; height: 11px }
 .hours-sample { width: 30px; height: 5px; border-radius: 3px; background: linear-gradient(90deg, #ece3d2 25%, #4a9aa3 0 65%, #ece3d2 0) }
+
+.in-the-air { position: fixed; z-index: 5; translate: -50% -50%; opacity: 0.85; pointer-events: none }
+.in-the-air :global(.thumbnail) { width: 110px; height: 90px }

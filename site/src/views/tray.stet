@@ -101,3 +101,9 @@ table meaning(role: furniture.Role) -> Str {
   :seat   => "way in"
   :spring => "springs over"
 }
+
+pub view PieceInTheAir() {
+  if dragging.in_the_air is some((kind, (x, y))) {
+    <div class="in-the-air" style.left="{x}px" style.top="{y}px"><props.Thumbnail kind={kind}/></div>
+  }
+}
