@@ -24,7 +24,7 @@ html:root, body, main.page { background: var(--paper); color: var(--ink); color-
   gap: 8px;
   max-width: 1680px;
   height: 100dvh;
-  min-height: 760px;
+  min-height: 700px;
   max-height: 1100px;
   margin: 0 auto;
   padding: 8px 16px 12px;
@@ -50,7 +50,9 @@ html:root, body, main.page { background: var(--paper); color: var(--ink); color-
 /* The masthead and its chapters */
 
 .masthead { display: flex; flex-wrap: wrap; align-items: center; gap: 6px 10px }
-.masthead h1 { margin: 0 auto 0 0; font-size: 27px; letter-spacing: -0.01em }
+.masthead hgroup { display: flex; flex: 1; align-items: baseline; gap: 14px; white-space: nowrap }
+.masthead h1 { margin: 0; font-size: 27px; letter-spacing: -0.01em }
+.masthead hgroup p { margin: 0; color: var(--faint-ink); font: italic 15px var(--font-heading) }
 .chapters { display: flex; gap: 4px; margin: 0; border: 0; box-shadow: none; overflow: visible }
 
 .chapters [role="tab"] {
@@ -96,4 +98,32 @@ dialog footer { display: flex; flex-wrap: wrap; justify-content: end; gap: 8px }
 
 @keyframes unfold {
   from { scale: 0; rotate: -90deg }
+}
+
+/* Smaller screens, where the page scrolls */
+
+@media (width < 1240px) {
+  .masthead hgroup p { display: none }
+}
+
+@media (width < 1100px) {
+  .page { height: auto; max-height: none }
+
+  .board {
+    grid-template:
+      "tray stage" minmax(520px, auto)
+      "timeline timeline" auto
+      "brief brief" auto
+      / 260px minmax(0, 1fr);
+  }
+}
+
+@media (width < 760px) {
+  .page { padding: 8px }
+  .board { grid-template: "stage" "tray" "timeline" "brief" / minmax(0, 1fr); gap: 8px }
+  .masthead h1 { font-size: 23px }
+  .chapters { order: 1; width: 100%; justify-content: space-between; gap: 0 }
+  .chapters [role="tab"] { gap: 4px; padding: 0 7px 0 4px }
+  .chapters .newcomer { position: absolute; clip-path: inset(50%) }
+  .help dl { grid-template-columns: 1fr }
 }

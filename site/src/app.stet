@@ -23,7 +23,10 @@ view Page() {
     on.pointercancel={dragging.cancel()}
   >
     <header class="masthead">
-      <h1>"The Fold Away Apartment"</h1>
+      <hgroup>
+        <h1>"The Fold Away Apartment"</h1>
+        <p>"Twenty squares, and another roommate on the way."</p>
+      </hgroup>
       <ChapterTabs/>
       <button
         class="icon ghost"

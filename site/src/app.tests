@@ -102,3 +102,15 @@ test "no run of clicks and keys breaks the page" {
   tab.set_frame_rate(4)
   tab.run_random_steps(80)
 }
+
+test "the fullest chapter fits a phone, and is played by tapping" {
+  tab = test_tabs.open_blank_tab()
+  tab.add_touch_screen()
+  tab.resize(360, 740)
+  tab.visit("/")
+  open_chapter(tab, 4)
+  tab.tap("Folding piano")
+  tab.tap(css(".tile[data-square=B3]"))
+  expect status_of(tab, "piano") == "Stored on B3"
+  expect not tab.overflows_horizontally(css("html"))
+}

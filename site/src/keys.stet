@@ -8,7 +8,7 @@ import ./rules/furniture { Facing }
 
 pub type Shortcut = slide(Facing) | turn | take_out | let_go | undo | redo | run_or_pause
 
-pub const for_the_piece: List<Command<Shortcut>> = [
+const for_the_piece: List<Command<Shortcut>> = [
   Command { id: :slide(:left), label: "Move the piece left", keys: "left" },
   Command { id: :slide(:right), label: "Move it right", keys: "right" },
   Command { id: :slide(:back), label: "Move it back", keys: "up" },
@@ -18,16 +18,25 @@ pub const for_the_piece: List<Command<Shortcut>> = [
   Command { id: :let_go, label: "Let go of it", keys: "escape" },
 ]
 
-pub const for_any_time: List<Command<Shortcut>> = [
+const for_any_time: List<Command<Shortcut>> = [
   Command { id: :run_or_pause, label: "Run or pause the day", keys: "p" },
   Command { id: :undo, label: "Undo", keys: "mod+z" },
   Command { id: :redo, label: "Redo", keys: "mod+shift+z" },
 ]
 
+pub const all: List<Command<Shortcut>> = for_the_piece + for_any_time
+
 var listener = shortcuts.Listener()
 
 pub fn press(event: KeyEvent) {
-  commands = if hand.selected is none { for_any_time } else { for_the_piece + for_any_time }
+  var commands = copy for_any_time
+  if hand.selected is not none {
+    commands.extend(for_the_piece)
+
+    // This is the key that a Mac calls Delete.
+    commands.push(Command { id: :take_out, label: "Take it out", keys: "backspace" })
+  }
+
   shortcut = @listener.press(event, commands) else return
 
   // A key ends a drag, since the drop would otherwise overrule it.

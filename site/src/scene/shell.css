@@ -9,7 +9,7 @@
 .wainscot { fill: #b9d3c6 }
 .wainscot.shaded { fill: #a0bfb1 }
 .door-frame { fill: #fffaf0 }
-.hallway { fill: #4a3a3c }
+.hallway { fill: #7d6258 }
 .door { fill: #d4604c }
 .door-panel { fill: none; stroke: #b54b3a; stroke-width: 3 }
 .brass, .plaque { fill: #e7bd5c }

@@ -15,7 +15,7 @@ pub table Chapter | newcomer: Person | par: Int {
 
 pub fn Chapter.intro(self) -> Str {
   match self {
-    :bo => "Ada had the place to herself. Now Bo is on the stairs with a table, and a mattress that springs out of its box."
+    :bo => "Ada had the place to herself. Now Bo is at the door with a table, and a mattress that springs out of its box."
     :cleo => "Cleo works nights and sleeps all day. Her wall bed can share its floor with the beds that are only out at night."
     :dev => "Dev has a piano and no bed, so he takes Ada's futon once she's up. It now has to lie open in daylight too."
     :elif => "Elif brings only a suitcase, and borrows the wall bed while Cleo is at work. That makes three beds out at midnight."

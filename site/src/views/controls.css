@@ -13,3 +13,7 @@
   font: 700 26px/1.4 var(--font-heading);
   font-variant-numeric: tabular-nums lining-nums;
 }
+
+@media (width < 760px) {
+  .controls { right: 8px; bottom: 8px }
+}

@@ -50,7 +50,7 @@ pub view Help(on.close) {
       <li>"Nothing is folded away while someone is using it."</li>
     </ul>
     <h3>"Keys"</h3>
-    <shortcuts.Sheet commands={keys.for_the_piece + keys.for_any_time}/>
+    <shortcuts.Sheet commands={keys.all}/>
     <footer><button class="primary" on.click={on.close()}>"Got it"</button></footer>
   </dialog.Dialog>
 }

@@ -16,3 +16,7 @@
 
 .guidance p { margin: 0 }
 .guidance p + p { margin-top: 6px }
+
+@media (width < 760px) {
+  .guidance { top: 8px; right: 8px; max-width: calc(100% - 186px); padding: 5px 8px; font-size: 12px }
+}

@@ -14,7 +14,9 @@ pub view Commentary(minute: Int) {
 }
 
 pub view Advice() {
-  <p class="guidance" class.complaint={hand.complaint is not none} role="status">{hand.complaint else next_step()}</p>
+  <p class="guidance" class.complaint={hand.complaint is not none} role="status">
+    {hand.complaint else next_step()}
+  </p>
 }
 
 // The next thing to see to, starting with the piece that's selected.
@@ -30,6 +32,9 @@ fn next_step() -> Text {
     return words.fault_sentence(kind, fault) + how
   }
 
-  if game.score.stars() == 3 { return "That's all three stars. Run the day and watch it work." }
+  if game.score.stars() == 3 {
+    return "That's all three stars. Run the day and watch it work."
+  }
+
   "Everything has room to open. Run the day to see who gets in whose way."
 }

@@ -34,7 +34,15 @@ view Footprint(layout: Layout, piece: Piece, is_selected: Bool, is_dimmed: Bool)
       )
       inset = 4 + 8 * min(earlier, 4)
       <g transform={corner_of(square)} data-square={floor.name_of(square)}>
-        <rect class="chalk" class.spring={not piece.working.has(square)} x={inset} y={inset} width={100 - 2 * inset} height={100 - 2 * inset} rx="9"/>
+        <rect
+          class="chalk"
+          class.spring={not piece.working.has(square)}
+          x={inset}
+          y={inset}
+          width={100 - 2 * inset}
+          height={100 - 2 * inset}
+          rx="9"
+        />
         if piece.seats.has(square) { <Feet is_cut_off={@has_no_way_in}/> }
       </g>
     }
@@ -48,14 +56,33 @@ pub view Outlines(layout: Layout, selected: furniture.Kind?) {
       if layout.in_the_way(piece.kind(), [square]) is not none {
         <Dispute square={square}/>
       } else if piece.kind() == selected and not piece.stored.has(square) {
-        <rect class="outline" class.spring={not piece.working.has(square)} style.--hue={piece.kind().hue} transform={corner_of(square)} x="3" y="3" width="94" height="94" rx="10"/>
+        <rect
+          class="outline"
+          class.spring={not piece.working.has(square)}
+          style.--hue={piece.kind().hue}
+          transform={corner_of(square)}
+          x="3"
+          y="3"
+          width="94"
+          height="94"
+          rx="10"
+        />
       }
     }
   }
 }
 
 view Dispute(square: floor.Square) {
-  <rect class="disputed" data-square={floor.name_of(square)} transform={corner_of(square)} x="2" y="2" width="96" height="96" rx="9"/>
+  <rect
+    class="disputed"
+    data-square={floor.name_of(square)}
+    transform={corner_of(square)}
+    x="2"
+    y="2"
+    width="96"
+    height="96"
+    rx="9"
+  />
 }
 
 view Feet(is_cut_off: Bool) {

@@ -6,3 +6,12 @@
 .history { top: 12px; left: 12px }
 .handling { bottom: 12px; left: 12px }
 #room.dragging { cursor: grabbing }
+
+@media (width < 760px) {
+  .stage { padding: 62px 0 50px }
+  #room { position: static; display: block; height: auto; max-height: 70dvh }
+  .tools { gap: 4px }
+  .history { top: 8px; left: 8px }
+  .handling { bottom: 8px; left: 8px }
+  .tools button:not(.icon) { padding-inline: 9px }
+}

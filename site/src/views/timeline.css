@@ -25,7 +25,7 @@ text { font-size: 11px; text-anchor: middle }
 .waiting { stroke: var(--trouble); stroke-width: 1.2 }
 .block rect { fill: hsl(var(--hue) 55% 76%) }
 .block text { fill: hsl(var(--hue) 50% 18%) }
-.emblem { color: hsl(var(--hue) 50% 22%); font-size: 12px }
+.emblem { color: hsl(var(--hue) 50% 22%) }
 .miss, .arrow, .playhead, .emblem { overflow: visible }
 .miss circle { fill: var(--trouble); stroke: var(--sheet) }
 .miss path { stroke: white; stroke-width: 1.8; stroke-linecap: round }
@@ -41,3 +41,16 @@ text { font-size: 11px; text-anchor: middle }
 .busy { width: 16px; height: 7px; background: #a69a88 }
 .ring { width: 10px; height: 10px; border: 2px solid #a86a00; border-radius: 50% }
 .cross { width: 12px; border-radius: 50%; background: var(--trouble); color: white; line-height: 12px; text-align: center }
+
+@media (width < 1100px) {
+  .timeline { grid-template-columns: 200px minmax(0, 1fr) }
+  .emblem, .away, .key .tip { display: none }
+  .block text { font-size: 9px }
+}
+
+@media (width < 760px) {
+  .timeline { grid-template-columns: 60px minmax(0, 1fr); gap: 4px; padding-inline: 8px }
+  .names li { gap: 3px; font-size: 12px }
+  .names small, .minor, .block text { display: none }
+  .key { grid-column: 1 / -1 }
+}

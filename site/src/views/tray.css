@@ -1,4 +1,5 @@
-.tray { display: flex; flex-direction: column }
+.tray { display: flex; flex-direction: column; min-height: 0 }
+.pieces { overflow-y: auto; scrollbar-width: thin }
 ul { list-style: none; margin: 0; padding: 0; display: grid; gap: 4px }
 
 .piece {
@@ -12,6 +13,7 @@ ul { list-style: none; margin: 0; padding: 0; display: grid; gap: 4px }
   border-radius: 10px;
   text-align: start;
   cursor: grab;
+  touch-action: pan-y;
   user-select: none;
 }
 
@@ -40,3 +42,10 @@ ul { list-style: none; margin: 0; padding: 0; display: grid; gap: 4px }
 
 .in-the-air { position: fixed; z-index: 5; translate: -50% -50%; opacity: 0.85; pointer-events: none }
 .in-the-air :global(.thumbnail) { width: 110px; height: 90px }
+
+/* On a phone the pieces are a row under the room, so that both are in reach at once. */
+@media (width < 760px) {
+  .tray h2 { display: none }
+  .pieces { grid-auto-flow: column; grid-auto-columns: 230px; overflow-x: auto }
+  .piece { touch-action: pan-x }
+}

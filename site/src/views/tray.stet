@@ -11,7 +11,7 @@ import ../story/words
 pub view Tray() {
   <section class="panel tray" aria-label="Furniture">
     <h2>"Furniture"</h2>
-    <ul>
+    <ul class="pieces">
       for kind in game.chapter.furniture().reversed() { <li><Card kind={kind}/></li> }
     </ul>
     <Legend/>
@@ -104,6 +104,8 @@ table meaning(role: furniture.Role) -> Str {
 
 pub view PieceInTheAir() {
   if dragging.in_the_air is some((kind, (x, y))) {
-    <div class="in-the-air" style.left="{x}px" style.top="{y}px"><props.Thumbnail kind={kind}/></div>
+    <div class="in-the-air" style.left="{x}px" style.top="{y}px">
+      <props.Thumbnail kind={kind}/>
+    </div>
   }
 }
