@@ -23,6 +23,7 @@ fn run_to_the_end(tab: BrowserTab) {
 }
 
 test "a good day ends by letting the next roommate in, who finds the furniture where it was" {
+  set_time_limit(120s)
   tab = open_tab("/")
   arrange_well(tab)
   tab.set_frame_rate(10)

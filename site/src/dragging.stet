@@ -73,12 +73,23 @@ pub fn drop(event: PointerEvent) {
   held = replace(edit @drag, none) else return
   match held.spot {
     :at(piece) => hand.settle(piece)
-    :outside => hand.take_out()
+    :outside => {
+      hand.select(held.kind)
+      hand.take_out()
+    }
     :unmoved => if held.square is some(square) { hand.refuse(held.kind, square) }
   }
 }
 
 pub fn cancel() { @drag = none }
+
+// A button that's let go in another window is never reported.
+task cancel_on_leaving {
+  loop {
+    await Window.wait_for(["blur"])
+    cancel()
+  }
+}
 
 // A piece in the room keeps its place under the pointer, though it may have been grabbed by its
 // top.

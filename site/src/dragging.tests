@@ -64,3 +64,13 @@ test "a click on a placed piece's card leaves it where it is" {
   tab.click("Spring mattress")
   expect status_of(tab, "mattress") == "Stored on A4"
 }
+
+test "a piece can be moved onto floor that it's only showing itself off on" {
+  tab = open_tab("/")
+  put(tab, "Spring mattress", "A4")
+  test_tabs.wait(1s)
+  hover_square(tab, "B4")
+  tab.pointer_down()
+  tab.pointer_up()
+  expect helpers.footprint_of(tab, "mattress") == ["B4", "C4", "D4", "E4"]
+}

@@ -9,11 +9,18 @@ import ./scene/tableau { Demonstration }
 import ./story/arranging
 import ./story/words
 
-pub var selected: Kind? = none
+var picked: Kind? = none
 pub var demonstration: Demonstration? = none
 
 // Why the last thing that the player tried didn't work.
 pub var complaint: Text? = none
+
+// Another tab may have gone back to a chapter that doesn't have the piece.
+pub live selected = if @picked is some(kind) and game.chapter.furniture().has(kind) {
+  @picked
+} else {
+  none
+}
 
 pub live selected_piece: Piece? = if @selected is some(kind) {
   game.layout.find(kind)
@@ -23,7 +30,7 @@ pub live selected_piece: Piece? = if @selected is some(kind) {
 
 pub fn let_go() {
   @complaint = none
-  @selected = none
+  @picked = none
   @demonstration = none
   demonstrate.stop()
 }
@@ -32,7 +39,7 @@ pub fn let_go() {
 pub fn select(kind: Kind?) {
   playback.put_away()
   let_go()
-  @selected = kind
+  @picked = kind
 }
 
 // Picks a piece, which shows how it opens.

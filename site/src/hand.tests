@@ -72,3 +72,13 @@ test "a second tab's changes show, and can't be undone by the first" {
   put(second, "Drop-leaf table", "C3")
   expect status_of(first, "table") == "Stored on C3" and first.is_disabled("Undo")
 }
+
+test "a piece that another tab's chapter doesn't have is let go" {
+  first = open_tab("/")
+  first.click(css("[role=tab]:nth-child(3)"))
+  first.click("Folding piano")
+  second = open_tab("/")
+  second.click(css("[role=tab]:nth-child(1)"))
+  helpers.press_square(first, "B3")
+  expect guidance(first) == "Pick a piece first, and then a square for it."
+}

@@ -8,12 +8,12 @@ import ./solids { Solid }
 import ./tableau { Prop }
 
 fn solids_of(prop: Prop) -> List<Solid> {
-  var parts = models.build(prop.placement.kind, prop.motion)
-  if prop.quilt is some(color) and models.berth(prop.placement.kind, color) is some(berth) {
+  var parts = models.build(prop.piece.kind(), prop.motion)
+  if prop.quilt is some(color) and models.berth(prop.piece.kind(), color) is some(berth) {
     parts.extend(berth.quilt)
   }
 
-  parts.map(part => part.changed(corner => models.in_room(prop.placement, corner)))
+  parts.map(part => part.changed(corner => models.in_room(prop.piece.placement, corner)))
 }
 
 fn square_under(prop: Prop, solid: Solid) -> Square? {

@@ -55,7 +55,7 @@ pub fn tableau_at(day: Day, residents: [Person], time: F64) -> Tableau {
 
 fn props_of(home: Apartment, share: F64) -> List<Prop> {
   home.items.map(item => Prop {
-    placement: item.piece.placement,
+    piece: item.piece,
     squares: item.held().list(),
     motion: motion_of(item.pose, share),
   })

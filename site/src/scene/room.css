@@ -7,3 +7,6 @@
 .marks { pointer-events: none }
 .night { fill: #949dd8; mix-blend-mode: multiply; pointer-events: none; transition: fill 500ms }
 .night.lit { fill: #f7dfc0 }
+
+/* A piece is picked up by its body, and the floor under the rest of it can still be pressed. */
+.unfolded { pointer-events: none }

@@ -15,7 +15,7 @@ fn sprites_of(scene: Tableau) -> List<Sprite> {
   var sprites = List<Sprite>()
   for prop in scene.props {
     for square in prop.squares {
-      id = "{prop.placement.kind.name} {square}"
+      id = "{prop.piece.kind().name} {square}"
       sprites.push(Sprite {
         id,
         nearness: center_of(square).nearness(),
@@ -56,9 +56,10 @@ pub view Room(
     match sprite.subject {
       :part(prop, square) => <g
         class="part"
-        data-kind={prop.placement.kind.name}
+        class.unfolded={not prop.piece.stored.has(square)}
+        data-kind={prop.piece.kind().name}
         data-square={floor.name_of(square)}
-        on.pointerdown={if event.button == 0 { on.press_piece(prop.placement.kind) }}
+        on.pointerdown={if event.button == 0 { on.press_piece(prop.piece.kind()) }}
       >
         <props.Part prop={prop} square={square}/>
       </g>

@@ -2,13 +2,13 @@
 import ../story/people { Person }
 import ./camera { Point }
 import ../rules/floor { Square }
-import ../rules/furniture { Kind, Placement }
+import ../rules/furniture { Kind, Piece }
 import ../rules/layout { Layout }
 import ./models { Motion }
 import ./solids { Paint }
 
 // A piece as it looks now. It has a quilt while someone is asleep in it.
-pub data Prop { placement: Placement, squares: List<Square>, motion: Motion, quilt: Paint? = none }
+pub data Prop { piece: Piece, squares: List<Square>, motion: Motion, quilt: Paint? = none }
 
 pub type Posture = standing | cooking | sitting | playing | bathing | sleeping
 
@@ -37,10 +37,10 @@ pub fn of_layout(layout: Layout, newcomer: Person, shown: Demonstration?) -> Tab
   props = layout.pieces.map(piece => {
     has_room = layout.in_the_way(piece.kind(), piece.sweep) is none
     if shown is some(demonstration) and demonstration.kind == piece.kind() and has_room {
-      return Prop { placement: piece.placement, squares: piece.sweep, motion: demonstration.motion }
+      return Prop { piece, squares: piece.sweep, motion: demonstration.motion }
     }
 
-    Prop { placement: piece.placement, squares: piece.stored, motion: Motion { openness: 0.0 } }
+    Prop { piece, squares: piece.stored, motion: Motion { openness: 0.0 } }
   })
 
   spot = camera.center_of(floor.door)

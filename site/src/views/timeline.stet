@@ -178,7 +178,9 @@ view Block(from: Int, to: Int, kind: Kind, label: Str) {
     if to - from >= 9 * label.size + 8 {
       <text x="50%" y="14">{label}</text>
     } else if to - from >= 20 {
-      <svg class="emblem" x="50%"><g transform="translate(-6.5 3.5) scale(0.54)"><Emblem kind={kind}/></g></svg>
+      <svg class="emblem" x="50%">
+        <g transform="translate(-6.5 3.5) scale(0.54)"><Emblem kind={kind}/></g>
+      </svg>
     }
   </svg>
 }
