@@ -33,3 +33,27 @@ test "reaching for the furniture puts the day away, and it then starts over" {
   tab.click("Run the day")
   expect clock(tab) == "18:00"
 }
+
+test "the clock on the wall agrees with the time" {
+  tab = open_tab("/")
+  tab.type("Time of day", "570")
+  expect clock(tab) == "03:30"
+  expect 105.0 <= angle_of(tab, ".hand.hour") < 106.0
+  expect 180.0 <= angle_of(tab, ".hand:not(.hour)") < 186.0
+}
+
+fn angle_of(tab: BrowserTab, hand: Str) -> F64 {
+  transform = tab.attribute(css(hand), "transform") else ""
+  degrees =
+    transform.strip_prefix("rotate(")?.strip_suffix(")")?.to_float() else panic("it isn't turned")
+  degrees - (degrees / 360.0).floor() * 360.0
+}
+
+test "people are drawn on the squares where they are" {
+  tab = open_tab("/")
+
+  // At 18:08 Ada is opening the kitchen from C2, whose center is 2.5 along and 1.5 forward.
+  tab.type("Time of day", "8")
+  expect tab.texts(css(".names small")) == ["opening the kitchen", "on his rounds"]
+  expect tab.attribute(css(".doll"), "transform") == "translate(133.0,171.5)"
+}

@@ -17,6 +17,15 @@ pub data Item { piece: Piece, pose: Pose }
 // A piece holds all that it will sweep from the moment that it starts to open, and holds its
 // working shape until it's fully closed.
 pub fn Item.held(self) -> [Square] {
+  claim every square in @piece.stored { result.has(square) }
+  claim if @pose != :stowed {
+    every square in @piece.working { result.has(square) }
+  }
+
+  claim if @pose is :opening(_) {
+    every square in @piece.sweep { result.has(square) }
+  }
+
   match @pose {
     :stowed => @piece.stored
     :opening(_) => @piece.sweep
@@ -47,6 +56,7 @@ pub type Apartment { pub readonly items: List<Item>, pub readonly people: List<P
   }
   // Everyone has a path to the door.
   claim all_can_leave(@people, covered(@items))
+  claim not covered(@items).has(door)
   // Whatever someone is using is fully open, and no move begins to fold it.
   claim every place in @people {
     if place is :seated(index, seat) {
@@ -89,6 +99,8 @@ pub fn Apartment.person_on(self, square: Square) -> Size? {
 }
 
 pub fn Apartment.is_in_use(self, index: Size) -> Bool {
+  claim result == any seat: Square { @people.has(:seated(index, seat)) }
+
   @people.any(place => place is :seated(item, _) and item == index)
 }
 
@@ -217,4 +229,18 @@ pub fn Apartment.turn_hinge(edit self, index: Size) {
   }
 
   proof routes.clearing_keeps_routes(before, covered(@items), door)
+}
+
+// The harm itself, said without `held`: nothing that's unfolding passes over a person, or over any
+// part of another piece that's out.
+pub proof fn nothing_is_struck(home: Apartment, index: Size, square: Square) {
+  require index < home.items.size and home.items[index].pose is :opening(_)
+  require home.items[index].piece.sweep.has(square)
+  claim every place in home.people { place.square() != square }
+  claim every i, other in home.items {
+    i == index
+      or not (if other.pose == :stowed { other.piece.stored } else { other.piece.working }).has(
+        square
+      )
+  }
 }

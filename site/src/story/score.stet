@@ -46,6 +46,7 @@ pub fn Score.minutes_waited(self) -> Int { @waits.sum(wait => wait.minutes()) }
 // Each star needs the ones before it, so leaving the furniture out is no way to avoid waiting.
 pub fn Score.stars(self) -> Int {
   claim (result >= 2) == @misses.is_empty()
+  claim (result == 3) == (@misses.is_empty() and @minutes_waited() <= @par)
 
   if @misses.any(miss => miss.outcome is :impossible(_)) { return 0 }
   if not @misses.is_empty() { return 1 }

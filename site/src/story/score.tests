@@ -20,3 +20,15 @@ test "furniture that's left in the hall earns no stars, though nobody waits" {
   expect score.minutes_waited() == 0 and score.stars() == 0
   expect score.misses.size == 11 and score.errand_count == 11
 }
+
+fn after_waiting(minutes: Int) -> Score {
+  holdup = Holdup { errand: 0, other: 1, cause: :taken(:tub), squares: [] }
+  Score {
+    waits: [Wait { who: 0, from: 10, to: 10 + minutes, holdup }],
+    misses: [],
+    errand_count: 1,
+    par: 15,
+  }
+}
+
+expect after_waiting(15).stars() == 3 and after_waiting(16).stars() == 2

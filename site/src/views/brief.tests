@@ -52,3 +52,18 @@ test "the diary tells who waits for whom, and each line leads to its moment" {
   expect tab.texts(css(".time")) == ["19:17"]
   expect tab.attribute(css(".disputed"), "data-square") == "D2"
 }
+
+// In the last chapter's solution, Dev's piano needs a square that Cleo is cooking on.
+test "someone who picks another task is in the diary, and marked on the timeline" {
+  tab = open_tab("/")
+  tab.click(css("[role=tab]:nth-child(4)"))
+  while not tab.is_disabled("Hint") { tab.click("Hint") }
+  expect tab.texts(css(".entry.detour b")) == ["Dev goes to make coffee instead"]
+  expect tab.texts(css(".entry.detour small"))
+    == ["Can't practice yet: Cleo needs E3 for the kitchen."]
+  expect tab.count(css(".lane .detour")) == 1
+    and tab.count(css(".lane[data-person=dev] .detour")) == 1
+
+  // Dev's lane starts 102 pixels down, and his arrows point up to Cleo's, at 74.
+  expect tab.count(css(`.arrow path[d^="M 0 106 V 91 "]`)) == 2
+}
