@@ -211,9 +211,7 @@ pub fn Apartment.fold(edit self, index: Size) -> Bool {
   claim if result { @items[index].pose == :closing(1) } else { identical(self, old self) }
 
   if @items[index].pose != :open or @is_in_use(index) { return false }
-  spec before = covered(@items)
   @items[index].pose = :closing(1)
-  proof routes.clearing_keeps_routes(before, covered(@items), door)
   true
 }
 

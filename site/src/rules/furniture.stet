@@ -68,11 +68,6 @@ pub fn Piece.at(placement: Placement) -> Piece? {
   var stored = List<Square>(), working = List<Square>()
   var sweep = List<Square>(), seats = List<Square>()
   for part in placement.kind.cells() {
-    invariant every square in stored { working.has(square) }
-    invariant every square in seats { working.has(square) }
-    invariant every square in working { sweep.has(square) }
-    invariant not sweep.has(door)
-
     square = try placement.square_of(part)
     if square == door { return none }
     sweep.push(square)

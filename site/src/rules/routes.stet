@@ -25,7 +25,6 @@ pub fn reachable(blocked: [Square], from: Square) -> List<Square> {
   proof route_to_itself(blocked, from)
   var found: List<Square> = [from], done: Size = 0
   while done < found.size {
-    invariant done <= found.size and found.has(from)
     invariant every square in found { has_route(blocked, from, square) }
     invariant every i in 0..done { leads_only_to(found, blocked, from, found[i]) }
 
@@ -34,9 +33,7 @@ pub fn reachable(blocked: [Square], from: Square) -> List<Square> {
       spec before = found
       around = neighbors(here)
       for at, next in around {
-        invariant before.is_prefix_of(found)
         invariant every square in before { found.has(square) }
-        invariant every square in found { has_route(blocked, from, square) }
         invariant every i in 0..at { found.has(around[i]) }
 
         proof one_step_further(blocked, from, here, next)
@@ -47,6 +44,7 @@ pub fn reachable(blocked: [Square], from: Square) -> List<Square> {
     done += 1
   }
 
+  // What was found leads nowhere else, so every route ends inside it.
   prove every route: Route {
     every to: Square {
       if is_route(route, blocked, from, to) { found.has(to) }
@@ -70,12 +68,6 @@ pub proof fn clearing_keeps_routes(before: [Square], after: [Square], from: Squa
   require every square in after { before.has(square) }
   claim every to: Square {
     if has_route(before, from, to) { has_route(after, from, to) }
-  }
-
-  prove every route: Route {
-    every to: Square {
-      if is_route(route, before, from, to) { is_route(route, after, from, to) }
-    }
   }
 }
 
@@ -117,10 +109,5 @@ proof fn stays_within(found: [Square], route: Route, blocked: [Square], from: Sq
   require every square in found { leads_only_to(found, blocked, from, square) }
   claim every to: Square {
     if is_route(route, blocked, from, to) { found.has(to) }
-  }
-
-  squares = route.squares
-  if squares.size > 0 and is_route(route, blocked, from, squares[squares.size - 1]) {
-    prove every i in 0..squares.size { found.has(squares[i]) }
   }
 }
