@@ -38,6 +38,15 @@ test "a good day ends by letting the next roommate in, who finds the furniture w
   expect stars_in_tabs(tab) == [3, 0, 0, 0] and tab.is_disabled("Undo")
 }
 
+test "two stars are enough to be asked to go on" {
+  tab = open_tab("/")
+  helpers.put(tab, "Spring mattress", "A4")
+  helpers.put(tab, "Drop-leaf table", "B2")
+  run_to_the_end(tab)
+  expect tab.count(css("dialog .earned")) == 2
+  expect tab.is_visible("Everyone managed, with some waiting") and tab.is_visible("Let Cleo in")
+}
+
 test "a bad day ends by going back to the furniture" {
   tab = open_tab("/")
   arrange_badly(tab)

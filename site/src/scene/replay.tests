@@ -21,3 +21,15 @@ test "a piece opens and closes smoothly from one minute to the next" {
     last = now
   }
 }
+
+test "at Bo's bedtime the mattress springs out, and then has his quilt on it" {
+  (day, residents) = (Chapter.bo.play(Chapter.bo.solution()), Chapter.bo.residents())
+  opening = day.scenes.first_where(scene => scene.home.items[3].pose == :opening(2))
+    else panic("he goes to bed")
+  mattress = tableau_at(day, residents, F64(opening.minute) + 0.5).props[3]
+  expect mattress.motion == Motion { openness: 0.375, is_opening: true }
+  expect mattress.squares == [15, 16, 17, 18]
+
+  quilts = tableau_at(day, residents, 480.0).props.map(prop => prop.quilt?.hue)
+  expect quilts == [Person.ada.hue, none, none, Person.bo.hue, none]
+}

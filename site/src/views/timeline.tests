@@ -64,3 +64,11 @@ test "a square that's clicked during the day is followed, and nothing moves to i
   expect tab.texts(css(".square-lane text")) == ["table", "mattress", "table"]
   expect helpers.status_of(tab, "table") == "Stored on C3"
 }
+
+test "until a square is chosen, the one that's followed is the one with the most lives" {
+  tab = open_tab("/")
+  arrange_well(tab)
+
+  // Only B4, which is square 16, is used by two pieces.
+  expect tab.value("Square to follow") == "16"
+}
