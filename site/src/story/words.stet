@@ -70,6 +70,7 @@ pub fn status(day: Day, who: Size, minute: Int) -> Text {
       :opening(_) => "opening the {home.items[plan.item].piece.kind().noun}"
       else => "going to {errands[errand].verb}"
     }
+    :using(_, _, _) if home.people[who] is :standing(_) => "finishing up"
     :using(errand, _, _) | :away(errand, _) => errands[errand].doing
     :stowing(_, item) => "stowing the {home.items[item].piece.kind().noun}"
     :leaving(_) => "going out"

@@ -51,6 +51,9 @@ test "winding the day to a wait shows it in the room, and in words" {
   expect tab.attribute(css(".disputed"), "data-square") == "E3"
   expect tab.attribute(css(".doll[data-person=bo]"), "data-posture") == "bathing"
 
+  tab.type("Time of day", "72")
+  expect tab.texts(css(".names small")) == ["waiting for Bo", "finishing up"]
+
   tab.type("Time of day", "480")
   expect tab.texts(css(".names small")) == ["asleep", "asleep"]
   expect tab.count(css(".part[data-kind=mattress]")) == 3 and tab.count(css(".thought")) == 0
