@@ -17,6 +17,10 @@ pub data Item { piece: Piece, pose: Pose }
 // A piece holds all that it will sweep from the moment that it starts to open, and holds its
 // working shape until it's fully closed.
 pub fn Item.held(self) -> [Square] {
+  // It holds no more than it needs, so the mattress only has its spring square as it opens.
+  claim if @pose == :stowed { result == @piece.stored }
+  claim if @pose is :open | :closing(_) { result == @piece.working }
+  claim every square in result { @piece.sweep.has(square) }
   claim every square in @piece.stored { result.has(square) }
   claim if @pose != :stowed {
     every square in @piece.working { result.has(square) }
@@ -68,8 +72,34 @@ pub type Apartment { pub readonly items: List<Item>, pub readonly people: List<P
       if place is :seated(index, _) { index < @items.size and @items[index].pose == :open }
     }
   }
+  // Nobody comes or vanishes, and furniture stays where it was put.
+  claim every method {
+    @people.size == old @people.size and same_pieces(@items, old @items)
+  }
 
-spec fn covered(items: [Item]) -> [Square] { items.flat_map(item => item.held()) }
+pub spec fn same_pieces(a: [Item], b: [Item]) -> Bool {
+  a.size == b.size and every i in 0..a.size { a[i].piece == b[i].piece }
+}
+
+// Nothing has changed, apart from where one person is.
+spec fn only_moved(before: Apartment, after: Apartment, who: Size) -> Bool {
+  after.items == before.items
+    and after.people.size == before.people.size
+    and every i, place in before.people { i == who or after.people[i] == place }
+}
+
+// Nothing has changed, apart from how far one piece is open.
+spec fn only_hinged(before: Apartment, after: Apartment, index: Size) -> Bool {
+  after.people == before.people
+    and same_pieces(after.items, before.items)
+    and every i, item in before.items { i == index or after.items[i] == item }
+}
+
+spec fn is_vacant(people: [Place], square: Square) -> Bool {
+  every place in people { place.square() != square }
+}
+
+pub spec fn covered(items: [Item]) -> [Square] { items.flat_map(item => item.held()) }
 
 spec fn all_can_leave(people: [Place], blocked: [Square]) -> Bool {
   every place in people {
@@ -79,6 +109,10 @@ spec fn all_can_leave(people: [Place], blocked: [Square]) -> Bool {
 
 // A day starts with everything stowed and everyone out.
 pub fn Apartment.new(layout: Layout, headcount: Size) -> Apartment {
+  claim result.people.size == headcount and every place in result.people { place == :hall }
+  claim result.items.size == layout.pieces.size
+  claim every i, item in result.items { item.piece == layout.pieces[i] and item.pose == :stowed }
+
   Apartment {
     items: layout.pieces.map(piece => Item { piece, pose: :stowed }),
     people: List.filled(headcount, Place.hall),
@@ -94,6 +128,7 @@ pub fn Apartment.blocked(self) -> List<Square> {
 
 pub fn Apartment.person_on(self, square: Square) -> Size? {
   claim (result is none) == every place in @people { place.square() != square }
+  claim if result is some(who) { who < @people.size and @people[who].square() == square }
 
   @people.find_where(place => place.square() == square)
 }
@@ -107,7 +142,20 @@ pub fn Apartment.is_in_use(self, index: Size) -> Bool {
 // Comes in, takes one step, or gets up from a seat. Returns false if that isn't allowed.
 pub fn Apartment.walk(edit self, who: Size, to: Square) -> Bool {
   require who < @people.size
+
+  // It's allowed exactly when the square is one step away, is empty, and has a way out.
+  spec is_beside = match (old @people)[who] {
+    :hall => to == door
+    :standing(from) | :seated(_, from) => are_neighbors(from, to)
+  }
+
+  claim result
+    == (is_beside
+      and is_vacant(old @people, to)
+      and not covered(old @items).has(to)
+      and has_route(covered(old @items), door, to))
   claim if result { @people[who] == :standing(to) } else { identical(self, old self) }
+  claim only_moved(old self, self, who)
 
   is_one_step = if @people[who].square() is some(from) {
     are_neighbors(from, to)
@@ -127,6 +175,18 @@ pub fn Apartment.walk(edit self, who: Size, to: Square) -> Bool {
 // Two people who are standing side by side squeeze past each other.
 pub fn Apartment.trade_places(edit self, a: Size, b: Size) -> Bool {
   require a < @people.size and b < @people.size
+  claim result
+    == ((old @people)[a] is :standing(here)
+      and (old @people)[b] is :standing(there)
+      and are_neighbors(here, there))
+  claim if result {
+    @people[a] == (old @people)[b] and @people[b] == (old @people)[a]
+  } else {
+    identical(self, old self)
+  }
+
+  claim @items == old @items
+  claim every i, place in old @people { i == a or i == b or @people[i] == place }
 
   (:standing(first), :standing(second)) = (@people[a], @people[b]) else return false
   if not are_neighbors(first, second) { return false }
@@ -135,16 +195,29 @@ pub fn Apartment.trade_places(edit self, a: Size, b: Size) -> Bool {
   true
 }
 
+// Steps from the doormat into the hall.
 pub fn Apartment.go_out(edit self, who: Size) -> Bool {
   require who < @people.size
+  claim result == ((old @people)[who] == :standing(door))
+  claim if result { @people[who] == :hall } else { identical(self, old self) }
+  claim only_moved(old self, self, who)
 
   if @people[who] != :standing(door) { return false }
   @people[who] = :hall
   true
 }
 
+// Steps onto an empty seat of an open item, from beside it.
 pub fn Apartment.sit(edit self, who: Size, index: Size, seat: Square) -> Bool {
   require who < @people.size and index < @items.size
+  claim result
+    == ((old @people)[who] is :standing(here)
+      and are_neighbors(here, seat)
+      and (old @items)[index].pose == :open
+      and (old @items)[index].piece.seats.has(seat)
+      and is_vacant(old @people, seat))
+  claim if result { @people[who] == :seated(index, seat) } else { identical(self, old self) }
+  claim only_moved(old self, self, who)
 
   :standing(from) = @people[who] else return false
   item = @items[index]
@@ -177,6 +250,7 @@ pub fn Apartment.unfold(edit self, index: Size) -> Refusal? {
       and is_clear
       and all_can_leave(old @people, covered(old @items) + sweep))
   claim if result is none { @items[index].pose == :opening(1) } else { identical(self, old self) }
+  claim only_hinged(old self, self, index)
 
   if @refusal_to_unfold(index) is some(refusal) { return refusal }
   spec before = covered(@items) + sweep
@@ -209,6 +283,7 @@ pub fn Apartment.fold(edit self, index: Size) -> Bool {
   require index < @items.size
   claim result == ((old @items)[index].pose == :open and not (old self).is_in_use(index))
   claim if result { @items[index].pose == :closing(1) } else { identical(self, old self) }
+  claim only_hinged(old self, self, index)
 
   if @items[index].pose != :open or @is_in_use(index) { return false }
   @items[index].pose = :closing(1)
@@ -218,6 +293,17 @@ pub fn Apartment.fold(edit self, index: Size) -> Bool {
 // Moves an item that's opening or closing on by a minute.
 pub fn Apartment.turn_hinge(edit self, index: Size) {
   require index < @items.size
+
+  // Each way takes four minutes, and nothing starts to move by itself.
+  claim match (old @items)[index].pose {
+    :opening(4) => @items[index].pose == :open
+    :closing(4) => @items[index].pose == :stowed
+    :opening(done) => @items[index].pose is :opening(now) and now == done + 1
+    :closing(done) => @items[index].pose is :closing(now) and now == done + 1
+    :stowed | :open => identical(self, old self)
+  }
+
+  claim only_hinged(old self, self, index)
 
   spec before = covered(@items)
   @items[index].pose = match @items[index].pose {
