@@ -1,6 +1,6 @@
 // How a day went: who waited, what was missed, and the stars that it earns.
 import ../day/agenda { Holdup, Outcome }
-import ../day/day { Day }
+import ../day/day { Day, Span }
 import ../day/errands { Errand }
 
 pub data Wait { who: Size, from: Int, to: Int, holdup: Holdup }
@@ -17,6 +17,35 @@ pub fn Miss.minute(self) -> Int {
 pub data Score { waits: List<Wait>, misses: List<Miss>, errand_count: Int, par: Int }
 
 pub fn Score.of(day: Day, par: Int) -> Score {
+  claim result.par == par
+
+  // Every wait and every missed task is counted, and none is made up.
+  claim every who, spans in day.spans {
+    every span in spans {
+      if span.stage is :waiting(holdup) {
+        result.waits.has(Wait { who, from: span.from, to: span.to, holdup })
+      }
+    }
+  }
+
+  claim every wait in result.waits {
+    wait.who < day.spans.size and day.spans[wait.who].has(Span {
+      from: wait.from,
+      to: wait.to,
+      stage: :waiting(wait.holdup),
+    })
+  }
+
+  claim every who, agenda in day.agendas {
+    every index, errand in agenda.errands {
+      if errand.furniture is not none and agenda.outcomes[index] != :done {
+        result.misses.has(Miss { who, errand, outcome: agenda.outcomes[index] })
+      }
+    }
+  }
+
+  claim every miss in result.misses { is_missed(day, miss) }
+
   var score = Score { waits: [], misses: [], errand_count: 0, par }
   for who, spans in day.spans {
     for span in spans {
@@ -41,10 +70,21 @@ pub fn Score.of(day: Day, par: Int) -> Score {
   score
 }
 
+spec fn is_missed(day: Day, miss: Miss) -> Bool {
+  miss.who < day.agendas.size
+    and miss.errand.furniture is not none
+    and miss.outcome != :done
+    and any index, errand in day.agendas[miss.who].errands {
+      errand == miss.errand and day.agendas[miss.who].outcomes[index] == miss.outcome
+    }
+}
+
 pub fn Score.minutes_waited(self) -> Int { @waits.sum(wait => wait.minutes()) }
 
 // Each star needs the ones before it, so leaving the furniture out is no way to avoid waiting.
 pub fn Score.stars(self) -> Int {
+  claim 0 <= result <= 3
+  claim (result >= 1) == every miss in @misses { miss.outcome is not :impossible(_) }
   claim (result >= 2) == @misses.is_empty()
   claim (result == 3) == (@misses.is_empty() and @minutes_waited() <= @par)
 

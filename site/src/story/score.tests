@@ -1,5 +1,6 @@
 import ../rules/layout
 import ./chapters { Chapter }
+import ./people
 
 fn score_of(chapter: Chapter, layout: layout.Layout) -> Score {
   Score.of(chapter.play(layout), chapter.par)
@@ -32,3 +33,16 @@ fn after_waiting(minutes: Int) -> Score {
 }
 
 expect after_waiting(15).stars() == 3 and after_waiting(16).stars() == 2
+
+fn after_missing(outcomes: [Outcome]) -> Score {
+  errand = people.Person.ada.schedule()[1]
+  Score { ..after_waiting(0), misses: outcomes.map(outcome => Miss { who: 0, errand, outcome }) }
+}
+
+test "a missed task leaves one star, unless its piece could never be used" {
+  crowded_out = Outcome.crowded_out(after_waiting(0).waits[0].holdup)
+  expect after_missing([:out_of_time, crowded_out]).stars() == 1
+  expect after_missing([crowded_out, :impossible(:not_placed)]).stars() == 0
+  expect after_missing([:impossible(:hits(:tub))]).stars() == 0
+  expect after_missing([:impossible(:no_way_in), :out_of_time]).stars() == 0
+}
