@@ -3,18 +3,7 @@ import ../day/errands { day_length }
 import ../day/household { Household }
 import ../rules/apartment { Apartment }
 import ../rules/floor { are_neighbors, door }
-import ../rules/furniture { Piece }
-
-// Starting from a solution keeps the apartment full and most of its furniture usable.
-fn shuffled(chapter: Chapter, moves: [Placement]) -> Layout {
-  var layout = chapter.solution()
-  for placement in moves {
-    piece = Piece.at(placement) else continue
-    if chapter.furniture().has(placement.kind) { _ = layout.put(piece) }
-  }
-
-  layout
-}
+import ./samples { Sample }
 
 // Nobody moves by more than a square, and only someone beside a seat sets a piece moving.
 fn expect_one_minute_apart(before: Apartment, after: Apartment) {
@@ -54,8 +43,8 @@ fn expect_a_tidy_day(day: Day) {
   expect end.items.all(item => item.pose == :stowed)
 }
 
-test "nobody jumps, gets stuck or leaves anything open" (chapter: Chapter, moves: [Placement; 4]) {
-  expect_a_tidy_day(chapter.play(shuffled(chapter, moves)))
+test "nobody jumps, gets stuck or leaves anything open" (sample: Sample) {
+  expect_a_tidy_day(sample.play())
 }
 
 test "four people who each want the next one's square get past each other" {
@@ -66,11 +55,8 @@ test "four people who each want the next one's square get past each other" {
   expect_a_tidy_day(Chapter.elif.play(layout))
 }
 
-test "whoever is shown using a piece is in it, while it's open" (
-  chapter: Chapter,
-  moves: [Placement; 4],
-) {
-  day = chapter.play(shuffled(chapter, moves))
+test "whoever is shown using a piece is in it, while it's open" (sample: Sample) {
+  day = sample.play()
   for who, spans in day.spans {
     for span in spans {
       :using(errand, index, _) = span.stage else continue
@@ -86,12 +72,9 @@ test "whoever is shown using a piece is in it, while it's open" (
   }
 }
 
-test "whoever is waited for is busy with the piece that's named" (
-  chapter: Chapter,
-  moves: [Placement; 4],
-) {
-  layout = shuffled(chapter, moves)
-  day = chapter.play(layout)
+test "whoever is waited for is busy with the piece that's named" (sample: Sample) {
+  layout = sample.layout()
+  day = sample.chapter.play(layout)
   for who, spans in day.spans {
     for span in spans {
       :waiting(holdup) = span.stage else continue
@@ -106,11 +89,11 @@ test "whoever is waited for is busy with the piece that's named" (
   }
 }
 
-test "skipping the quiet minutes changes nothing" (chapter: Chapter, moves: [Placement; 4]) {
+test "skipping the quiet minutes changes nothing" (sample: Sample) {
   set_time_limit(120s)
-  layout = shuffled(chapter, moves)
-  day = chapter.play(layout)
-  var life = Household(layout, chapter.residents().map(person => person.schedule()))
+  layout = sample.layout()
+  day = sample.chapter.play(layout)
+  var life = Household(layout, sample.chapter.residents().map(person => person.schedule()))
   for minute in 0..day_length {
     life.live_through(minute)
     expect day.home_at(minute) == life.home
