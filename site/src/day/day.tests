@@ -76,3 +76,24 @@ test "someone who's idle moves off the floor that another needs" {
   expect day.home_at(9).people[0] == :standing(1)
   expect day.home_at(20).people[1] == :seated(0, 1)
 }
+
+test "the mattress's spring square is waited for as it opens, and not as it's put away" {
+  layout = laid_out([(:mattress, 15, :right), (:tub, 19, :left)])
+  sleeper = [errand(:mattress, 0, 0, 10)]
+  alone = play(layout, [sleeper])
+  expect [7, 8, 19, 22].map(minute => alone.home_at(minute).items[0].pose)
+    == [:opening(4), :open, :closing(1), :closing(4)]
+
+  holdup = Holdup { errand: 0, other: 0, cause: :floor_held(:mattress), squares: [18] }
+  expect waits(play(layout, [sleeper, [errand(:tub, 1, 60, 10)]]), 1) == [(1, 8, holdup)]
+  expect waits(play(layout, [sleeper, [errand(:tub, 20, 60, 10)]]), 1) == []
+}
+
+test "if two want the same floor in the same minute, whoever moved in first gets it" {
+  layout = laid_out([(:tub, 0, :front), (:futon, 10, :back)])
+  (bath, nap) = (errand(:tub, 5, 60, 10), errand(:futon, 5, 60, 10))
+  for day in [play(layout, [[bath], [nap]]), play(layout, [[nap], [bath]])] {
+    expect waits(day, 0) == []
+      and waits(day, 1).map(((from, _, why)) => (from, why.other)) == [(5, 0)]
+  }
+}

@@ -116,28 +116,32 @@ fn Household.set_about(self, who: Size, errand: Size) -> Stage {
 }
 
 fn Household.blame(self, errand: Size, index: Size, obstacle: Obstacle) -> Holdup {
-  wanted = @home.items[index].piece
-  (item, squares) = match obstacle {
+  (other, squares): (Size, List<Square>) = match obstacle {
     // A piece that's due can only be walled in if the seat that's within reach is taken.
-    :taken | :walled_in => (index, wanted.seats)
-    :floor_held(item, squares) => (item, squares)
-    :way_blocked(item) => (item, @home.items[item].piece.working)
-    :would_trap(who, square) => {
-      item = @residents[who].stage.item() else panic("they have a seat, or a plan for one")
-      cause = agenda.Cause.would_trap(@home.items[item].piece.kind())
-      return Holdup { errand, other: who, cause, squares: [square] }
-    }
+    :taken | :walled_in => (@keeper_of(index), @home.items[index].piece.seats)
+    :floor_held(item, squares) => (@keeper_of(item), squares)
+    :way_blocked(item) => (@keeper_of(item), @home.items[item].piece.working)
+    :stand_held(who, square) | :would_trap(who, square) => (who, [square])
   }
 
+  item = @residents[other].stage.item() else panic("they have a seat, or a plan for one")
   kind = @home.items[item].piece.kind()
   cause: agenda.Cause = match obstacle {
-    :floor_held(_, _) => :floor_held(kind)
+    :taken | :walled_in => :taken(kind)
+    :floor_held(_, _) | :stand_held(_, _) => :floor_held(kind)
     :way_blocked(_) => :way_blocked(kind)
-    else => :taken(kind)
+    :would_trap(_, _) => :would_trap(kind)
   }
 
-  other = @residents.find_where(it => it.stage.item() == item) else panic("nothing is left open")
   Holdup { errand, other, cause, squares }
+}
+
+// Who answers for an item being out. Someone who has finished with it only does if nobody else is
+// using it, or has set off to.
+fn Household.keeper_of(self, item: Size) -> Size {
+  user = @residents.find_where(it => it.stage.item() == item and it.stage is not :stowing(_, _))
+  if user is some(who) { return who }
+  @residents.find_where(it => it.stage.item() == item) else panic("nothing is left open")
 }
 
 // The item that someone is busy with.

@@ -12,6 +12,7 @@ pub data Plan { who: Size, item: Size, seat: Square, stand: Square }
 pub type Obstacle =
   | taken
   | floor_held(item: Size, squares: List<Square>)
+  | stand_held(who: Size, square: Square)
   | way_blocked(item: Size)
   | would_trap(who: Size, square: Square)
   | walled_in
@@ -59,7 +60,7 @@ pub fn make(home: Apartment, plans: [Plan], who: Size, index: Size) -> Plan {
   (_, stand) = ways[0]
   rival =
     plans.first_where(plan => plan.stand == stand) else panic("someone is going to stand there")
-  fail if rival.item == index { Obstacle.taken } else { Obstacle.floor_held(rival.item, [stand]) }
+  fail if rival.item == index { Obstacle.taken } else { Obstacle.stand_held(rival.who, stand) }
 }
 
 fn check_floor(home: Apartment, plans: [Plan], index: Size, needed: [Square]) {
@@ -70,7 +71,7 @@ fn check_floor(home: Apartment, plans: [Plan], index: Size, needed: [Square]) {
   }
 
   for plan in plans {
-    if needed.has(plan.stand) { fail Obstacle.floor_held(plan.item, [plan.stand]) }
+    if needed.has(plan.stand) { fail Obstacle.stand_held(plan.who, plan.stand) }
   }
 }
 

@@ -1,15 +1,16 @@
 // These hold a day against the roommates' schedules. They believe where people are in the
 // apartment, and not what the day says that they're doing.
-import ../day/day { Day, Span }
+import ../day/day { Day }
 import ../day/errands { Errand, day_length }
+import ../day/household { Stage }
 import ../rules/apartment { Apartment }
 import ../rules/floor { are_neighbors }
 import ./people { Person }
 import ./samples { Sample }
 
 // The errand that someone has set about. Waiting for one doesn't count.
-pub fn errand_of(span: Span) -> Size? {
-  match span.stage {
+pub fn errand_of(stage: Stage) -> Size? {
+  match stage {
     :idle | :waiting(_) => none
     :heading(errand, _) | :using(errand, _, _) | :stowing(errand, _) => errand
     :leaving(errand) | :away(errand, _) => errand
@@ -18,7 +19,7 @@ pub fn errand_of(span: Span) -> Size? {
 
 // From when someone set about an errand until they were through with it, or none if they never did.
 fn extent(day: Day, who: Size, errand: Size) -> (Int, Int)? {
-  spans = day.spans[who].filter(span => errand_of(span) == errand)
+  spans = day.spans[who].filter(span => errand_of(span.stage) == errand)
   for i in 1..spans.size { expect spans[i].from == spans[i - 1].to }
   ((try spans.first()).from, (try spans.last()).to)
 }

@@ -1,0 +1,188 @@
+// A slow, plain account of when a piece can be used, written from README.md. It shares nothing with
+// the planner but the pieces' shapes, and has to stay that way.
+import ../day/agenda { Holdup }
+import ../day/day { Day }
+import ../rules/apartment { Place, Pose }
+import ../rules/floor { Square, door }
+import ../rules/furniture { Kind, Piece }
+
+// Someone has a piece from when they set off for it until they've stowed it or handed it on.
+pub data Interest {
+  who: Size,
+  item: Size,
+  // Both of these are none once they've got up, and `stand` is none once they've sat down.
+  seat: Square? = none,
+  stand: Square? = none,
+}
+
+// What one resident sees as they make up their mind.
+pub data Outlook { pieces: List<Piece>, poses: List<Pose>, interests: List<Interest> }
+
+pub fn empty_home(pieces: [Piece]) -> Outlook {
+  Outlook { pieces, poses: pieces.map(_ => Pose.stowed), interests: [] }
+}
+
+// The hinges have turned, but nobody has moved yet. Those who moved in earlier have already chosen.
+pub fn outlook(day: Day, chooser: Size, minute: Int) -> Outlook {
+  before = day.home_at(minute - 1)
+  var seen = empty_home(before.items.map(item => item.piece))
+  if minute == 0 { return seen }
+  seen.poses = before.items.map(item => a_minute_on(item.pose))
+  for who, place in before.people {
+    if carried_over(day, seen, who, place, minute) is some(interest) {
+      seen.interests.push(interest)
+    } else if who < chooser and newly_chosen(day, who, minute) is some(interest) {
+      seen.interests.push(interest)
+    }
+  }
+
+  seen
+}
+
+fn a_minute_on(pose: Pose) -> Pose {
+  match pose {
+    :opening(4) => :open
+    :closing(4) => :stowed
+    else => pose
+  }
+}
+
+fn carried_over(day: Day, seen: Outlook, who: Size, place: Place, minute: Int) -> Interest? {
+  if place is :seated(item, seat) { return Interest { who, item, seat } }
+  match day.stage_at(who, minute - 1) {
+    :heading(_, plan) => Interest { who, item: plan.item, seat: plan.seat, stand: plan.stand }
+    :using(_, item, _) => Interest { who, item }
+    :stowing(_, item) if seen.poses[item] != :stowed => Interest { who, item }
+    else => none
+  }
+}
+
+fn newly_chosen(day: Day, who: Size, minute: Int) -> Interest? {
+  // Someone who was already beside an open piece sits down at once.
+  if day.home_at(minute).people[who] is :seated(item, seat) {
+    return Interest { who, item, seat, stand: day.home_at(minute - 1).people[who].square() }
+  }
+
+  :heading(_, plan) = day.stage_at(who, minute) else return none
+  Interest { who, item: plan.item, seat: plan.seat, stand: plan.stand }
+}
+
+pub fn Outlook.index_of(self, kind: Kind) -> Size? {
+  @pieces.find_where(piece => piece.kind() == kind)
+}
+
+// Floor is spoken for as soon as someone sets off. A spring square is only needed on the way open.
+fn Outlook.floor_of(self, item: Size) -> List<Square> {
+  piece = @pieces[item]
+  match @poses[item] {
+    :stowed => if @interests.any(it => it.item == item) { piece.sweep } else { piece.stored }
+    :opening(_) => piece.sweep
+    :open | :closing(_) => piece.working
+  }
+}
+
+fn Outlook.floor_needed(self, item: Size) -> List<Square> {
+  if @poses[item] == :open { @pieces[item].working } else { @pieces[item].sweep }
+}
+
+// All the floor that furniture would have with `item` open, and those in `put_away` stowed.
+fn Outlook.floor_with(self, item: Size, put_away: [Size]) -> List<Square> {
+  var taken = @floor_needed(item)
+  for other, piece in @pieces {
+    taken.extend(if put_away.has(other) { piece.stored } else { @floor_of(other) })
+  }
+
+  taken
+}
+
+fn touch(a: Square, b: Square) -> Bool {
+  (a - b).abs() == 5 or ((a - b).abs() == 1 and a / 5 == b / 5)
+}
+
+// Floods the floor from the door.
+fn walkable(taken: [Square]) -> List<Square> {
+  var wet: List<Square> = [door]
+  loop {
+    more = List
+      .filled_by(20, square => Square(square))
+      .filter(square => not taken.has(square) and not wet.has(square))
+      .filter(square => wet.any(other => touch(square, other)))
+    if more.is_empty() { return wet }
+    wet.append(more)
+  }
+}
+
+fn has_way_out(square: Square, taken: [Square]) -> Bool {
+  walkable(taken).any(other => other == square or touch(other, square))
+}
+
+// The clear squares from which someone could get onto a seat that nobody else has.
+fn Outlook.ways_in(self, item: Size, put_away: [Size]) -> List<Square> {
+  seats = @pieces[item].seats.filter(
+    seat => not @interests.any(it => it.item == item and it.seat == seat)
+  )
+  walkable(@floor_with(item, put_away)).filter(square => seats.any(seat => touch(square, seat)))
+}
+
+// Where someone has to be able to get out from.
+fn Interest.square(self) -> Square? {
+  if @stand is some(stand) { stand } else { @seat }
+}
+
+pub fn Outlook.can_use(self, kind: Kind) -> Bool {
+  item = @index_of(kind) else return false
+  if @poses[item] is :closing(_) { return false }
+  needed = @floor_needed(item)
+  for other in 0..@pieces.size {
+    if other != item and @floor_of(other).any(square => needed.has(square)) { return false }
+  }
+
+  for interest in @interests {
+    square = interest.square() else continue
+    if interest.stand == square and needed.has(square) { return false }
+    if not has_way_out(square, @floor_with(item, [])) { return false }
+  }
+
+  @ways_in(item, []).any(square => not @interests.any(it => it.stand == square))
+}
+
+// Whether the person who's named really is in the way of `wanted`, and in the way that's said.
+pub fn Outlook.is_fair(self, wanted: Kind, holdup: Holdup) -> Bool {
+  :taken(kind) | :floor_held(kind) | :way_blocked(kind) | :would_trap(kind) = holdup.cause
+  (some(item), some(theirs)) = (@index_of(wanted), @index_of(kind)) else return false
+  blamed =
+    @interests.first_where(it => it.who == holdup.other and it.item == theirs) else return false
+
+  // Someone who has got up is only to blame if nobody else has taken the piece on.
+  if blamed.seat is none and @interests.any(it => it.item == theirs and it.seat is not none) {
+    return false
+  }
+
+  needed = @floor_needed(item)
+  match holdup.cause {
+    :taken(_) => theirs == item and (blamed.seat is not none or @poses[item] is :closing(_))
+    :floor_held(_) => if blamed.stand is some(stand) and holdup.squares == [stand] {
+      needed.has(stand) or @ways_in(item, []).has(stand)
+    } else {
+      shared = @floor_of(theirs).filter(square => needed.has(square))
+      theirs != item and not shared.is_empty() and holdup.squares.sorted() == shared.sorted()
+    }
+    :way_blocked(_) => @is_across_the_way(theirs, item)
+    :would_trap(_) => blamed.square() is some(square)
+      and holdup.squares == [square]
+      and not has_way_out(square, @floor_with(item, []))
+  }
+}
+
+// There's no way in, and `theirs` is one of a set of pieces that all have to go before there is.
+fn Outlook.is_across_the_way(self, theirs: Size, item: Size) -> Bool {
+  if not @ways_in(item, []).is_empty() { return false }
+  var sets: List<List<Size>> = [[]]
+  for other in 0..@pieces.size {
+    if other != theirs and @interests.any(it => it.item == other) {
+      sets.append(sets.map(set => set + [other]))
+    }
+  }
+
+  sets.any(set => @ways_in(item, set).is_empty() and not @ways_in(item, set + [theirs]).is_empty())
+}

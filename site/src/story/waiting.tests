@@ -1,0 +1,124 @@
+// These go through a day minute by minute, and have the referee judge each choice that's made.
+import ../day/agenda { Holdup }
+import ../day/day { Day }
+import ../day/errands { Errand, day_length }
+import ../rules/layout { Layout }
+import ./chapters { Chapter, laid_out }
+import ./referee
+import ./samples { Sample }
+import ./hours
+
+// Whether someone comes to this minute with nothing in hand.
+fn is_free(day: Day, who: Size, minute: Int) -> Bool {
+  if minute == 0 { return true }
+  match day.stage_at(who, minute - 1) {
+    :idle | :waiting(_) => true
+    :away(_, until) => until <= minute
+    :stowing(_, item) => day.home_at(minute - 1).items[item].pose is :closing(4) | :stowed
+    else => false
+  }
+}
+
+// Those of the errands that are left whose hours and turn have come.
+fn due(schedule: [Errand], left: [Size], minute: Int) -> List<Size> {
+  in_time = left.filter(index => minute <= schedule[index].latest)
+  in_time.filter(
+    index => schedule[index].earliest <= minute
+      and (index == in_time[0] or not schedule[index].is_in_turn)
+  )
+}
+
+fn expect_fair_choices(day: Day, layout: Layout, who: Size, schedule: [Errand]) {
+  var left = List<Size>(), detours = List<(Int, Size, Size)>()
+  for index, errand in schedule {
+    is_possible =
+      errand.furniture is not some(kind) or referee.empty_home(layout.pieces).can_use(kind)
+    expect is_possible == (day.agendas[who].outcomes[index] is not :impossible(_))
+    if is_possible { left.push(index) }
+  }
+
+  // The last minute at which each errand was tried and couldn't be started.
+  var refused_at = Map<Size, Int>()
+  for minute in 0..day_length {
+    if not is_free(day, who, minute) { continue }
+    stage = day.stage_at(who, minute)
+    options = due(schedule, left, minute)
+    if options.is_empty() {
+      expect stage == :idle
+      continue
+    }
+
+    seen = referee.outlook(day, who, minute)
+    chosen =
+      options.first_where(it => schedule[it].furniture is not some(kind) or seen.can_use(kind))
+    for index in options {
+      if index == chosen { break }
+      refused_at[index] = minute
+    }
+
+    if chosen is some(index) {
+      expect hours.errand_of(stage) == index
+      left.retain(it => it != index)
+      if index != options[0] { detours.push((minute, options[0], index)) }
+    } else {
+      :waiting(holdup) = stage else panic("{who} isn't waiting at {minute}")
+      expect holdup.errand == options[0]
+      expect_fair_blame(day, who, minute, holdup)
+    }
+  }
+
+  recorded = day.detours.filter(detour => detour.who == who)
+  expect recorded.map(it => (it.minute, it.holdup.errand, it.instead)) == detours
+  for detour in recorded { expect_fair_blame(day, who, detour.minute, detour.holdup) }
+
+  // A miss is put down to whoever was in the way at the last try.
+  for index in left {
+    outcome = day.agendas[who].outcomes[index]
+    if refused_at.get(index) is some(minute) {
+      :crowded_out(holdup) = outcome else panic("nobody is blamed for {who}'s errand {index}")
+      expect holdup.errand == index
+      expect_fair_blame(day, who, minute, holdup)
+    } else {
+      expect outcome == :out_of_time
+    }
+  }
+}
+
+fn expect_fair_blame(day: Day, who: Size, minute: Int, holdup: Holdup) {
+  wanted = day.agendas[who].errands[holdup.errand].furniture else panic("they waited to go out")
+  expect referee.outlook(day, who, minute).is_fair(wanted, holdup)
+}
+
+fn expect_a_fair_day(chapter: Chapter, layout: Layout) {
+  day = chapter.play(layout)
+  for who, person in chapter.residents() {
+    expect_fair_choices(day, layout, who, person.schedule())
+  }
+}
+
+test "everyone starts the first task that they can, or else waits for whoever is in the way" (
+  sample: Sample,
+) {
+  expect_a_fair_day(sample.chapter, sample.layout())
+}
+
+// At 20:52 Ada has got up from the table, and Bo is on his way to it.
+test "someone who has handed a piece on isn't blamed for it" {
+  layout = laid_out([
+    (:futon, 0, :front), (:piano, 12, :front), (:kitchen, 13, :right), (:table, 3, :front),
+    (:wall_bed, 15, :right), (:mattress, 4, :front), (:tub, 1, :front),
+  ])
+  expect Chapter.elif.play(layout).stage_at(3, 172) is :waiting(Holdup { other: 1, .. })
+  expect_a_fair_day(:elif, layout)
+}
+
+// At 20:37 Ada and Bo both have the table, but only Bo needs to stand on B3.
+test "a square to stand on is put down to whoever is going to stand there" {
+  layout = laid_out([
+    (:kitchen, 7, :left), (:tub, 5, :right), (:table, 18, :back), (:wall_bed, 8, :front),
+    (:futon, 4, :left), (:mattress, 10, :right), (:piano, 16, :back),
+  ])
+  holdup = Holdup { errand: 1, other: 1, cause: :floor_held(:table), squares: [11] }
+  expect Chapter.dev.play(layout).stage_at(3, 157) == :waiting(holdup)
+  expect_a_fair_day(:dev, layout)
+}
