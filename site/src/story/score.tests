@@ -1,6 +1,9 @@
+import ../day/errands
 import ../rules/layout
 import ./chapters { Chapter }
 import ./people
+import ./referee
+import ./samples { Sample }
 
 fn score_of(chapter: Chapter, layout: layout.Layout) -> Score {
   Score.of(chapter.play(layout), chapter.par)
@@ -46,3 +49,31 @@ test "a missed task leaves one star, unless its piece could never be used" {
   expect after_missing([:impossible(:hits(:tub))]).stars() == 0
   expect after_missing([:impossible(:no_way_in), :out_of_time]).stars() == 0
 }
+
+test "the stars and the goals' figures follow from the layout and the day" (sample: Sample) {
+  (chapter, furnished) = (sample.chapter, sample.layout())
+  day = chapter.play(furnished)
+  var waited = 0, tasks = 0, done = 0
+  for who, person in chapter.residents() {
+    for minute in 0..errands.day_length {
+      if day.stage_at(who, minute) is :waiting(_) { waited += 1 }
+    }
+
+    tasks += person.schedule().count(errand => errand.furniture is not none)
+    done += day.spans[who].count(span => span.stage is :using(_, _, _))
+  }
+
+  score = Score.of(day, chapter.par)
+  expect score.minutes_waited() == waited
+  expect score.errand_count == tasks and score.misses.size == tasks - done
+
+  home = referee.empty_home(furnished.pieces)
+  goals = [
+    chapter.furniture().all(kind => home.can_use(kind)),
+    done == tasks,
+    waited <= chapter.par,
+  ]
+  expect score.stars() == (goals.find(false) else 3)
+}
+
+expect Chapter.all.map(chapter => chapter.par) == [0, 15, 90, 120]

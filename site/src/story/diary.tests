@@ -1,0 +1,130 @@
+// These spell the diary out again from the day itself, without the score or the page's wording.
+import ../day/agenda { Holdup }
+import ../day/errands { Errand, day_length }
+import ./chapters { Chapter }
+import ./samples { Sample }
+
+const names: List<Text> = ["Ada", "Bo", "Cleo", "Dev", "Elif"]
+
+fn squares_in_words(squares: [Int]) -> Text {
+  var text = ""
+  for i, square in squares.sorted() {
+    if i > 0 {
+      text.add(if i == squares.size - 1 { " and " } else { ", " })
+    }
+
+    text.add("{["A", "B", "C", "D", "E"][square % 5]}{square / 5 + 1}")
+  }
+
+  text
+}
+
+fn why(errand: Errand, holdup: Holdup) -> Text {
+  (other, wanted) = (names[holdup.other], errand.furniture?.noun else "")
+  reason = match holdup.cause {
+    :taken(kind) => "{other} has the {kind.noun}"
+    :floor_held(kind) => "{other} needs {squares_in_words(holdup.squares)} for the {kind.noun}"
+    :way_blocked(kind) => "{other} has the {kind.noun} open across the way"
+    :would_trap(kind) => "the {wanted} would block {other}'s path from the {kind.noun} to the door"
+  }
+
+  "Can't {errand.verb} yet: {reason}."
+}
+
+fn waits_of(day: Day, who: Size) -> List<Entry> {
+  var found = List<Entry>()
+  for minute in 0..day_length {
+    stage = day.stage_at(who, minute)
+    :waiting(holdup) = stage else continue
+    if minute > 0 and day.stage_at(who, minute - 1) == stage { continue }
+    var length = 1
+    while minute + length < day_length and day.stage_at(who, minute + length) == stage {
+      length += 1
+    }
+
+    headline = "{names[who]} waits {words.duration(length)} for {names[holdup.other]}"
+    detail = why(day.agendas[who].errands[holdup.errand], holdup)
+    found.push(Entry { minute, who, trouble: :wait, headline, detail })
+  }
+
+  found
+}
+
+fn detours_of(day: Day, who: Size) -> List<Entry> {
+  schedule = day.agendas[who].errands
+  day.detours.filter(detour => detour.who == who).map(detour => Entry {
+    minute: detour.minute,
+    who,
+    trouble: :detour,
+    headline: "{names[who]} goes to {schedule[detour.instead].verb} instead",
+    detail: why(schedule[detour.holdup.errand], detour.holdup),
+  })
+}
+
+fn misses_of(day: Day, who: Size) -> List<Entry> {
+  var found = List<Entry>()
+  for index, errand in day.agendas[who].errands {
+    piece = errand.furniture?.noun else continue
+    (minute, detail): (Int, Text) = match day.agendas[who].outcomes[index] {
+      :done => continue
+      :pending(_) => panic("the day is over")
+      :crowded_out(holdup) =>
+        (errand.latest, "{names[holdup.other]} was in the way, and now it's too late.")
+      :out_of_time => (errand.latest, "Other things ran on too long.")
+      :impossible(:not_placed) => (errand.earliest, "The {piece} is still in the hall.")
+      :impossible(:hits(other)) =>
+        (errand.earliest, "The {piece} can't open, because the {other.noun} is stored in its way.")
+      :impossible(:no_way_in) => (
+        errand.earliest,
+        "Once the {piece} is open, there's no path from the door to its footprints.",
+      )
+    }
+
+    headline = "{names[who]} doesn't get to {errand.verb}"
+    found.push(Entry { minute, who, trouble: :miss, headline, detail })
+  }
+
+  found
+}
+
+test "the diary tells of each wait, detour and miss once, in order and with the right names" (
+  sample: Sample,
+) {
+  day = sample.play()
+  told = entries(day, Score.of(day, sample.chapter.par))
+  for i in 1..told.size { expect told[i - 1].minute <= told[i].minute }
+
+  var expected = List<Entry>()
+  for who in 0..day.agendas.size {
+    expected.append(waits_of(day, who) + detours_of(day, who) + misses_of(day, who))
+  }
+
+  expect told.size == expected.size
+  for entry in expected {
+    expect told.count(it => it == entry) == expected.count(it => it == entry)
+  }
+}
+
+test "anyone can be named for anyone's trouble" {
+  day = Chapter.elif.play(Chapter.elif.solution())
+  for who, name in names {
+    index =
+      day.agendas[who].errands.find_where(it => it.furniture is not none) else panic("no task")
+    errand = day.agendas[who].errands[index]
+    for other, culprit in names {
+      for cause in [
+        agenda.Cause.taken(:tub), :floor_held(:tub), :way_blocked(:tub), :would_trap(:tub),
+      ] {
+        holdup = Holdup { errand: index, other, cause, squares: [6, 5] }
+        miss = of_miss(Miss { who, errand, outcome: :crowded_out(holdup) })
+        expect miss.headline == "{name} doesn't get to {errand.verb}"
+        expect miss.detail == "{culprit} was in the way, and now it's too late."
+
+        wait = of_wait(day, Wait { who, from: 10, to: 75, holdup })
+        expect wait.headline == "{name} waits 1 h 5 min for {culprit}"
+        expect wait.detail == why(errand, holdup)
+        expect of_detour(day, Detour { minute: 10, who, holdup, instead: 0 }).detail == wait.detail
+      }
+    }
+  }
+}
