@@ -9,12 +9,18 @@ import ./plans { Plan }
 pub type Wish = stay | hands_full | step(Square)
 
 pub fn toward(home: Apartment, who: Size, goal: Square) -> Wish {
+  require who < home.people.size
+
   here = home.people[who].square() else return :step(door)
   if routes.step_toward(home.blocked(), here, goal) is some(next) { :step(next) } else { :stay }
 }
 
 // Gets up on a side that has a way out, and if possible one that nobody else needs.
 pub fn off_seat(home: Apartment, all_plans: [Plan], seat: Square) -> Wish {
+  proved require any place in home.people { place is :seated(_, square) and square == seat }
+  claim never panics
+
+  proof routes.one_step_back(apartment.covered(home.items), door, seat)
   spoken_for = plans.spoken_for(home, all_plans)
   exit = plans.open_floor(home.blocked())
     .filter(square => neighbors(seat).has(square))
@@ -36,6 +42,13 @@ pub fn quiet_spot(home: Apartment, all_plans: [Plan], from: Square, needed: [Squ
 
 // Moves everyone who can by one square.
 pub fn take_steps(edit home: Apartment, wishes: [Wish]) {
+  require wishes.size == home.people.size
+  claim never panics
+
+  // Walking moves no furniture, and puts nobody in a seat.
+  claim home.items == old home.items and home.people.size == old home.people.size
+  claim every who, place in home.people { place == (old home.people)[who] or place is :standing(_) }
+
   var has_moved = List.filled(wishes.size, false)
   for who, wish in wishes {
     :step(to) = wish else continue
@@ -62,6 +75,8 @@ pub fn take_steps(edit home: Apartment, wishes: [Wish]) {
 // Whether the queue that `first` is in leads to `last`. If `last` is also waiting for `first`, they
 // have met head on, or are in a ring of four, and nobody can move unless two of them trade.
 fn is_held_up_by(home: Apartment, wishes: [Wish], first: Size, last: Size) -> Bool {
+  require first < wishes.size and wishes.size == home.people.size
+
   var who = first
   for _ in wishes {
     :step(to) = wishes[who] else return false

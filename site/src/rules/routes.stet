@@ -21,13 +21,17 @@ pub spec fn has_route(blocked: [Square], from: Square, to: Square) -> Bool {
 // Every square that there's a route to, with the nearest first.
 pub fn reachable(blocked: [Square], from: Square) -> List<Square> {
   claim every to: Square { result.has(to) == has_route(blocked, from, to) }
+  claim terminates
 
   proof route_to_itself(blocked, from)
   var found: List<Square> = [from], done: Size = 0
   while done < found.size {
     invariant every square in found { has_route(blocked, from, square) }
     invariant every i in 0..done { leads_only_to(found, blocked, from, found[i]) }
+    invariant found.all_distinct(square => Int(square))
+    decreases floor.square_count - done
 
+    proof pigeonhole_in_range(found, square => Int(square), 0, floor.square_count)
     here = found[done]
     if here == from or not blocked.has(here) {
       spec before = found
@@ -35,6 +39,7 @@ pub fn reachable(blocked: [Square], from: Square) -> List<Square> {
       for at, next in around {
         invariant every square in before { found.has(square) }
         invariant every i in 0..at { found.has(around[i]) }
+        invariant found.all_distinct(square => Int(square))
 
         proof one_step_further(blocked, from, here, next)
         if not found.has(next) { found.push(next) }
@@ -58,6 +63,8 @@ pub fn reachable(blocked: [Square], from: Square) -> List<Square> {
 
 // The first step of a shortest walk, or none if there's no way there or no need to move.
 pub fn step_toward(blocked: [Square], from: Square, to: Square) -> Square? {
+  claim if result is some(next) { are_neighbors(from, next) and not blocked.has(next) }
+
   if from == to { return none }
   reachable(blocked, to)
     .first_where(square => are_neighbors(from, square) and not blocked.has(square))
@@ -68,6 +75,29 @@ pub proof fn clearing_keeps_routes(before: [Square], after: [Square], from: Squa
   require every square in after { before.has(square) }
   claim every to: Square {
     if has_route(before, from, to) { has_route(after, from, to) }
+  }
+}
+
+// A route that goes anywhere arrives from a neighbor, which is clear unless it's the start.
+pub proof fn one_step_back(blocked: [Square], from: Square, to: Square) {
+  require has_route(blocked, from, to) and from != to
+  claim any here: Square {
+    are_neighbors(here, to)
+      and has_route(blocked, from, here)
+      and (here == from or not blocked.has(here))
+  }
+
+  prove every route: Route {
+    if is_route(route, blocked, from, to) {
+      any here: Square {
+        are_neighbors(here, to)
+          and has_route(blocked, from, here)
+          and (here == from or not blocked.has(here))
+      }
+    }
+  } by {
+    spec last = route.squares.size - 1
+    prove is_route(Route { squares: route.squares[..last] }, blocked, from, route.squares[last - 1])
   }
 }
 
