@@ -4,9 +4,16 @@ import ../rules/furniture { Kind }
 import ../rules/layout { Layout }
 import ./errands { Errand }
 import ./plans { Fault }
+import ./usable { is_usable }
 
 // Each cause names the piece that the other person has, or would be shut in with.
 pub type Cause = taken(Kind) | floor_held(Kind) | way_blocked(Kind) | would_trap(Kind)
+
+pub spec fn Cause.kind(self) -> Kind {
+  match self {
+    :taken(kind) | :floor_held(kind) | :way_blocked(kind) | :would_trap(kind) => kind
+  }
+}
 
 // Why an errand can't be started, whom it's waiting for, and the squares that are in question.
 pub data Holdup { errand: Size, other: Size, cause: Cause, squares: List<Square> }
@@ -15,9 +22,33 @@ pub type Outcome = pending(Holdup?) | done | impossible(Fault) | crowded_out(Hol
 
 pub type Agenda { pub readonly errands: List<Errand>, pub readonly outcomes: List<Outcome> }
   claim @errands.size == @outcomes.size
+  // The schedule is fixed, and nothing that's been settled comes up again.
+  claim every method {
+    @errands == old @errands and every index, outcome in @outcomes {
+      if outcome is :pending(_) { (old @outcomes)[index] is :pending(_) }
+    }
+  }
+
+// It's within its hours, and if it has to wait its turn, all those before it are settled.
+pub spec fn Agenda.is_due(self, index: Size, minute: Int) -> Bool {
+  index < @errands.size
+    and @outcomes[index] is :pending(_)
+    and @errands[index].earliest <= minute <= @errands[index].latest
+    and (not @errands[index].is_in_turn
+      or every earlier in 0..index { @outcomes[earlier] is not :pending(_) })
+}
 
 // Nobody waits for a piece that could never be used.
 pub fn Agenda.new(errands: [Errand], layout: Layout) -> Agenda {
+  claim result.errands == errands
+  claim every index, errand in errands {
+    if errand.furniture is some(kind) and not is_usable(layout.pieces, kind) {
+      result.outcomes[index] is :impossible(_)
+    } else {
+      result.outcomes[index] == :pending(none)
+    }
+  }
+
   outcomes = errands.map(errand => {
     kind = errand.furniture else return Outcome.pending(none)
     fault = plans.fault_of(layout, kind) else return Outcome.pending(none)
@@ -29,8 +60,14 @@ pub fn Agenda.new(errands: [Errand], layout: Layout) -> Agenda {
 
 // The errands that could be started now, in the order that the resident prefers them.
 pub fn Agenda.due(self, minute: Int) -> List<Size> {
+  claim every index: Size { result.has(index) == @is_due(index, minute) }
+  claim every i in 1..result.size { result[i - 1] < result[i] }
+
   var due = List<Size>(), is_next = true
   for index, errand in @errands {
+    invariant is_next == every earlier in 0..index { @outcomes[earlier] is not :pending(_) }
+    invariant every other: Size { due.has(other) == (other < index and @is_due(other, minute)) }
+
     if @outcomes[index] is not :pending(_) { continue }
     if errand.earliest <= minute <= errand.latest and (is_next or not errand.is_in_turn) {
       due.push(index)
@@ -42,12 +79,25 @@ pub fn Agenda.due(self, minute: Int) -> List<Size> {
   due
 }
 
-pub fn Agenda.note(edit self, holdup: Holdup) { @outcomes[holdup.errand] = :pending(holdup) }
+pub fn Agenda.note(edit self, holdup: Holdup) {
+  proved require holdup.errand < @outcomes.size and @outcomes[holdup.errand] is :pending(_)
+
+  @outcomes[holdup.errand] = :pending(holdup)
+}
 
 pub fn Agenda.finish(edit self, errand: Size) { @outcomes[errand] = :done }
 
 // Gives up on whatever it's too late to start.
 pub fn Agenda.expire(edit self, minute: Int) {
+  claim every index, before in old @outcomes {
+    match before {
+      :pending(some(why)) if @errands[index].latest < minute =>
+        @outcomes[index] == :crowded_out(why)
+      :pending(none) if @errands[index].latest < minute => @outcomes[index] == :out_of_time
+      else => @outcomes[index] == before
+    }
+  }
+
   for index in 0..@errands.size {
     if @outcomes[index] is :pending(holdup) and @errands[index].latest < minute {
       @outcomes[index] = if holdup is some(why) { :crowded_out(copy why) } else { :out_of_time }

@@ -20,6 +20,10 @@ pub data Day {
 }
 
 pub fn play(layout: Layout, schedules: [List<Errand>]) -> Day {
+  // Layouts are saved, so one that panicked or hung here would do so again at each visit.
+  claim never panics
+  claim terminates
+
   var life = Household(layout, schedules)
   var scenes = List<Scene>(), spans = List.filled(schedules.size, List<Span>())
   var minute = 0

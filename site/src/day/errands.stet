@@ -6,7 +6,9 @@ import ../rules/furniture { Kind }
 pub const day_length = 24 * 60
 const first_hour = 18
 
-pub fn at(hour: Int, minute: Int) -> Int { (hour - first_hour).floor_mod(24) * 60 + minute }
+pub type Minute = Int where 0 <= it <= day_length
+
+pub fn at(hour: Int, minute: Int) -> Minute { (hour - first_hour).floor_mod(24) * 60 + minute }
 
 // The minutes since midnight.
 pub fn time_of_day(minute: Int) -> Int { (minute + first_hour * 60).floor_mod(day_length) }
@@ -17,7 +19,7 @@ pub fn clock_text(minute: Int) -> Text {
 }
 
 // A meal lasts a while, however late it starts, but sleep ends when the alarm rings.
-pub type Length = lasting(minutes: Int) | until(minute: Int)
+pub type Length = lasting(minutes: Minute) | until(minute: Minute)
 
 pub data Errand {
   // These complete "She wants to …" and "She is …".
@@ -26,21 +28,21 @@ pub data Errand {
   // This is none for going out.
   furniture: Kind?,
   // It's missed unless the resident can set about it between these two times.
-  earliest: Int,
-  latest: Int,
+  earliest: Minute,
+  latest: Minute,
   length: Length,
   // Whether it has to wait for the errands before it, as dinner waits for the cooking.
   is_in_turn: Bool = false,
 }
 
-pub fn Errand.ends(self, start: Int) -> Int {
+pub fn Errand.ends(self, start: Minute) -> Int {
   match @length {
     :lasting(minutes) => start + minutes
     :until(minute) => minute
   }
 }
 
-pub fn outing(doing: Str, from: Int, until: Int) -> Errand {
+pub fn outing(doing: Str, from: Minute, until: Minute) -> Errand {
   Errand {
     verb: "go out",
     doing,

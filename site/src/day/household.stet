@@ -1,10 +1,12 @@
 // The residents, living in the apartment a minute at a time.
 import ../rules/apartment { Apartment }
 import ../rules/floor { Square, door }
+import ../rules/furniture { Piece }
 import ../rules/layout { Layout }
 import ./agenda { Agenda, Holdup }
-import ./errands { Errand, day_length }
+import ./errands { Errand, Minute, day_length }
 import ./plans { Obstacle, Plan }
+import ./usable { is_out, is_real, is_usable }
 import ./walking { Wish }
 
 // What a resident is doing. Once they've set off on an errand, they see it through.
@@ -30,8 +32,47 @@ pub type Household {
   pub readonly residents: List<Resident>,
   pub readonly detours: List<Detour> = [],
 }
+  claim @residents.size == @home.people.size
+  // Nobody is left wanting a piece that could never be used.
+  claim every resident in @residents { wants_only_usable(resident.agenda, @home.pieces()) }
+  claim every who, resident in @residents { is_about_their_errand(resident, who, @home.pieces()) }
+  // Whoever is in a seat is using that piece.
+  claim every who, place in @home.people {
+    if place is :seated(item, _) { @residents[who].stage is :using(_, used, _) and used == item }
+  }
+  // Nothing is left open: until a piece is stowed, there's somebody who has it.
+  claim every index, item in @home.items {
+    item.pose == :stowed or any resident in @residents { resident.stage.item() == index }
+  }
+  claim every method { @residents.size == old @residents.size }
+
+spec fn wants_only_usable(agenda: Agenda, pieces: [Piece]) -> Bool {
+  every index, errand in agenda.errands {
+    if agenda.outcomes[index] is :pending(_) and errand.furniture is some(kind) {
+      is_usable(pieces, kind)
+    }
+  }
+}
+
+// They only busy themselves with the piece that their errand calls for.
+spec fn is_about_their_errand(resident: Resident, who: Size, pieces: [Piece]) -> Bool {
+  errands = resident.agenda.errands
+  match resident.stage {
+    :idle | :waiting(_) => true
+    :heading(errand, plan) => plan.who == who and calls_for(errands, errand, pieces, plan.item)
+    :using(errand, item, _) | :stowing(errand, item) => calls_for(errands, errand, pieces, item)
+    :leaving(errand) | :away(errand, _) =>
+      errand < errands.size and errands[errand].furniture is none
+  }
+}
+
+spec fn calls_for(errands: [Errand], errand: Size, pieces: [Piece], item: Size) -> Bool {
+  errand < errands.size and item < pieces.size and errands[errand].furniture == pieces[item].kind()
+}
 
 pub fn Household.new(layout: Layout, schedules: [List<Errand>]) -> Household {
+  claim result.residents.size == schedules.size
+
   Household {
     home: Apartment(layout, schedules.size),
     residents: schedules.map(schedule => Resident { agenda: Agenda(schedule, layout) }),
@@ -39,7 +80,9 @@ pub fn Household.new(layout: Layout, schedules: [List<Errand>]) -> Household {
 }
 
 // Everyone chooses before anyone acts, so that a piece is left open for whoever wants it next.
-pub fn Household.live_through(edit self, minute: Int) {
+pub fn Household.live_through(edit self, minute: Minute) {
+  claim never panics
+
   for index in 0..@home.items.size { @home.turn_hinge(index) }
   for who in 0..@residents.size { @catch_up(who, minute) }
   for who in 0..@residents.size {
@@ -56,7 +99,9 @@ pub fn Household.live_through(edit self, minute: Int) {
 }
 
 // The next minute at which something falls due, is given up or comes to its end.
-pub fn Household.next_alarm(self, minute: Int) -> Int {
+pub fn Household.next_alarm(self, minute: Minute) -> Minute {
+  claim minute == day_length or result > minute
+
   var alarms = List<Int>()
   for resident in @residents {
     for errand in resident.agenda.errands { alarms.extend([errand.earliest, errand.latest + 1]) }
@@ -67,11 +112,19 @@ pub fn Household.next_alarm(self, minute: Int) -> Int {
 }
 
 fn Household.plans(self) -> List<Plan> {
+  claim every plan in result {
+    plan.who < @residents.size
+      and @residents[plan.who].stage is :heading(_, theirs)
+      and theirs == plan
+  }
+
   @residents.filter_map(it => if it.stage is :heading(_, plan) { some(plan) } else { none })
 }
 
 // Ends a stage that's over.
-fn Household.catch_up(edit self, who: Size, minute: Int) {
+fn Household.catch_up(edit self, who: Size, minute: Minute) {
+  require who < @residents.size
+
   @residents[who].stage = match @residents[who].stage {
     :using(errand, item, _) if @home.people[who] is :standing(_) => :stowing(errand, item)
     :stowing(_, item) if @home.items[item].pose == :stowed => :idle
@@ -81,7 +134,11 @@ fn Household.catch_up(edit self, who: Size, minute: Int) {
 }
 
 // Starts on the first errand that's possible, or else waits for the first that's due.
-fn Household.choose(edit self, who: Size, minute: Int) {
+fn Household.choose(edit self, who: Size, minute: Minute) {
+  require who < @residents.size
+  proved require @residents[who].stage.is_free()
+  claim never panics
+
   @residents[who].agenda.expire(minute)
   var first_holdup: Holdup? = none
   for errand in @residents[who].agenda.due(minute) {
@@ -105,6 +162,16 @@ fn Household.choose(edit self, who: Size, minute: Int) {
 }
 
 fn Household.set_about(self, who: Size, errand: Size) -> Stage {
+  proved require who < @residents.size and errand < @residents[who].agenda.errands.size
+  proved require @residents[who].agenda.outcomes[errand] is :pending(_)
+  claim never panics
+  claim is_about_their_errand(Resident { ..@residents[who], stage: result }, who, @home.pieces())
+  claim match result {
+    :waiting(holdup) => holdup.errand == errand
+    :heading(started, _) | :leaving(started) => started == errand
+    else => false
+  }
+
   kind = @residents[who].agenda.errands[errand].furniture else return :leaving(errand)
   index = @home.items.find_where(item => item.piece.kind() == kind)
     else panic("an errand is only due if its furniture is there")
@@ -116,6 +183,16 @@ fn Household.set_about(self, who: Size, errand: Size) -> Stage {
 }
 
 fn Household.blame(self, errand: Size, index: Size, obstacle: Obstacle) -> Holdup {
+  proved require index < @home.items.size and is_real(@home, @plans(), index, obstacle)
+  proved require is_usable(@home.pieces(), @home.items[index].piece.kind())
+  claim never panics
+  claim result.errand == errand
+
+  // Whoever is blamed has the piece that's named.
+  claim result.other < @residents.size
+    and @residents[result.other].stage.item() is some(held)
+    and @home.items[held].piece.kind() == result.cause.kind()
+
   (other, squares): (Size, List<Square>) = match obstacle {
     // A piece that's due can only be walled in if the seat that's within reach is taken.
     :taken | :walled_in => (@keeper_of(index), @home.items[index].piece.seats)
@@ -139,6 +216,10 @@ fn Household.blame(self, errand: Size, index: Size, obstacle: Obstacle) -> Holdu
 // Who answers for an item being out. Someone who has finished with it only does if nobody else is
 // using it, or has set off to.
 fn Household.keeper_of(self, item: Size) -> Size {
+  proved require is_out(@home, @plans(), item)
+  claim never panics
+  claim result < @residents.size and @residents[result].stage.item() == item
+
   user = @residents.find_where(it => it.stage.item() == item and it.stage is not :stowing(_, _))
   if user is some(who) { return who }
   @residents.find_where(it => it.stage.item() == item) else panic("nothing is left open")
@@ -153,7 +234,10 @@ pub fn Stage.item(self) -> Size? {
   }
 }
 
-fn Household.act(edit self, who: Size, minute: Int) -> Wish {
+fn Household.act(edit self, who: Size, minute: Minute) -> Wish {
+  require who < @residents.size
+  claim never panics
+
   match copy @residents[who].stage {
     :heading(errand, plan) => @carry_out(plan, errand, minute)
     :using(_, _, until) if minute >= until and @home.people[who] is :seated(_, seat) =>
@@ -164,7 +248,10 @@ fn Household.act(edit self, who: Size, minute: Int) -> Wish {
   }
 }
 
-fn Household.carry_out(edit self, plan: Plan, errand: Size, minute: Int) -> Wish {
+fn Household.carry_out(edit self, plan: Plan, errand: Size, minute: Minute) -> Wish {
+  proved require plan.who < @residents.size and @residents[plan.who].stage == :heading(errand, plan)
+  claim never panics
+
   if @home.people[plan.who] != :standing(plan.stand) {
     return walking.toward(@home, plan.who, plan.stand)
   }
@@ -183,6 +270,11 @@ fn Household.carry_out(edit self, plan: Plan, errand: Size, minute: Int) -> Wish
 
 // The last one to leave a piece folds it away.
 fn Household.stow(edit self, who: Size, item: Size) -> Wish {
+  proved require who < @residents.size
+    and @residents[who].stage is :stowing(_, theirs)
+    and theirs == item
+  claim never panics
+
   if @home.is_in_use(item) or @plans().any(plan => plan.item == item) {
     @residents[who].stage = :idle
     return :stay
@@ -192,7 +284,10 @@ fn Household.stow(edit self, who: Size, item: Size) -> Wish {
   :hands_full
 }
 
-fn Household.leave(edit self, who: Size, errand: Size, minute: Int) -> Wish {
+fn Household.leave(edit self, who: Size, errand: Size, minute: Minute) -> Wish {
+  proved require who < @residents.size and @residents[who].stage == :leaving(errand)
+  claim never panics
+
   if @home.people[who] != :hall and not @home.go_out(who) {
     return walking.toward(@home, who, door)
   }
@@ -205,6 +300,9 @@ fn Household.leave(edit self, who: Size, errand: Size, minute: Int) -> Wish {
 
 // Someone who's free keeps out of the others' way, in the hall if there's nowhere else.
 fn Household.make_room(edit self, who: Size, wishes: [Wish]) -> Wish {
+  require who < @residents.size and wishes.size == @residents.size
+  claim never panics
+
   var needed = List<Square>()
   for other, resident in @residents {
     if other != who and resident.spot is some(spot) { needed.push(spot) }

@@ -159,7 +159,7 @@ fn what_blocks_the_way(
   proved require not has_way_in(seats, all_floor(home, plans) + needed)
   claim match result {
     :way_blocked(item) => is_out(home, plans, item)
-    :walled_in => not has_way_in(seats, stored_floor(home.items.map(item => item.piece)) + needed)
+    :walled_in => not has_way_in(seats, stored_floor(home.pieces()) + needed)
     else => false
   }
 
@@ -181,11 +181,7 @@ fn what_blocks_the_way(
     if not ways_in(seats, blocked).is_empty() { return :way_blocked(index) }
   }
 
-  proof clearing_keeps_ways(
-    seats,
-    stored_floor(home.items.map(item => item.piece)) + needed,
-    blocked,
-  )
+  proof clearing_keeps_ways(seats, stored_floor(home.pieces()) + needed, blocked)
   :walled_in
 }
 
@@ -213,7 +209,7 @@ pub type Fault = not_placed | hits(Kind) | no_way_in
 
 pub fn fault_of(layout: Layout, kind: Kind) -> Fault? {
   claim never panics
-  claim (result is none) == is_usable(layout, kind)
+  claim (result is none) == is_usable(layout.pieces, kind)
   claim (result == :not_placed) == every piece in layout.pieces { piece.kind() != kind }
 
   index = layout.pieces.find_where(piece => piece.kind() == kind) else return :not_placed

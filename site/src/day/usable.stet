@@ -3,7 +3,7 @@
 import ../rules/apartment { Apartment }
 import ../rules/floor { Square, are_neighbors, door }
 import ../rules/furniture { Kind, Piece }
-import ../rules/layout { Layout, are_apart }
+import ../rules/layout { are_apart }
 import ../rules/routes { has_route }
 import ./plans { Obstacle, Plan }
 
@@ -112,8 +112,7 @@ pub spec fn is_real(home: Apartment, plans: [Plan], index: Size, obstacle: Obsta
     :stand_held(who, square) => any plan in plans { plan.who == who and plan.stand == square }
     :way_blocked(other) => is_out(home, plans, other)
     :would_trap(who, square) => is_bound_to(home, plans, who, square)
-    :walled_in =>
-      is_out(home, plans, index) or not can_be_reached(home.items.map(item => item.piece), index)
+    :walled_in => is_out(home, plans, index) or not can_be_reached(home.pieces(), index)
   }
 }
 
@@ -135,8 +134,8 @@ pub spec fn can_be_reached(pieces: [Piece], index: Size) -> Bool {
 }
 
 // With everything else stowed, it has room to unfold, and there's then a path to one of its seats.
-pub spec fn is_usable(layout: Layout, kind: Kind) -> Bool {
-  any index, piece in layout.pieces {
-    piece.kind() == kind and has_room(layout.pieces, index) and can_be_reached(layout.pieces, index)
+pub spec fn is_usable(pieces: [Piece], kind: Kind) -> Bool {
+  (any piece in pieces { piece.kind() == kind }) and every index, piece in pieces {
+    piece.kind() != kind or (has_room(pieces, index) and can_be_reached(pieces, index))
   }
 }

@@ -74,12 +74,10 @@ pub type Apartment { pub readonly items: List<Item>, pub readonly people: List<P
   }
   // Nobody comes or vanishes, and furniture stays where it was put.
   claim every method {
-    @people.size == old @people.size and same_pieces(@items, old @items)
+    @people.size == old @people.size and @pieces() == (old self).pieces()
   }
 
-pub spec fn same_pieces(a: [Item], b: [Item]) -> Bool {
-  a.size == b.size and every i in 0..a.size { a[i].piece == b[i].piece }
-}
+pub spec fn Apartment.pieces(self) -> [Piece] { @items.map(item => item.piece) }
 
 // Nothing has changed, apart from where one person is.
 spec fn only_moved(before: Apartment, after: Apartment, who: Size) -> Bool {
@@ -91,7 +89,7 @@ spec fn only_moved(before: Apartment, after: Apartment, who: Size) -> Bool {
 // Nothing has changed, apart from how far one piece is open.
 spec fn only_hinged(before: Apartment, after: Apartment, index: Size) -> Bool {
   after.people == before.people
-    and same_pieces(after.items, before.items)
+    and after.pieces() == before.pieces()
     and every i, item in before.items { i == index or after.items[i] == item }
 }
 
@@ -110,8 +108,7 @@ spec fn all_can_leave(people: [Place], blocked: [Square]) -> Bool {
 // A day starts with everything stowed and everyone out.
 pub fn Apartment.new(layout: Layout, headcount: Size) -> Apartment {
   claim result.people.size == headcount and every place in result.people { place == :hall }
-  claim result.items.size == layout.pieces.size
-  claim every i, item in result.items { item.piece == layout.pieces[i] and item.pose == :stowed }
+  claim result.pieces() == layout.pieces and every item in result.items { item.pose == :stowed }
 
   Apartment {
     items: layout.pieces.map(piece => Item { piece, pose: :stowed }),

@@ -29,6 +29,9 @@ pub fn Chapter.residents(self) -> List<Person> { Person.all[..Int(@newcomer) + 1
 pub fn Chapter.furniture(self) -> List<Kind> { @residents().flat_map(person => person.brings()) }
 
 pub fn Chapter.play(self, layout: Layout) -> Day {
+  claim never panics
+  claim terminates
+
   day.play(layout, @residents().map(person => person.schedule()))
 }
 

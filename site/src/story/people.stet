@@ -1,5 +1,5 @@
 // The roommates, and how each of them would like to spend the day.
-import ../day/errands { Errand, at, day_length, outing }
+import ../day/errands { Errand, Minute, at, day_length, outing }
 import ../rules/furniture { Kind }
 
 // They're listed in the order that they move in.
@@ -31,7 +31,7 @@ table Chore | verb: Str     | doing: Str      | furniture: Kind {
 }
 
 // A meal waits for the errands before it, so that it's never eaten before it's cooked.
-fn chore(what: Chore, earliest: Int, latest: Int, minutes: Int) -> Errand {
+fn chore(what: Chore, earliest: Minute, latest: Minute, minutes: Minute) -> Errand {
   Errand {
     verb: what.verb,
     doing: what.doing,
@@ -44,7 +44,7 @@ fn chore(what: Chore, earliest: Int, latest: Int, minutes: Int) -> Errand {
 }
 
 // Someone who's been kept from their bed for two hours gives up on it.
-fn sleep(bed: Kind, bedtime: Int, alarm: Int) -> Errand {
+fn sleep(bed: Kind, bedtime: Minute, alarm: Minute) -> Errand {
   Errand {
     verb: "sleep",
     doing: "asleep",
