@@ -6,7 +6,7 @@ import ../rules/layout { Layout }
 import ./agenda { Agenda, Holdup }
 import ./errands { Errand, Minute, day_length }
 import ./plans { Obstacle, Plan }
-import ./usable { is_out, is_real, is_usable }
+import ./usable { is_available, is_out, is_real, is_usable }
 import ./walking { Wish }
 
 // What a resident is doing. Once they've set off on an errand, they see it through.
@@ -112,6 +112,10 @@ pub fn Household.next_alarm(self, minute: Minute) -> Minute {
 }
 
 fn Household.plans(self) -> List<Plan> {
+  claim every resident in @residents {
+    if resident.stage is :heading(_, plan) { result.has(plan) }
+  }
+
   claim every plan in result {
     plan.who < @residents.size
       and @residents[plan.who].stage is :heading(_, theirs)
@@ -139,9 +143,29 @@ fn Household.choose(edit self, who: Size, minute: Minute) {
   proved require @residents[who].stage.is_free()
   claim never panics
 
+  // They only start what's due, and only stay put if they can't start anything that is.
+  claim match @residents[who].stage {
+    :heading(errand, _) | :leaving(errand) => @residents[who].agenda.is_due(errand, minute)
+    :waiting(holdup) => @residents[who].agenda.is_due(holdup.errand, minute)
+      and every errand: Size {
+        if @residents[who].agenda.is_due(errand, minute) { (old self).is_held_up(who, errand) }
+      }
+    :idle => every errand: Size { not @residents[who].agenda.is_due(errand, minute) }
+    else => false
+  }
+
   @residents[who].agenda.expire(minute)
   var first_holdup: Holdup? = none
-  for errand in @residents[who].agenda.due(minute) {
+  due = @residents[who].agenda.due(minute)
+  for at, errand in due {
+    invariant @home == old @home and @plans() == (old self).plans()
+    invariant every other: Size {
+      @residents[who].agenda.is_due(other, minute) == due.has(other)
+    }
+
+    invariant every i in 0..at { (old self).is_held_up(who, due[i]) }
+    invariant if first_holdup is some(holdup) { due.has(holdup.errand) } else { at == 0 }
+
     stage = @set_about(who, errand)
     if stage is :waiting(holdup) {
       @residents[who].agenda.note(holdup)
@@ -161,11 +185,22 @@ fn Household.choose(edit self, who: Size, minute: Minute) {
   @residents[who].stage = if first_holdup is some(holdup) { :waiting(holdup) } else { :idle }
 }
 
+// The errand calls for a piece that nobody could set off for now.
+spec fn Household.is_held_up(self, who: Size, errand: Size) -> Bool {
+  who < @residents.size
+    and errand < @residents[who].agenda.errands.size
+    and @home.items.find_where(
+      item => item.piece.kind() == @residents[who].agenda.errands[errand].furniture
+    ) is some(index)
+    and not is_available(@home, @plans(), index)
+}
+
 fn Household.set_about(self, who: Size, errand: Size) -> Stage {
   proved require who < @residents.size and errand < @residents[who].agenda.errands.size
   proved require @residents[who].agenda.outcomes[errand] is :pending(_)
   claim never panics
   claim is_about_their_errand(Resident { ..@residents[who], stage: result }, who, @home.pieces())
+  claim (result is :waiting(_)) == @is_held_up(who, errand)
   claim match result {
     :waiting(holdup) => holdup.errand == errand
     :heading(started, _) | :leaving(started) => started == errand
@@ -251,6 +286,15 @@ fn Household.act(edit self, who: Size, minute: Minute) -> Wish {
 fn Household.carry_out(edit self, plan: Plan, errand: Size, minute: Minute) -> Wish {
   proved require plan.who < @residents.size and @residents[plan.who].stage == :heading(errand, plan)
   claim never panics
+
+  // It's done once they're in the seat, and not before. Its length is counted from then.
+  claim if @home.people[plan.who] == :seated(plan.item, plan.seat) {
+    @residents[plan.who].agenda.outcomes[errand] == :done
+      and @residents[plan.who].stage
+        == :using(errand, plan.item, @residents[plan.who].agenda.errands[errand].ends(minute))
+  } else {
+    @residents == old @residents
+  }
 
   if @home.people[plan.who] != :standing(plan.stand) {
     return walking.toward(@home, plan.who, plan.stand)
