@@ -18,6 +18,11 @@ pub spec fn Cause.kind(self) -> Kind {
 // Why an errand can't be started, whom it's waiting for, and the squares that are in question.
 pub data Holdup { errand: Size, other: Size, cause: Cause, squares: List<Square> }
 
+// It's about an errand that needs furniture, and names somebody who lives here.
+pub spec fn Holdup.fits(self, errands: [Errand], headcount: Int) -> Bool {
+  @errand < errands.size and errands[@errand].furniture is not none and @other < headcount
+}
+
 pub type Outcome = pending(Holdup?) | done | impossible(Fault) | crowded_out(Holdup) | out_of_time
 
 pub type Agenda { pub readonly errands: List<Errand>, pub readonly outcomes: List<Outcome> }
@@ -28,6 +33,12 @@ pub type Agenda { pub readonly errands: List<Errand>, pub readonly outcomes: Lis
       if outcome is :pending(_) { (old @outcomes)[index] is :pending(_) }
     }
   }
+
+pub spec fn Agenda.blames_only(self, headcount: Int) -> Bool {
+  every outcome in @outcomes {
+    if outcome is :pending(some(holdup)) | :crowded_out(holdup) { holdup.other < headcount }
+  }
+}
 
 // It's within its hours, and if it has to wait its turn, all those before it are settled.
 pub spec fn Agenda.is_due(self, index: Size, minute: Int) -> Bool {

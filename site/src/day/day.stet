@@ -2,31 +2,41 @@
 import ../rules/apartment { Apartment }
 import ../rules/layout { Layout }
 import ./agenda { Agenda, Holdup }
-import ./errands { Errand, day_length }
+import ./errands { Errand, Minute, day_length }
 import ./household { Detour, Household, Stage }
 
 // How the apartment is from `minute` until the next scene.
 pub data Scene { minute: Int, home: Apartment }
 
 // A stretch of one resident's day, up to but not including `to`.
-pub data Span { from: Int, to: Int, stage: Stage }
+pub data Span { from: Minute, to: Minute, stage: Stage }
 
-pub data Day {
-  scenes: List<Scene>,
+pub type Day {
+  pub readonly scenes: List<Scene>,
   // These two have an entry for each resident.
-  spans: List<List<Span>>,
-  agendas: List<Agenda>,
-  detours: List<Detour>,
+  pub readonly spans: List<List<Span>>,
+  pub readonly agendas: List<Agenda>,
+  pub readonly detours: List<Detour>,
 }
+  claim @spans.size == @agendas.size
+  // Each wait, detour and miss names errands and people that there are.
+  claim every who, spans in @spans {
+    every span in spans { span.stage.fits(@agendas[who].errands, @agendas.size) }
+  }
+  claim every detour in @detours {
+    detour.who < @agendas.size and detour.fits(@agendas[detour.who].errands, @agendas.size)
+  }
+  claim every agenda in @agendas { agenda.blames_only(@agendas.size) }
 
 pub fn play(layout: Layout, schedules: [List<Errand>]) -> Day {
   // Layouts are saved, so one that panicked or hung here would do so again at each visit.
   claim never panics
   claim terminates
+  claim result.agendas.size == schedules.size
 
   var life = Household(layout, schedules)
   var scenes = List<Scene>(), spans = List.filled(schedules.size, List<Span>())
-  var minute = 0
+  var minute: Minute = 0
   while minute < day_length {
     before = copy life
     life.live_through(minute)
@@ -46,7 +56,7 @@ pub fn play(layout: Layout, schedules: [List<Errand>]) -> Day {
   Day { scenes, spans, agendas, detours: life.detours }
 }
 
-fn extend(edit spans: List<Span>, stage: Stage, from: Int, to: Int) {
+fn extend(edit spans: List<Span>, stage: Stage, from: Minute, to: Minute) {
   if not spans.is_empty() and spans[spans.size - 1].stage == stage {
     spans[spans.size - 1].to = to
   } else {

@@ -36,6 +36,15 @@ pub type Household {
   // Nobody is left wanting a piece that could never be used.
   claim every resident in @residents { wants_only_usable(resident.agenda, @home.pieces()) }
   claim every who, resident in @residents { is_about_their_errand(resident, who, @home.pieces()) }
+  // All that's recorded about a wait names errands and people that there are.
+  claim every resident in @residents {
+    resident.agenda.blames_only(@residents.size)
+      and resident.stage.fits(resident.agenda.errands, @residents.size)
+  }
+  claim every detour in @detours {
+    detour.who < @residents.size
+      and detour.fits(@residents[detour.who].agenda.errands, @residents.size)
+  }
   // Whoever is in a seat is using that piece.
   claim every who, place in @home.people {
     if place is :seated(item, _) { @residents[who].stage is :using(_, used, _) and used == item }
@@ -44,7 +53,19 @@ pub type Household {
   claim every index, item in @home.items {
     item.pose == :stowed or any resident in @residents { resident.stage.item() == index }
   }
-  claim every method { @residents.size == old @residents.size }
+  claim every method {
+    @residents.size == old @residents.size and every who, resident in @residents {
+      resident.agenda.errands == (old @residents)[who].agenda.errands
+    }
+  }
+
+pub spec fn Stage.fits(self, errands: [Errand], headcount: Int) -> Bool {
+  if self is :waiting(holdup) { holdup.fits(errands, headcount) } else { true }
+}
+
+pub spec fn Detour.fits(self, errands: [Errand], headcount: Int) -> Bool {
+  @holdup.fits(errands, headcount) and @instead < errands.size
+}
 
 spec fn wants_only_usable(agenda: Agenda, pieces: [Piece]) -> Bool {
   every index, errand in agenda.errands {
@@ -164,7 +185,11 @@ fn Household.choose(edit self, who: Size, minute: Minute) {
     }
 
     invariant every i in 0..at { (old self).is_held_up(who, due[i]) }
-    invariant if first_holdup is some(holdup) { due.has(holdup.errand) } else { at == 0 }
+    invariant if first_holdup is some(holdup) {
+      due.has(holdup.errand) and holdup.fits(@residents[who].agenda.errands, @residents.size)
+    } else {
+      at == 0
+    }
 
     stage = @set_about(who, errand)
     if stage is :waiting(holdup) {
@@ -202,7 +227,8 @@ fn Household.set_about(self, who: Size, errand: Size) -> Stage {
   claim is_about_their_errand(Resident { ..@residents[who], stage: result }, who, @home.pieces())
   claim (result is :waiting(_)) == @is_held_up(who, errand)
   claim match result {
-    :waiting(holdup) => holdup.errand == errand
+    :waiting(holdup) =>
+      holdup.errand == errand and holdup.fits(@residents[who].agenda.errands, @residents.size)
     :heading(started, _) | :leaving(started) => started == errand
     else => false
   }

@@ -31,6 +31,7 @@ pub fn Chapter.furniture(self) -> List<Kind> { @residents().flat_map(person => p
 pub fn Chapter.play(self, layout: Layout) -> Day {
   claim never panics
   claim terminates
+  claim result.agendas.size <= Person.all.size
 
   day.play(layout, @residents().map(person => person.schedule()))
 }

@@ -1,6 +1,8 @@
 // The day's troubles, told in order.
 import ../day/day { Day }
 import ../day/household { Detour }
+import ../rules/layout { Layout }
+import ./chapters { Chapter }
 import ./score { Miss, Score, Wait }
 import ./words { name_of }
 
@@ -14,6 +16,28 @@ pub fn entries(day: Day, score: Score) -> List<Entry> {
     + score.misses.map(miss => of_miss(miss))
 
   all.sorted_by(entry => entry.minute)
+}
+
+// No layout can make the score or the diary panic. Nothing calls this: it makes the same calls as
+// the page does, so that one claim covers them.
+pub fn tell_any_day(chapter: Chapter, layout: Layout) {
+  claim never panics
+
+  day = chapter.play(layout)
+  score = Score.of(day, chapter.par)
+  prove every wait in score.waits {
+    wait.who < day.agendas.size
+      and wait.holdup.fits(day.agendas[wait.who].errands, day.agendas.size)
+  }
+
+  prove every miss in score.misses {
+    miss.who < day.agendas.size
+      and miss.errand.furniture is not none
+      and if miss.outcome is :crowded_out(holdup) { holdup.other < day.agendas.size } else { true }
+  }
+
+  _ = score.stars()
+  _ = entries(day, score)
 }
 
 fn of_wait(day: Day, wait: Wait) -> Entry {

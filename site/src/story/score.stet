@@ -1,9 +1,9 @@
 // How a day went: who waited, what was missed, and the stars that it earns.
 import ../day/agenda { Holdup, Outcome }
 import ../day/day { Day, Span }
-import ../day/errands { Errand }
+import ../day/errands { Errand, Minute }
 
-pub data Wait { who: Size, from: Int, to: Int, holdup: Holdup }
+pub data Wait { who: Size, from: Minute, to: Minute, holdup: Holdup }
 pub data Miss { who: Size, errand: Errand, outcome: Outcome }
 
 pub fn Wait.minutes(self) -> Int { @to - @from }
