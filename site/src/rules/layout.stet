@@ -55,6 +55,7 @@ pub fn Layout.put(edit self, piece: Piece) -> Bool {
   claim result == ((old self).in_the_way(piece.kind(), piece.stored) is none)
   claim if result { @pieces.has(piece) } else { identical(self, old self) }
   claim every other in old @pieces { other.kind() == piece.kind() or @pieces.has(other) }
+  claim every other in @pieces { other == piece or (old @pieces).has(other) }
 
   if @in_the_way(piece.kind(), piece.stored) is not none { return false }
   match @pieces.find_where(other => other.kind() == piece.kind()) {
@@ -66,7 +67,8 @@ pub fn Layout.put(edit self, piece: Piece) -> Bool {
 }
 
 pub fn Layout.remove(edit self, kind: Kind) {
-  claim every piece in @pieces { piece.kind() != kind }
+  claim every piece in @pieces { piece.kind() != kind and (old @pieces).has(piece) }
+  claim every piece in old @pieces { piece.kind() == kind or @pieces.has(piece) }
 
   if @pieces.find_where(piece => piece.kind() == kind) is some(index) { _ = @pieces.remove(index) }
 }

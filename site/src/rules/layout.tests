@@ -20,3 +20,8 @@ test "removing a piece leaves the others" {
   layout.remove(:piano)
   expect layout.placements() == [at(:tub, 10, :back)]
 }
+
+test "a layout comes back from its placements, which are what's saved" (spots: [Placement; 12]) {
+  layout = Layout.of(spots)
+  expect Layout.of(layout.placements()) == layout
+}
