@@ -1,4 +1,5 @@
 import ../story/chapters { Chapter }
+import ../story/samples { Sample }
 
 test "the clock never skips a minute in which something moves" (chapter: Chapter) {
   day = chapter.play(chapter.solution())
@@ -32,4 +33,25 @@ test "at Bo's bedtime the mattress springs out, and then has his quilt on it" {
 
   quilts = tableau_at(day, residents, 480.0).props.map(prop => prop.quilt?.hue)
   expect quilts == [Person.ada.hue, none, none, Person.bo.hue, none]
+}
+
+test "any day can be shown, with everyone who's home and whom they're waiting for" (
+  sample: Sample,
+) {
+  (day, residents) = (sample.play(), sample.chapter.residents())
+  for scene in day.scenes {
+    shown = tableau_at(day, residents, F64(scene.minute) + 0.5)
+    expect shown.props.map(prop => prop.squares) == scene.home.items.map(item => item.held().list())
+    for who, person in residents {
+      if scene.home.people[who] == :hall { continue }
+      waiting_for = if day.stage_at(who, scene.minute) is :waiting(holdup) {
+        some(Person.all[holdup.other])
+      } else {
+        none
+      }
+
+      expect shown.figures.filter(it => it.person == person).map(it => it.waiting_for)
+        == [waiting_for]
+    }
+  }
 }

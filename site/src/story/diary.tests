@@ -20,15 +20,17 @@ fn squares_in_words(squares: [Int]) -> Text {
 }
 
 fn why(errand: Errand, holdup: Holdup) -> Text {
+  "Can't {errand.verb} yet: {reason_for(errand, holdup)}."
+}
+
+fn reason_for(errand: Errand, holdup: Holdup) -> Text {
   (other, wanted) = (names[holdup.other], errand.furniture?.noun else "")
-  reason = match holdup.cause {
+  match holdup.cause {
     :taken(kind) => "{other} has the {kind.noun}"
     :floor_held(kind) => "{other} needs {squares_in_words(holdup.squares)} for the {kind.noun}"
     :way_blocked(kind) => "{other} has the {kind.noun} open across the way"
     :would_trap(kind) => "the {wanted} would block {other}'s path from the {kind.noun} to the door"
   }
-
-  "Can't {errand.verb} yet: {reason}."
 }
 
 fn waits_of(day: Day, who: Size) -> List<Entry> {
@@ -126,5 +128,15 @@ test "anyone can be named for anyone's trouble" {
         expect of_detour(day, Detour { minute: 10, who, holdup, instead: 0 }).detail == wait.detail
       }
     }
+  }
+}
+
+test "what's said of someone who's waiting names whom they're waiting for" (sample: Sample) {
+  day = sample.play()
+  for wait in Score.of(day, 0).waits {
+    errand = day.agendas[wait.who].errands[wait.holdup.errand]
+    expect words.status(day, wait.who, wait.from) == "waiting for {names[wait.holdup.other]}"
+    expect words.wait_in_progress(day, wait)
+      == "{names[wait.who]} is waiting to {errand.verb}: {reason_for(errand, wait.holdup)}."
   }
 }

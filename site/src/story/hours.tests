@@ -112,7 +112,7 @@ test "everyone goes out for each outing, and stays out until it's over" (sample:
       expect day.agendas[who].outcomes[index] == :done
 
       var left = start
-      while day.home_at(left).people[who] != :hall { left += 1 }
+      while left < end and day.home_at(left).people[who] != :hall { left += 1 }
       expect end == max(due_to_end(errand, left), left + 1)
       for minute in left..end { expect day.home_at(minute).people[who] == :hall }
     }
