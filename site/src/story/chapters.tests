@@ -25,7 +25,8 @@ fn expect_one_minute_apart(before: Apartment, after: Apartment) {
   }
 }
 
-fn expect_a_tidy_day(day: Day) {
+// `patience` is the most minutes that it may take to get to a piece, stow it or get out.
+fn expect_a_tidy_day(day: Day, patience: Int = 30) {
   for i in 1..day.scenes.size {
     expect_one_minute_apart(day.scenes[i - 1].home, day.scenes[i].home)
   }
@@ -33,7 +34,7 @@ fn expect_a_tidy_day(day: Day) {
   for spans in day.spans {
     for span in spans {
       if span.stage is :heading(_, _) | :stowing(_, _) | :leaving(_) {
-        expect span.to - span.from <= 30
+        expect span.to - span.from <= patience
       }
     }
   }
@@ -45,6 +46,13 @@ fn expect_a_tidy_day(day: Day) {
 
 test "nobody jumps, gets stuck or leaves anything open" (sample: Sample) {
   expect_a_tidy_day(sample.play())
+}
+
+// In a rush, one piece after another can be opened and stowed in front of someone. That has been
+// seen to hold them up for 36 minutes, where a jam lasts for hours.
+test "nobody gets stuck in a rush either" (seed: u64) {
+  (layout, schedules) = samples.rush_hour(seed)
+  expect_a_tidy_day(day.play(layout, schedules), patience: 60)
 }
 
 test "four people who each want the next one's square get past each other" {

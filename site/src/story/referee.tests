@@ -26,10 +26,9 @@ pub fn empty_home(pieces: [Piece]) -> Outlook {
 pub fn outlook(day: Day, chooser: Size, minute: Int) -> Outlook {
   before = day.home_at(minute - 1)
   var seen = empty_home(before.items.map(item => item.piece))
-  if minute == 0 { return seen }
-  seen.poses = before.items.map(item => a_minute_on(item.pose))
+  if minute > 0 { seen.poses = before.items.map(item => a_minute_on(item.pose)) }
   for who, place in before.people {
-    if carried_over(day, seen, who, place, minute) is some(interest) {
+    if minute > 0 and carried_over(day, seen, who, place, minute) is some(interest) {
       seen.interests.push(interest)
     } else if who < chooser and newly_chosen(day, who, minute) is some(interest) {
       seen.interests.push(interest)

@@ -2,6 +2,7 @@
 // may come up.
 import random { Rng }
 import ../day/day { Day }
+import ../day/errands { Errand, day_length, outing }
 import ../day/plans
 import ../rules/floor
 import ../rules/furniture { Facing, Kind, Piece, Placement }
@@ -70,6 +71,32 @@ fn move_anywhere(edit layout: Layout, kind: Kind, edit rng: Rng) {
 
 fn faults_in(layout: Layout, kinds: [Kind]) -> Int {
   kinds.count(kind => plans.fault_of(layout, kind) is not none)
+}
+
+// Five people who want one piece after another all evening, and then go out. Their needs collide
+// far more often than the roommates' do, so one such day meets what hundreds of real ones would.
+pub fn rush_hour(seed: u64) -> (Layout, List<List<Errand>>) {
+  var rng = random.stream(seed, 2), schedules = List<List<Errand>>()
+  for _ in 0..5 {
+    var schedule = List<Errand>()
+    for round in 0..12 {
+      earliest = round * 30 + rng.below(30)
+      schedule.push(Errand {
+        verb: "",
+        doing: "",
+        furniture: Kind.all[rng.below(Kind.all.size)],
+        earliest,
+        latest: earliest + rng.below(60),
+        length: :lasting(1 + rng.below(20)),
+        is_in_turn: rng.chance(0.3),
+      })
+    }
+
+    schedule.push(outing("", 360, day_length))
+    schedules.push(schedule)
+  }
+
+  (workable(:elif, seed), schedules)
 }
 
 test "workable layouts are mostly usable, and far from the solution" {

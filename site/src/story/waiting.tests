@@ -102,6 +102,12 @@ test "everyone starts the first task that they can, or else waits for whoever is
   expect_a_fair_day(sample.chapter, sample.layout())
 }
 
+test "the choices are as fair in a rush" (seed: u64) {
+  (layout, schedules) = samples.rush_hour(seed)
+  played = day.play(layout, schedules)
+  for who, schedule in schedules { expect_fair_choices(played, layout, who, schedule) }
+}
+
 // At 20:52 Ada has got up from the table, and Bo is on his way to it.
 test "someone who has handed a piece on isn't blamed for it" {
   layout = laid_out([
