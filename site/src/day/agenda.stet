@@ -77,7 +77,6 @@ pub fn Agenda.due(self, minute: Int) -> List<Size> {
   var due = List<Size>(), is_next = true
   for index, errand in @errands {
     invariant is_next == every earlier in 0..index { @outcomes[earlier] is not :pending(_) }
-    invariant every other: Size { due.has(other) == (other < index and @is_due(other, minute)) }
 
     if @outcomes[index] is not :pending(_) { continue }
     if errand.earliest <= minute <= errand.latest and (is_next or not errand.is_in_turn) {

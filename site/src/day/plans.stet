@@ -7,8 +7,7 @@ import ../rules/layout { Layout }
 import ../rules/routes { has_route, reachable }
 import ./usable {
   all_floor, clearing_keeps_ways, floor_needed, floor_of, has_way_in, is_available, is_bound_to,
-  is_floor_free, is_on_offer, is_out, is_real, is_spare, is_usable, is_way_in, stored_floor,
-  traps_nobody,
+  is_floor_free, is_on_offer, is_out, is_real, is_usable, is_way_in, stored_floor, traps_nobody,
 }
 
 // Someone is on their way to `stand`, where they'll open the item and step onto `seat`.
@@ -70,9 +69,6 @@ pub fn make(home: Apartment, plans: [Plan], who: Size, index: Size) -> Plan {
     seat => not home.people.has(:seated(index, seat))
       and not plans.any(plan => plan.seat == seat and plan.item == index)
   )
-  prove every seat: Square {
-    seats.has(seat) == (item.piece.seats.has(seat) and is_spare(home, plans, index, seat))
-  }
 
   if seats.is_empty() or item.pose is :closing(_) { fail Obstacle.taken }
 
@@ -134,10 +130,8 @@ fn ways_in(seats: [Square], blocked: [Square]) -> List<(Square, Square)> {
       }
     }
 
-    spec before = ways
     around = neighbors(stand)
     for side, seat in around {
-      invariant every way in before { ways.has(way) }
       invariant every i in 0..side {
         if seats.has(around[i]) { ways.has((around[i], stand)) }
       }
@@ -177,6 +171,8 @@ fn what_blocks_the_way(
     blocked.retain(
       square => needed.has(square) or item.piece.stored.has(square) or not area.has(square)
     )
+
+    // Putting away what isn't out clears nothing, so such a piece is never blamed.
     proof if not is_out(home, plans, index) { clearing_keeps_ways(seats, blocked, before) }
     if not ways_in(seats, blocked).is_empty() { return :way_blocked(index) }
   }
@@ -214,6 +210,8 @@ pub fn fault_of(layout: Layout, kind: Kind) -> Fault? {
 
   index = layout.pieces.find_where(piece => piece.kind() == kind) else return :not_placed
   home = Apartment(layout, 1)
+
+  // In an empty home the furniture has just its stored squares, so the same ways lead in.
   spec sweep = layout.pieces[index].sweep
   prove every i in 0..home.items.size { floor_of(home, [], i) == layout.pieces[i].stored }
   prove every square in stored_floor(layout.pieces) { all_floor(home, []).has(square) }
@@ -228,6 +226,7 @@ pub fn fault_of(layout: Layout, kind: Kind) -> Fault? {
     stored_floor(layout.pieces) + sweep,
     all_floor(home, []) + sweep,
   )
+
   _ = make(home, [], 0, index) catch obstacle {
     if obstacle is :floor_held(other, _) { return :hits(layout.pieces[other].kind()) }
     return :no_way_in

@@ -20,6 +20,7 @@ pub fn off_seat(home: Apartment, all_plans: [Plan], seat: Square) -> Wish {
   proved require any place in home.people { place is :seated(_, square) and square == seat }
   claim never panics
 
+  // Their path to the door starts with a clear square beside the seat.
   proof routes.one_step_back(apartment.covered(home.items), door, seat)
   spoken_for = plans.spoken_for(home, all_plans)
   exit = plans.open_floor(home.blocked())

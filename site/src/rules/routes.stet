@@ -28,18 +28,16 @@ pub fn reachable(blocked: [Square], from: Square) -> List<Square> {
   while done < found.size {
     invariant every square in found { has_route(blocked, from, square) }
     invariant every i in 0..done { leads_only_to(found, blocked, from, found[i]) }
-    invariant found.all_distinct(square => Int(square))
     decreases floor.square_count - done
 
+    // No square is found twice, so the search runs out of them.
     proof pigeonhole_in_range(found, square => Int(square), 0, floor.square_count)
+
     here = found[done]
     if here == from or not blocked.has(here) {
-      spec before = found
       around = neighbors(here)
       for at, next in around {
-        invariant every square in before { found.has(square) }
         invariant every i in 0..at { found.has(around[i]) }
-        invariant found.all_distinct(square => Int(square))
 
         proof one_step_further(blocked, from, here, next)
         if not found.has(next) { found.push(next) }

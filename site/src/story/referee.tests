@@ -26,7 +26,10 @@ pub fn empty_home(pieces: [Piece]) -> Outlook {
 pub fn outlook(day: Day, chooser: Size, minute: Int) -> Outlook {
   before = day.home_at(minute - 1)
   var seen = empty_home(before.items.map(item => item.piece))
-  if minute > 0 { seen.poses = before.items.map(item => a_minute_on(item.pose)) }
+  if minute > 0 {
+    seen.poses = before.items.map(item => a_minute_on(item.pose))
+  }
+
   for who, place in before.people {
     if minute > 0 and carried_over(day, seen, who, place, minute) is some(interest) {
       seen.interests.push(interest)
