@@ -24,6 +24,8 @@ pub fn Layout.new() -> Layout { Layout { pieces: [] } }
 
 // Any placement that breaks a rule is left out.
 pub fn Layout.of(placements: [Placement]) -> Layout {
+  claim never panics
+
   var layout = Layout()
   for placement in placements {
     if Piece.at(placement) is some(piece) { _ = layout.put(piece) }

@@ -1,7 +1,7 @@
 // Where a piece ends up when the player puts it down, turns it, slides it or asks for a hint.
 import ../rules/floor { Square, column_of, row_of, square_at }
 import ../rules/furniture { Facing, Kind, Piece, Placement }
-import ../rules/layout { Layout, overlap }
+import ../rules/layout { Layout, are_apart, overlap }
 
 // It's none unless the piece can be stored there, and would unfold within the walls.
 fn fitted(layout: Layout, placement: Placement) -> Piece? {
@@ -52,8 +52,15 @@ pub fn anywhere(layout: Layout, kind: Kind) -> Piece? {
 // Moves one piece to where the solution has it, and sends back to the hall whatever is stored
 // there. Returns the piece that moved, or none if the layout is already the solution.
 pub fn take_hint(edit layout: Layout, solution: Layout) -> Kind? {
+  claim never panics
+
   piece = try solution.pieces.first_where(piece => not layout.pieces.has(piece))
-  for other in copy layout.pieces {
+  pieces = copy layout.pieces
+  for at, other in pieces {
+    invariant every left in layout.pieces {
+      are_apart(left.stored, piece.stored) or pieces[at..].has(left)
+    }
+
     if overlap(other.stored, piece.stored) { layout.remove(other.kind()) }
   }
 
