@@ -155,8 +155,13 @@ pub fn Outlook.is_fair(self, wanted: Kind, holdup: Holdup) -> Bool {
   blamed =
     @interests.first_where(it => it.who == holdup.other and it.item == theirs) else return false
 
-  // Someone who has got up is only to blame if nobody else has taken the piece on.
-  if blamed.seat is none and @interests.any(it => it.item == theirs and it.seat is not none) {
+  // Unless it's about a square of their own, the first of the piece's users answers for it. Someone
+  // who has got up only does if nobody else has taken it on.
+  keepers = @interests.filter(it => it.item == theirs)
+  is_their_square = holdup.cause is :floor_held(_) | :would_trap(_)
+    and blamed.square() is some(own)
+    and holdup.squares == [own]
+  if not is_their_square and keepers.min_by(it => (it.seat is none, it.who)) != blamed {
     return false
   }
 
