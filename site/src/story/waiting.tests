@@ -7,6 +7,7 @@ import ./chapters { Chapter, laid_out }
 import ./referee
 import ./samples { Sample }
 import ./hours
+import ./score { Score }
 
 // Whether someone comes to this minute with nothing in hand.
 fn is_free(day: Day, who: Size, minute: Int) -> Bool {
@@ -127,4 +128,15 @@ test "a square to stand on is put down to whoever is going to stand there" {
   holdup = Holdup { errand: 1, other: 1, cause: :floor_held(:table), squares: [11] }
   expect Chapter.dev.play(layout).stage_at(3, 157) == :waiting(holdup)
   expect_a_fair_day(:dev, layout)
+}
+
+// Ada is beside the table from 19:17, but opening it would shut Bo in. He stows the tub and comes
+// the long way round, and only gets past her at 19:30.
+test "someone who's at a piece and mustn't open it yet is waiting" {
+  layout = laid_out([
+    (:futon, 12, :left), (:kitchen, 8, :left), (:tub, 3, :right), (:mattress, 15, :right),
+    (:table, 6, :left),
+  ])
+  waits = Score.of(Chapter.bo.play(layout), 0).waits
+  expect waits.any(it => (it.who, it.from, it.to, it.holdup.other) == (0, 77, 91, 1))
 }
