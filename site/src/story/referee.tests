@@ -118,6 +118,12 @@ fn has_way_out(square: Square, taken: [Square]) -> Bool {
   walkable(taken).any(other => other == square or touch(other, square))
 }
 
+// Whether someone on this square would be struck or shut in if the piece opened, when furniture
+// already has the squares in `taken`.
+pub fn is_in_harms_way(square: Square, piece: Piece, taken: [Square]) -> Bool {
+  piece.sweep.has(square) or not has_way_out(square, piece.sweep + taken)
+}
+
 // The clear squares from which someone could get onto a seat that nobody else has.
 fn Outlook.ways_in(self, item: Size, put_away: [Size]) -> List<Square> {
   seats = @pieces[item].seats.filter(

@@ -109,6 +109,42 @@ test "the choices are as fair in a rush" (seed: u64) {
   for who, schedule in schedules { expect_fair_choices(played, layout, who, schedule) }
 }
 
+// Goes by where people are and what stays shut. Someone who's free is judged above.
+fn expect_waits_at_shut_pieces(day: Day) {
+  waits = Score.of(day, 0).waits
+  for who, spans in day.spans {
+    for span in spans {
+      :heading(errand, plan) = span.stage else continue
+      for minute in span.from..span.to {
+        (before, after) = (day.home_at(minute - 1), day.home_at(minute))
+        item = after.items[plan.item]
+        told = waits.filter(wait => wait.who == who and wait.from <= minute < wait.to)
+        if before.people[who] != :standing(plan.stand) or item.pose != :stowed {
+          expect told == []
+          continue
+        }
+
+        expect told.size == 1
+        holdup = told[0].holdup
+        expect holdup.errand == errand and holdup.other != who
+        square = before.people[holdup.other].square() else panic("they're out")
+        expect referee.is_in_harms_way(square, item.piece, after.blocked())
+      }
+    }
+  }
+}
+
+test "whoever is kept from opening a piece is waiting, for someone who's in its way" (
+  sample: Sample,
+) {
+  expect_waits_at_shut_pieces(sample.play())
+}
+
+test "those who are kept from opening a piece in a rush are waiting too" (seed: u64) {
+  (layout, schedules) = samples.rush_hour(seed)
+  expect_waits_at_shut_pieces(day.play(layout, schedules))
+}
+
 // At 20:52 Ada has got up from the table, and Bo is on his way to it.
 test "someone who has handed a piece on isn't blamed for it" {
   layout = laid_out([
