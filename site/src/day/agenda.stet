@@ -6,12 +6,14 @@ import ./errands { Errand }
 import ./plans { Fault }
 import ./usable { is_usable }
 
-// Each cause names the piece that the other person has, or would be shut in with.
-pub type Cause = taken(Kind) | floor_held(Kind) | way_blocked(Kind) | would_trap(Kind)
+// What keeps someone from setting off names the piece that the other person has, or would be shut
+// in with. Once they've got there, they may still find the other person `in_the_way`.
+pub type Cause = taken(Kind) | floor_held(Kind) | way_blocked(Kind) | would_trap(Kind) | in_the_way
 
-pub spec fn Cause.kind(self) -> Kind {
+pub spec fn Cause.kind(self) -> Kind? {
   match self {
     :taken(kind) | :floor_held(kind) | :way_blocked(kind) | :would_trap(kind) => kind
+    :in_the_way => none
   }
 }
 

@@ -13,13 +13,19 @@ import ./walking { Wish }
 pub type Stage =
   | idle
   | waiting(Holdup)
-  | heading(errand: Size, plan: Plan)
+  // There's a holdup while they're at the piece, and somebody else keeps it from opening.
+  | heading(errand: Size, plan: Plan, holdup: Holdup?)
   | using(errand: Size, item: Size, until: Int)
   | stowing(errand: Size, item: Size)
   | leaving(errand: Size)
   | away(errand: Size, until: Int)
 
 pub fn Stage.is_free(self) -> Bool { self is :idle | :waiting(_) }
+
+// What they're waiting for, whether to set off or to open the piece.
+pub fn Stage.holdup(self) -> Holdup? {
+  if self is :waiting(holdup) | :heading(_, _, some(holdup)) { holdup } else { none }
+}
 
 // `spot` is where they keep out of the way while they're free.
 pub data Resident { agenda: Agenda, stage: Stage = :idle, spot: Square? = none }
@@ -60,7 +66,7 @@ pub type Household {
   }
 
 pub spec fn Stage.fits(self, errands: [Errand], headcount: Int) -> Bool {
-  if self is :waiting(holdup) { holdup.fits(errands, headcount) } else { true }
+  if @holdup() is some(holdup) { holdup.fits(errands, headcount) } else { true }
 }
 
 pub spec fn Detour.fits(self, errands: [Errand], headcount: Int) -> Bool {
@@ -80,7 +86,7 @@ spec fn is_about_their_errand(resident: Resident, who: Size, pieces: [Piece]) ->
   errands = resident.agenda.errands
   match resident.stage {
     :idle | :waiting(_) => true
-    :heading(errand, plan) => plan.who == who and calls_for(errands, errand, pieces, plan.item)
+    :heading(errand, plan, _) => plan.who == who and calls_for(errands, errand, pieces, plan.item)
     :using(errand, item, _) | :stowing(errand, item) => calls_for(errands, errand, pieces, item)
     :leaving(errand) | :away(errand, _) =>
       errand < errands.size and errands[errand].furniture is none
@@ -134,16 +140,16 @@ pub fn Household.next_alarm(self, minute: Minute) -> Minute {
 
 fn Household.plans(self) -> List<Plan> {
   claim every resident in @residents {
-    if resident.stage is :heading(_, plan) { result.has(plan) }
+    if resident.stage is :heading(_, plan, _) { result.has(plan) }
   }
 
   claim every plan in result {
     plan.who < @residents.size
-      and @residents[plan.who].stage is :heading(_, theirs)
+      and @residents[plan.who].stage is :heading(_, theirs, _)
       and theirs == plan
   }
 
-  @residents.filter_map(it => if it.stage is :heading(_, plan) { some(plan) } else { none })
+  @residents.filter_map(it => if it.stage is :heading(_, plan, _) { some(plan) } else { none })
 }
 
 // Ends a stage that's over.
@@ -166,7 +172,7 @@ fn Household.choose(edit self, who: Size, minute: Minute) {
 
   // They only start what's due, and only stay put if they can't start anything that is.
   claim match @residents[who].stage {
-    :heading(errand, _) | :leaving(errand) => @residents[who].agenda.is_due(errand, minute)
+    :heading(errand, _, _) | :leaving(errand) => @residents[who].agenda.is_due(errand, minute)
     :waiting(holdup) => @residents[who].agenda.is_due(holdup.errand, minute)
       and every errand: Size {
         if @residents[who].agenda.is_due(errand, minute) { (old self).is_held_up(who, errand) }
@@ -229,7 +235,7 @@ fn Household.set_about(self, who: Size, errand: Size) -> Stage {
   claim match result {
     :waiting(holdup) =>
       holdup.errand == errand and holdup.fits(@residents[who].agenda.errands, @residents.size)
-    :heading(started, _) | :leaving(started) => started == errand
+    :heading(started, _, none) | :leaving(started) => started == errand
     else => false
   }
 
@@ -240,7 +246,7 @@ fn Household.set_about(self, who: Size, errand: Size) -> Stage {
     return :waiting(@blame(errand, index, obstacle))
   }
 
-  :heading(errand, plan)
+  :heading(errand, plan, none)
 }
 
 fn Household.blame(self, errand: Size, index: Size, obstacle: Obstacle) -> Holdup {
@@ -289,7 +295,7 @@ fn Household.keeper_of(self, item: Size) -> Size {
 // The item that someone is busy with.
 pub fn Stage.item(self) -> Size? {
   match self {
-    :heading(_, plan) => plan.item
+    :heading(_, plan, _) => plan.item
     :using(_, item, _) | :stowing(_, item) => item
     else => none
   }
@@ -300,7 +306,7 @@ fn Household.act(edit self, who: Size, minute: Minute) -> Wish {
   claim never panics
 
   match copy @residents[who].stage {
-    :heading(errand, plan) => @carry_out(plan, errand, minute)
+    :heading(errand, plan, _) => @carry_out(plan, errand, minute)
     :using(_, _, until) if minute >= until and @home.people[who] is :seated(_, seat) =>
       walking.off_seat(@home, @plans(), seat)
     :stowing(_, item) => @stow(who, item)
@@ -310,7 +316,9 @@ fn Household.act(edit self, who: Size, minute: Minute) -> Wish {
 }
 
 fn Household.carry_out(edit self, plan: Plan, errand: Size, minute: Minute) -> Wish {
-  proved require plan.who < @residents.size and @residents[plan.who].stage == :heading(errand, plan)
+  proved require plan.who < @residents.size
+    and @residents[plan.who].stage is :heading(started, theirs, _)
+    and (started, theirs) == (errand, plan)
   claim never panics
 
   // It's done once they're in the seat, and not before. Its length is counted from then.
@@ -319,9 +327,26 @@ fn Household.carry_out(edit self, plan: Plan, errand: Size, minute: Minute) -> W
       and @residents[plan.who].stage
         == :using(errand, plan.item, @residents[plan.who].agenda.errands[errand].ends(minute))
   } else {
-    @residents == old @residents
+    every who, resident in old @residents {
+      @residents[who]
+        == if who == plan.who {
+          Resident { ..resident, stage: :heading(errand, plan, @residents[who].stage.holdup()) }
+        } else {
+          resident
+        }
+    }
   }
 
+  // They're waiting just when they're at the piece, and a person is all that keeps it shut.
+  claim (@residents[plan.who].stage.holdup() is not none)
+    == ((old @home).people[plan.who] == :standing(plan.stand)
+      and @home.items[plan.item].pose == :stowed
+      and (old @home).is_clear_of_furniture(plan.item))
+  claim if @residents[plan.who].stage.holdup() is some(holdup) {
+    holdup.errand == errand and (old @home).is_in_the_way(holdup.other, plan.item)
+  }
+
+  @residents[plan.who].stage = :heading(errand, plan, none)
   if @home.people[plan.who] != :standing(plan.stand) {
     return walking.toward(@home, plan.who, plan.stand)
   }
@@ -333,8 +358,13 @@ fn Household.carry_out(edit self, plan: Plan, errand: Size, minute: Minute) -> W
     return :stay
   }
 
-  // This is refused while someone who's in the way is still moving aside.
-  _ = @home.unfold(plan.item)
+  // A plan only reserves the floor, so people may still have to get off it, or out from behind it.
+  if @home.unfold(plan.item) is some(:person_there(other) | :cuts_off(other)) {
+    // It names no squares, or each step that they took would start a new wait.
+    holdup = Holdup { errand, other, cause: :in_the_way, squares: [] }
+    @residents[plan.who].stage = :heading(errand, plan, holdup)
+  }
+
   if @home.items[plan.item].pose == :stowed { :stay } else { :hands_full }
 }
 

@@ -231,16 +231,30 @@ pub type Refusal =
   | person_there(who: Size)
   | cuts_off(who: Size)
 
+pub spec fn Apartment.is_clear_of_furniture(self, index: Size) -> Bool {
+  index < @items.size and every i, other in @items {
+    i == index or are_apart(other.held(), @items[index].piece.sweep)
+  }
+}
+
+// If the item opened now, it would strike this person or leave them no path to the door.
+pub spec fn Apartment.is_in_the_way(self, who: Size, index: Size) -> Bool {
+  who < @people.size
+    and index < @items.size
+    and @people[who].square() is some(square)
+    and (@items[index].piece.sweep.has(square)
+      or not has_route(covered(@items) + @items[index].piece.sweep, door, square))
+}
+
 // Starts to open an item, or says why it can't be opened.
 pub fn Apartment.unfold(edit self, index: Size) -> Refusal? {
   require index < @items.size
 
   // It opens exactly when all that it would sweep is clear, and everyone would keep a way out.
   spec sweep = (old @items)[index].piece.sweep
-  spec is_clear = (every i, other in old @items { i == index or are_apart(other.held(), sweep) })
-    and every place in old @people {
-      if place.square() is some(square) { not sweep.has(square) }
-    }
+  spec is_clear = (old self).is_clear_of_furniture(index) and every place in old @people {
+    if place.square() is some(square) { not sweep.has(square) }
+  }
 
   claim (result is none)
     == ((old @items)[index].pose == :stowed
@@ -248,6 +262,16 @@ pub fn Apartment.unfold(edit self, index: Size) -> Refusal? {
       and all_can_leave(old @people, covered(old @items) + sweep))
   claim if result is none { @items[index].pose == :opening(1) } else { identical(self, old self) }
   claim only_hinged(old self, self, index)
+
+  // The reason that's given is true, and a person is only named if furniture isn't in the way too.
+  claim match result {
+    some(:not_stowed) => (old @items)[index].pose != :stowed
+    some(:furniture_there(_)) => not (old self).is_clear_of_furniture(index)
+    some(:person_there(who) | :cuts_off(who)) => (old @items)[index].pose == :stowed
+      and (old self).is_clear_of_furniture(index)
+      and (old self).is_in_the_way(who, index)
+    none => true
+  }
 
   if @refusal_to_unfold(index) is some(refusal) { return refusal }
   spec before = covered(@items) + sweep

@@ -32,9 +32,14 @@ fn expect_a_tidy_day(day: Day, patience: Int = 30) {
   }
 
   for spans in day.spans {
-    for span in spans {
-      if span.stage is :heading(_, _) | :stowing(_, _) | :leaving(_) {
-        expect span.to - span.from <= patience
+    var since = 0
+    for i, span in spans {
+      // A wait at the piece splits the way there into several spans, which count as one.
+      is_same_trip =
+        i > 0 and (spans[i - 1].stage, span.stage) is (:heading(_, _, _), :heading(_, _, _))
+      if not is_same_trip { since = span.from }
+      if span.stage is :heading(_, _, _) | :stowing(_, _) | :leaving(_) {
+        expect span.to - since <= patience
       }
     }
   }
@@ -86,7 +91,8 @@ test "whoever is waited for is busy with the piece that's named" (sample: Sample
   for who, spans in day.spans {
     for span in spans {
       :waiting(holdup) = span.stage else continue
-      :taken(kind) | :floor_held(kind) | :way_blocked(kind) | :would_trap(kind) = holdup.cause
+      :taken(kind) | :floor_held(kind) | :way_blocked(kind) | :would_trap(kind) =
+        holdup.cause else panic("they haven't set off yet")
       expect holdup.other != who and not holdup.squares.is_empty()
 
       // They may have let go of it in the very minute that the wait began.

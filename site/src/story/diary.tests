@@ -30,6 +30,7 @@ fn reason_for(errand: Errand, holdup: Holdup) -> Text {
     :floor_held(kind) => "{other} needs {squares_in_words(holdup.squares)} for the {kind.noun}"
     :way_blocked(kind) => "{other} has the {kind.noun} open across the way"
     :would_trap(kind) => "the {wanted} would block {other}'s path from the {kind.noun} to the door"
+    :in_the_way => "the {wanted} can't open until {other} is out of the way"
   }
 }
 
@@ -37,7 +38,7 @@ fn waits_of(day: Day, who: Size) -> List<Entry> {
   var found = List<Entry>()
   for minute in 0..day_length {
     stage = day.stage_at(who, minute)
-    :waiting(holdup) = stage else continue
+    :waiting(holdup) | :heading(_, _, some(holdup)) = stage else continue
     if minute > 0 and day.stage_at(who, minute - 1) == stage { continue }
     var length = 1
     while minute + length < day_length and day.stage_at(who, minute + length) == stage {
@@ -116,6 +117,7 @@ test "anyone can be named for anyone's trouble" {
     for other, culprit in names {
       for cause in [
         agenda.Cause.taken(:tub), :floor_held(:tub), :way_blocked(:tub), :would_trap(:tub),
+        :in_the_way,
       ] {
         holdup = Holdup { errand: index, other, cause, squares: [6, 5] }
         miss = of_miss(Miss { who, errand, outcome: :crowded_out(holdup) })

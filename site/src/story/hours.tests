@@ -12,7 +12,7 @@ import ./samples { Sample }
 pub fn errand_of(stage: Stage) -> Size? {
   match stage {
     :idle | :waiting(_) => none
-    :heading(errand, _) | :using(errand, _, _) | :stowing(errand, _) => errand
+    :heading(errand, _, _) | :using(errand, _, _) | :stowing(errand, _) => errand
     :leaving(errand) | :away(errand, _) => errand
   }
 }

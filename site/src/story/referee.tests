@@ -52,7 +52,7 @@ fn a_minute_on(pose: Pose) -> Pose {
 fn carried_over(day: Day, seen: Outlook, who: Size, place: Place, minute: Int) -> Interest? {
   if place is :seated(item, seat) { return Interest { who, item, seat } }
   match day.stage_at(who, minute - 1) {
-    :heading(_, plan) => Interest { who, item: plan.item, seat: plan.seat, stand: plan.stand }
+    :heading(_, plan, _) => Interest { who, item: plan.item, seat: plan.seat, stand: plan.stand }
     :using(_, item, _) => Interest { who, item }
     :stowing(_, item) if seen.poses[item] != :stowed => Interest { who, item }
     else => none
@@ -65,7 +65,7 @@ fn newly_chosen(day: Day, who: Size, minute: Int) -> Interest? {
     return Interest { who, item, seat, stand: day.home_at(minute - 1).people[who].square() }
   }
 
-  :heading(_, plan) = day.stage_at(who, minute) else return none
+  :heading(_, plan, _) = day.stage_at(who, minute) else return none
   Interest { who, item: plan.item, seat: plan.seat, stand: plan.stand }
 }
 
@@ -156,7 +156,8 @@ pub fn Outlook.can_use(self, kind: Kind) -> Bool {
 
 // Whether the person who's named really is in the way of `wanted`, and in the way that's said.
 pub fn Outlook.is_fair(self, wanted: Kind, holdup: Holdup) -> Bool {
-  :taken(kind) | :floor_held(kind) | :way_blocked(kind) | :would_trap(kind) = holdup.cause
+  :taken(kind) | :floor_held(kind) | :way_blocked(kind) | :would_trap(kind) =
+    holdup.cause else return false
   (some(item), some(theirs)) = (@index_of(wanted), @index_of(kind)) else return false
   blamed =
     @interests.first_where(it => it.who == holdup.other and it.item == theirs) else return false
@@ -184,6 +185,7 @@ pub fn Outlook.is_fair(self, wanted: Kind, holdup: Holdup) -> Bool {
     :would_trap(_) => blamed.square() is some(square)
       and holdup.squares == [square]
       and not has_way_out(square, @floor_with(item, []))
+    :in_the_way => false
   }
 }
 

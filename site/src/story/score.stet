@@ -1,6 +1,6 @@
 // How a day went: who waited, what was missed, and the stars that it earns.
 import ../day/agenda { Holdup, Outcome }
-import ../day/day { Day, Span }
+import ../day/day { Day }
 import ../day/errands { Errand, Minute }
 
 pub data Wait { who: Size, from: Minute, to: Minute, holdup: Holdup }
@@ -22,18 +22,16 @@ pub fn Score.of(day: Day, par: Int) -> Score {
   // Every wait and every missed task is counted, and none is made up.
   claim every who, spans in day.spans {
     every span in spans {
-      if span.stage is :waiting(holdup) {
+      if span.stage.holdup() is some(holdup) {
         result.waits.has(Wait { who, from: span.from, to: span.to, holdup })
       }
     }
   }
 
   claim every wait in result.waits {
-    wait.who < day.spans.size and day.spans[wait.who].has(Span {
-      from: wait.from,
-      to: wait.to,
-      stage: :waiting(wait.holdup),
-    })
+    wait.who < day.spans.size and any span in day.spans[wait.who] {
+      span.from == wait.from and span.to == wait.to and span.stage.holdup() == wait.holdup
+    }
   }
 
   claim every who, agenda in day.agendas {
@@ -49,7 +47,7 @@ pub fn Score.of(day: Day, par: Int) -> Score {
   var score = Score { waits: [], misses: [], errand_count: 0, par }
   for who, spans in day.spans {
     for span in spans {
-      if span.stage is :waiting(holdup) {
+      if span.stage.holdup() is some(holdup) {
         score.waits.push(Wait { who, from: span.from, to: span.to, holdup })
       }
     }

@@ -56,7 +56,7 @@ test "the stars and the goals' figures follow from the layout and the day" (samp
   var waited = 0, tasks = 0, done = 0
   for who, person in chapter.residents() {
     for minute in 0..errands.day_length {
-      if day.stage_at(who, minute) is :waiting(_) { waited += 1 }
+      if day.stage_at(who, minute) is :waiting(_) | :heading(_, _, some(_)) { waited += 1 }
     }
 
     tasks += person.schedule().count(errand => errand.furniture is not none)

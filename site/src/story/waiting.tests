@@ -114,12 +114,13 @@ fn expect_waits_at_shut_pieces(day: Day) {
   waits = Score.of(day, 0).waits
   for who, spans in day.spans {
     for span in spans {
-      :heading(errand, plan) = span.stage else continue
+      :heading(errand, plan, _) = span.stage else continue
       for minute in span.from..span.to {
         (before, after) = (day.home_at(minute - 1), day.home_at(minute))
         item = after.items[plan.item]
         told = waits.filter(wait => wait.who == who and wait.from <= minute < wait.to)
-        if before.people[who] != :standing(plan.stand) or item.pose != :stowed {
+        was_there = minute > 0 and before.people[who] == :standing(plan.stand)
+        if not was_there or item.pose != :stowed {
           expect told == []
           continue
         }
@@ -129,6 +130,13 @@ fn expect_waits_at_shut_pieces(day: Day) {
         expect holdup.errand == errand and holdup.other != who
         square = before.people[holdup.other].square() else panic("they're out")
         expect referee.is_in_harms_way(square, item.piece, after.blocked())
+
+        // Nobody who moved in earlier is in the way of it all through the minute.
+        throughout = before.blocked().filter(it => after.blocked().has(it))
+        for place in before.people[..holdup.other] {
+          theirs = place.square() else continue
+          expect not referee.is_in_harms_way(theirs, item.piece, throughout)
+        }
       }
     }
   }

@@ -46,6 +46,7 @@ pub fn reason(errand: Errand, holdup: Holdup) -> Text {
     :way_blocked(kind) => "{other} has the {kind.noun} open across the way"
     :would_trap(kind) =>
       "the {wanted.noun} would block {other}'s path from the {kind.noun} to the door"
+    :in_the_way => "the {wanted.noun} can't open until {other} is out of the way"
   }
 }
 
@@ -65,8 +66,8 @@ pub fn status(day: Day, who: Size, minute: Int) -> Text {
   (home, errands) = (day.home_at(minute), day.agendas[who].errands)
   match day.stage_at(who, minute) {
     :idle => if home.people[who] == :hall { "making room, in the hall" } else { "at a loose end" }
-    :waiting(holdup) => "waiting for {name_of(holdup.other)}"
-    :heading(errand, plan) => match home.items[plan.item].pose {
+    :waiting(holdup) | :heading(_, _, some(holdup)) => "waiting for {name_of(holdup.other)}"
+    :heading(errand, plan, none) => match home.items[plan.item].pose {
       :opening(_) => "opening the {home.items[plan.item].piece.kind().noun}"
       else => "going to {errands[errand].verb}"
     }

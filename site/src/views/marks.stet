@@ -96,7 +96,7 @@ view Feet(is_cut_off: Bool) {
 // The floor that each person who's waiting would like to unfold over.
 pub view Wanted(day: Day, minute: Int) {
   for who, agenda in day.agendas key who {
-    :waiting(holdup) = day.stage_at(who, minute) else continue
+    holdup = day.stage_at(who, minute).holdup() else continue
     kind = agenda.errands[holdup.errand].furniture else continue
     item = day.home_at(minute).items.first_where(item => item.piece.kind() == kind) else continue
     for square in item.piece.sweep {
@@ -116,7 +116,7 @@ pub view Wanted(day: Day, minute: Int) {
 
 pub view Disputes(day: Day, minute: Int) {
   for who in 0..day.spans.size {
-    :waiting(holdup) = day.stage_at(who, minute) else continue
+    holdup = day.stage_at(who, minute).holdup() else continue
     for square in holdup.squares { <Dispute square={square}/> }
   }
 }

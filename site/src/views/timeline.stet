@@ -151,9 +151,16 @@ view Stretch(who: Size, span: Span) {
         <text class="away" x="50%" y="18">{errands[errand].doing}</text>
       </svg>
     }
-    :waiting(_) => <rect class="waiting" x={x} width={width} y="4" height="20" fill="url(#hatch)"/>
+    :waiting(_) | :heading(_, _, some(_)) => <rect
+      class="waiting"
+      x={x}
+      width={width}
+      y="4"
+      height="20"
+      fill="url(#hatch)"
+    />
     :idle => <rect class="idle" x={x} width={width} y="12" height="4"/>
-    :heading(_, _) | :stowing(_, _) | :leaving(_) => <rect
+    :heading(_, _, none) | :stowing(_, _) | :leaving(_) => <rect
       class="bustling"
       x={x}
       width={width}

@@ -30,7 +30,11 @@ test "a lane shows when a piece is used, and a square shows when it's held" {
 test "a wait is drawn in the lane of whoever waits, with an arrow to the other" {
   tab = open_tab("/")
   arrange_badly(tab)
-  expect extent(tab, ".lane[data-person=ada] .waiting") == (56, 73)
+  expect tab.count(css(".lane[data-person=ada] .waiting")) == 2
+  expect extent(tab, `.lane[data-person=ada] .waiting[x="3.89%"]`) == (56, 73)
+
+  // She then waits again, at the table, for him to come out from behind it.
+  expect extent(tab, `.lane[data-person=ada] .waiting[x="5.21%"]`) == (75, 80)
 
   // Ada's lane starts 18 pixels down, and Bo's at 46.
   arrow = tab.attribute(css(`.arrow[x="4.44%"] path`), "d") else ""
@@ -53,6 +57,12 @@ test "winding the day to a wait shows it in the room, and in words" {
 
   tab.type("Time of day", "72")
   expect tab.texts(css(".names small")) == ["waiting for Bo", "finishing up"]
+
+  tab.type("Time of day", "76")
+  expect tab.texts(css(".names small")) == ["waiting for Bo", "stowing the tub"]
+  expect guidance(tab) == "Ada is waiting to eat: the table can't open until Bo is out of the way."
+  expect tab.attribute(css(".thought[data-person=ada]"), "data-for") == "bo"
+  expect tab.count(css(".wanted")) == 4
 
   tab.type("Time of day", "480")
   expect tab.texts(css(".names small")) == ["asleep", "asleep"]
