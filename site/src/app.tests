@@ -1,5 +1,8 @@
+import json
 import test_tabs { BrowserTab, becomes_true, css, open_tab, wait }
 import ./helpers { arrange_badly, arrange_well, status_of }
+import ./rules/layout { Layout }
+import ./story/chapters { Chapter }
 
 with test_tabs
 
@@ -82,6 +85,27 @@ test "each chapter keeps its own layout, and hints win the last one" {
   expect tab.is_visible("Elif is moving in") and stars_in_tabs(tab) == [1, 0, 0, 3]
   open_chapter(tab, 1)
   expect status_of(tab, "table") == "Stored on C3" and tab.count(css(".piece")) == 5
+}
+
+fn store_layout(tab: BrowserTab, chapter: Chapter, layout: Layout) {
+  pieces = json.encode(layout.placements())
+  name = "\"{chapter.name}\""
+  tab.store(:local, "fold-away-apartment", "\{\"chapter\":{name},\"layouts\":[[{name},{pieces}]]\}")
+}
+
+// Elif brings no furniture, so a good enough layout for Dev wins her chapter as it stands.
+test "a chapter that's won without moving anything stays won" {
+  tab = open_tab("/")
+  store_layout(tab, :dev, Chapter.elif.solution())
+  open_chapter(tab, 4)
+  expect stars_in_tabs(tab) == [0, 0, 3, 3]
+  open_chapter(tab, 3)
+  expect stars_in_tabs(tab) == [0, 0, 3, 3]
+
+  tab.click("Folding piano")
+  tab.click("Take out")
+  open_chapter(tab, 4)
+  expect stars_in_tabs(tab) == [0, 0, 0, 3] and status_of(tab, "piano") == "Stored on D3"
 }
 
 test "a saved layout that breaks the rules loses only the pieces at fault" {
