@@ -108,6 +108,36 @@ test "a chapter that's won without moving anything stays won" {
   expect stars_in_tabs(tab) == [0, 0, 0, 3] and status_of(tab, "piano") == "Stored on D3"
 }
 
+type Step = open(Chapter) | hint | take_out | undo | reload
+
+test "a chapter only loses stars by a change that's made in it" (steps: [Step; 6]) {
+  set_time_limit(120s)
+  tab = open_tab("/")
+  store_layout(tab, :dev, Chapter.elif.solution())
+  var current = Chapter.dev
+  for step in steps {
+    before = stars_in_tabs(tab)
+    match step {
+      :open(chapter) => {
+        open_chapter(tab, Int(chapter) + 1)
+        current = chapter
+      }
+      :hint => if not tab.is_disabled("Hint") { tab.click("Hint") }
+      :take_out => {
+        tab.click("Roll-up futon")
+        tab.press("delete")
+      }
+      :undo => tab.press("ctrl+z")
+      :reload => tab.reload()
+    }
+
+    for number, stars in stars_in_tabs(tab) {
+      is_edited = number == Int(current) and step is :hint | :take_out | :undo
+      expect is_edited or stars >= before[number]
+    }
+  }
+}
+
 test "a saved layout that breaks the rules loses only the pieces at fault" {
   tab = open_tab("/")
   pieces = [
