@@ -108,20 +108,34 @@ test "a chapter that's won without moving anything stays won" {
   expect stars_in_tabs(tab) == [0, 0, 0, 3] and status_of(tab, "piano") == "Stored on D3"
 }
 
+test "a chapter that's only been looked at, and has no star, still follows the one before" {
+  tab = open_tab("/")
+  open_chapter(tab, 2)
+  open_chapter(tab, 1)
+  arrange_well(tab)
+  open_chapter(tab, 2)
+  expect status_of(tab, "table") == "Stored on C3"
+}
+
 type Step = open(Chapter) | hint | take_out | undo | reload
 
-test "a chapter only loses stars by a change that's made in it" (steps: [Step; 6]) {
+test "a chapter only loses stars by a change that's made in it" {
   set_time_limit(120s)
+  (visited, edited) = (each(Chapter.all), each(Chapter.all))
   tab = open_tab("/")
   store_layout(tab, :dev, Chapter.elif.solution())
-  var current = Chapter.dev
-  for step in steps {
+  for step in [
+    Step.open(visited),
+    :reload,
+    :open(edited),
+    :take_out,
+    :hint,
+    :undo,
+    :open(visited),
+  ] {
     before = stars_in_tabs(tab)
     match step {
-      :open(chapter) => {
-        open_chapter(tab, Int(chapter) + 1)
-        current = chapter
-      }
+      :open(chapter) => open_chapter(tab, Int(chapter) + 1)
       :hint => if not tab.is_disabled("Hint") { tab.click("Hint") }
       :take_out => {
         tab.click("Roll-up futon")
@@ -132,7 +146,7 @@ test "a chapter only loses stars by a change that's made in it" (steps: [Step; 6
     }
 
     for number, stars in stars_in_tabs(tab) {
-      is_edited = number == Int(current) and step is :hint | :take_out | :undo
+      is_edited = number == Int(edited) and step is :hint | :take_out | :undo
       expect is_edited or stars >= before[number]
     }
   }

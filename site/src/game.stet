@@ -23,7 +23,7 @@ pub live score = Score.of(@day, @chapter.par)
 pub live can_undo = @history.can_undo()
 pub live can_redo = @history.can_redo()
 
-// A chapter that hasn't been touched starts with the furniture where the one before left it.
+// A chapter with no layout of its own starts with the furniture where the one before left it.
 fn Saved.layout_for(self, wanted: Chapter) -> Layout {
   for earlier in reverse Chapter.all[..Int(wanted) + 1] {
     placements = @layouts.get(earlier) else continue
@@ -33,7 +33,7 @@ fn Saved.layout_for(self, wanted: Chapter) -> Layout {
   chapters.first_layout()
 }
 
-// It's none for a chapter that hasn't been touched.
+// It's none for a chapter that has no layout of its own yet.
 pub fn saved_layout(wanted: Chapter) -> Layout? {
   if @store.value.layouts.has(wanted) { @store.value.layout_for(wanted) } else { none }
 }
@@ -41,7 +41,13 @@ pub fn saved_layout(wanted: Chapter) -> Layout? {
 pub fn open(wanted: Chapter) {
   if wanted == @chapter { return }
   @history.clear()
-  @store.change(saved => saved.chapter = wanted)
+
+  // A layout can earn stars without being touched, and they'd be lost if it weren't kept.
+  (left, placements, has_stars) = (@chapter, @layout.placements(), @score.stars() > 0)
+  @store.change(saved => {
+    if has_stars and not saved.layouts.has(left) { saved.layouts[left] = copy placements }
+    saved.chapter = wanted
+  })
 }
 
 fn save(changed: Layout) {
