@@ -58,6 +58,16 @@ test "a piece that's dropped where it doesn't fit says so" {
   expect guidance(tab) == "The mattress doesn't fit on C3, whichever way it faces."
 }
 
+test "a piece that strays outside, and is dropped on the doormat, stays where it was" {
+  tab = open_tab("/")
+  lift(tab, ".part[data-kind=futon]")
+  tab.hover(css("h1"))
+  hover_square(tab, "C1")
+  tab.pointer_up()
+  expect status_of(tab, "futon") == "Stored on A1" and tab.is_disabled("Undo")
+  expect guidance(tab) == "The doormat has to stay clear."
+}
+
 test "a click on a placed piece's card leaves it where it is" {
   tab = open_tab("/")
   put(tab, "Spring mattress", "A4")
