@@ -68,6 +68,31 @@ test "a piece that strays outside, and is dropped on the doormat, stays where it
   expect guidance(tab) == "The doormat has to stay clear."
 }
 
+type Stop = free_square | doormat | outside
+
+test "only a drop outside the room takes a piece out, whichever way it came" {
+  set_time_limit(120s)
+  handle = each(".part[data-kind=futon][data-square=A1]", ".piece[data-kind=futon]")
+  last = each(Stop.all)
+  tab = open_tab("/")
+  for on_the_way in Stop.all {
+    lift(tab, handle)
+    for stop in [Stop.free_square, on_the_way, last] {
+      match stop {
+        :free_square => hover_square(tab, "A3")
+        :doormat => hover_square(tab, "C1")
+        :outside => tab.hover(css("h1"))
+      }
+    }
+
+    tab.pointer_up()
+    expect (status_of(tab, "futon") == "Still in the hall") == (last == :outside)
+    if last == :free_square { expect status_of(tab, "futon") == "Stored on A3" }
+    tab.press("ctrl+z")
+    expect status_of(tab, "futon") == "Stored on A1"
+  }
+}
+
 test "a click on a placed piece's card leaves it where it is" {
   tab = open_tab("/")
   put(tab, "Spring mattress", "A4")
