@@ -59,7 +59,11 @@ pub fn follow(event: PointerEvent) {
   held.position = (event.client_x, event.client_y)
   if square_near(anchor_at(held, event) else return) is some(square) {
     held.square = square
-    if arranging.put_down(game.layout, held.kind, square) is some(piece) { held.spot = :at(piece) }
+    if arranging.put_down(game.layout, held.kind, square) is some(piece) {
+      held.spot = :at(piece)
+    } else if held.spot == :outside {
+      held.spot = :unmoved
+    }
   } else {
     held.square = none
     if held.is_from_room or held.spot != :unmoved { held.spot = :outside }
