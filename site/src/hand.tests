@@ -40,6 +40,19 @@ test "a piece that nobody could get to is marked" {
   expect tab.count(css(".footprint[data-kind=futon] .cut-off")) == 1
 }
 
+// With the futon on B1 and the tub on E2, the only way to the mattress is through D2. That's clear
+// once the mattress is open, but it springs over it.
+test "a mattress that's only cut off as it opens isn't said to be cut off afterward" {
+  tab = open_tab("/")
+  put(tab, "Roll-up futon", "B1")
+  put(tab, "Trunk kitchen", "A4")
+  put(tab, "Telescope tub", "E2")
+  put(tab, "Spring mattress", "A2")
+  expect footprint_of(tab, "mattress") == ["A2", "B2", "C2", "D2"]
+  expect guidance(tab)
+    == "While the mattress opens, there's no path from the door to its footprints."
+}
+
 test "a piece that's put down shows how it opens, unless something is in its way" {
   tab = open_tab("/")
   put(tab, "Spring mattress", "A4")
