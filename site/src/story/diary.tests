@@ -79,7 +79,7 @@ fn misses_of(day: Day, who: Size) -> List<Entry> {
         (errand.earliest, "The {piece} can't open, because the {other.noun} is stored in its way.")
       :impossible(:no_way_in) => (
         errand.earliest,
-        "Once the {piece} is open, there's no path from the door to its footprints.",
+        "While the {piece} opens, there's no path from the door to its footprints.",
       )
     }
 

@@ -31,7 +31,7 @@ pub fn fault_sentence(kind: Kind, fault: Fault) -> Text {
   match fault {
     :not_placed => "The {kind.noun} is still in the hall."
     :hits(other) => "The {kind.noun} can't open, because the {other.noun} is stored in its way."
-    :no_way_in => "Once the {kind.noun} is open, there's no path from the door to its footprints."
+    :no_way_in => "While the {kind.noun} opens, there's no path from the door to its footprints."
   }
 }
 
