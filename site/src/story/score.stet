@@ -22,7 +22,7 @@ pub fn Score.of(day: Day, par: Int) -> Score {
   // Every wait and every missed task is counted, and none is made up.
   claim every who, spans in day.spans {
     every span in spans {
-      if span.stage.holdup() is some(holdup) {
+      if span.stage is :waiting(holdup) | :heading(_, _, some(holdup)) {
         result.waits.has(Wait { who, from: span.from, to: span.to, holdup })
       }
     }
@@ -30,7 +30,10 @@ pub fn Score.of(day: Day, par: Int) -> Score {
 
   claim every wait in result.waits {
     wait.who < day.spans.size and any span in day.spans[wait.who] {
-      span.from == wait.from and span.to == wait.to and span.stage.holdup() == wait.holdup
+      span.from == wait.from
+        and span.to == wait.to
+        and span.stage is :waiting(holdup) | :heading(_, _, some(holdup))
+        and holdup == wait.holdup
     }
   }
 
@@ -84,7 +87,7 @@ pub fn Score.stars(self) -> Int {
   claim 0 <= result <= 3
   claim (result >= 1) == every miss in @misses { miss.outcome is not :impossible(_) }
   claim (result >= 2) == @misses.is_empty()
-  claim (result == 3) == (@misses.is_empty() and @minutes_waited() <= @par)
+  claim (result == 3) == (@misses.is_empty() and @waits.sum(wait => wait.to - wait.from) <= @par)
 
   if @misses.any(miss => miss.outcome is :impossible(_)) { return 0 }
   if not @misses.is_empty() { return 1 }
