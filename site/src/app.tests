@@ -1,7 +1,5 @@
-import json
 import test_tabs { BrowserTab, becomes_true, css, open_tab, wait }
-import ./helpers { arrange_badly, arrange_well, status_of }
-import ./rules/layout { Layout }
+import ./helpers { arrange_badly, arrange_well, status_of, store_layout }
 import ./story/chapters { Chapter }
 
 with test_tabs
@@ -87,16 +85,10 @@ test "each chapter keeps its own layout, and hints win the last one" {
   expect status_of(tab, "table") == "Stored on C3" and tab.count(css(".piece")) == 5
 }
 
-fn store_layout(tab: BrowserTab, chapter: Chapter, layout: Layout) {
-  pieces = json.encode(layout.placements())
-  name = "\"{chapter.name}\""
-  tab.store(:local, "fold-away-apartment", "\{\"chapter\":{name},\"layouts\":[[{name},{pieces}]]\}")
-}
-
 // Elif brings no furniture, so a good enough layout for Dev wins her chapter as it stands.
 test "a chapter that's won without moving anything stays won" {
   tab = open_tab("/")
-  store_layout(tab, :dev, Chapter.elif.solution())
+  store_layout(tab, :dev, Chapter.elif.solution().placements())
   open_chapter(tab, 4)
   expect stars_in_tabs(tab) == [0, 0, 3, 3]
   open_chapter(tab, 3)
@@ -123,7 +115,7 @@ test "a chapter only loses stars by a change that's made in it" {
   set_time_limit(120s)
   (visited, edited) = (each(Chapter.all), each(Chapter.all))
   tab = open_tab("/")
-  store_layout(tab, :dev, Chapter.elif.solution())
+  store_layout(tab, :dev, Chapter.elif.solution().placements())
   for step in [
     Step.open(visited),
     :reload,

@@ -1,4 +1,29 @@
+import json
 import test_tabs { BrowserTab, css }
+import ./rules/floor { Square }
+import ./rules/furniture { Facing, Kind, Placement }
+import ./story/chapters { Chapter }
+
+pub fn store_layout(tab: BrowserTab, chapter: Chapter, placements: List<Placement>) {
+  pieces = json.encode(placements)
+  name = "\"{chapter.name}\""
+  tab.store(:local, "fold-away-apartment", "\{\"chapter\":{name},\"layouts\":[[{name},{pieces}]]\}")
+}
+
+// Opens the page on a layout that was saved with its pieces in just this order.
+pub fn open_saved(chapter: Chapter, spots: [(Kind, Square, Facing)]) -> BrowserTab {
+  tab = test_tabs.open_tab("/")
+  store_layout(tab, chapter, spots.map(((kind, anchor, facing)) => Placement { kind, anchor, facing }))
+  tab.reload()
+  expect tab.count(css(".footprint")) == spots.size
+  tab
+}
+
+pub fn diary_of(tab: BrowserTab) -> List<Text> {
+  (headlines, details) = (tab.texts(css(".entry b")), tab.texts(css(".entry small")))
+  times = tab.texts(css(".entry time"))
+  List.filled_by(times.size, i => "{times[i]} {headlines[i]}. {details[i]}")
+}
 
 pub fn press_square(tab: BrowserTab, name: Str) { tab.click(css(".tile[data-square={name}]")) }
 
