@@ -29,6 +29,10 @@ pub type Outcome = pending(Holdup?) | done | impossible(Fault) | crowded_out(Hol
 
 pub type Agenda { pub readonly errands: List<Errand>, pub readonly outcomes: List<Outcome> }
   claim @errands.size == @outcomes.size
+  // No meal is counted as eaten unless it was cooked.
+  claim every index, outcome in @outcomes {
+    if outcome == :done { @is_cooked_if_meal(index) }
+  }
   // The schedule is fixed, and nothing that's been settled comes up again.
   claim every method {
     @errands == old @errands and every index, outcome in @outcomes {
@@ -40,6 +44,11 @@ pub spec fn Agenda.blames_only(self, headcount: Int) -> Bool {
   every outcome in @outcomes {
     if outcome is :pending(some(holdup)) | :crowded_out(holdup) { holdup.other < headcount }
   }
+}
+
+pub spec fn Agenda.is_cooked_if_meal(self, index: Size) -> Bool {
+  index < @errands.size
+    and (not @errands[index].is_meal or (index > 0 and @outcomes[index - 1] == :done))
 }
 
 // It's within its hours, and if it has to wait its turn, all those before it are settled.

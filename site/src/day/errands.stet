@@ -31,8 +31,10 @@ pub data Errand {
   earliest: Minute,
   latest: Minute,
   length: Length,
-  // Whether it has to wait for the errands before it, as dinner waits for the cooking.
+  // Whether it has to wait until the errands before it are done or given up.
   is_in_turn: Bool = false,
+  // A meal is cooked by the errand just before it.
+  is_meal: Bool = false,
 }
 
 pub fn Errand.ends(self, start: Minute) -> Int {

@@ -42,6 +42,12 @@ pub type Household {
   // Nobody is left wanting a piece that could never be used.
   claim every resident in @residents { wants_only_usable(resident.agenda, @home.pieces()) }
   claim every who, resident in @residents { is_about_their_errand(resident, who, @home.pieces()) }
+  // Nobody waits for, sets off for or sits at a meal that they haven't cooked.
+  claim every resident in @residents {
+    if resident.stage is :waiting(Holdup { errand, .. }) | :heading(errand, _, _) | :using(errand, _, _) {
+      resident.agenda.is_cooked_if_meal(errand)
+    }
+  }
   // All that's recorded about a wait names errands and people that there are.
   claim every resident in @residents {
     resident.agenda.blames_only(@residents.size)

@@ -103,6 +103,20 @@ test "a task is done just if they sat in its piece for its whole length" (sample
   }
 }
 
+test "nobody waits for a meal or sets about it until they've cooked it" (sample: Sample) {
+  day = sample.play()
+  for who, person in sample.chapter.residents() {
+    schedule = person.schedule()
+    cooking = schedule.find_where(errand => errand.verb == "cook") else continue
+    at_stove =
+      sittings(day, who).first_where(it => errand_of(day.stage_at(who, it.from)) == cooking)
+    for span in day.spans[who] {
+      index = errand_of(span.stage) else span.stage.holdup()?.errand else continue
+      if schedule[index].verb == "eat" { expect at_stove is some(it) and it.to <= span.from }
+    }
+  }
+}
+
 test "everyone goes out for each outing, and stays out until it's over" (sample: Sample) {
   day = sample.play()
   for who, person in sample.chapter.residents() {

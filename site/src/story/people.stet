@@ -30,7 +30,6 @@ table Chore | verb: Str     | doing: Str      | furniture: Kind {
   practice  | "practice"    | "practicing"    | :piano
 }
 
-// A meal waits for the errands before it, so that it's never eaten before it's cooked.
 fn chore(what: Chore, earliest: Minute, latest: Minute, minutes: Minute) -> Errand {
   Errand {
     verb: what.verb,
@@ -40,6 +39,7 @@ fn chore(what: Chore, earliest: Minute, latest: Minute, minutes: Minute) -> Erra
     latest,
     length: :lasting(minutes),
     is_in_turn: what == :eat,
+    is_meal: what == :eat,
   }
 }
 

@@ -63,6 +63,14 @@ test "the roommates keep their hours" {
   ]
 }
 
+test "each meal is known to be one, and comes straight after its cooking" (person: Person) {
+  schedule = person.schedule()
+  for index, errand in schedule {
+    expect errand.is_meal == (errand.verb == "eat")
+    expect errand.is_meal == (index > 0 and schedule[index - 1].verb == "cook")
+  }
+}
+
 test "everyone gives up on their bed after two hours" (person: Person) {
   nights = person.schedule().filter(errand => errand.verb == "sleep")
   expect nights.map(night => night.latest - night.earliest) == [120]
