@@ -2,7 +2,7 @@
 import ../rules/floor { Square }
 import ../rules/furniture { Kind }
 import ../rules/layout { Layout }
-import ./errands { Errand }
+import ./errands { Errand, Minute }
 import ./plans { Fault }
 import ./usable { is_usable }
 
@@ -25,7 +25,25 @@ pub spec fn Holdup.fits(self, errands: [Errand], headcount: Int) -> Bool {
   @errand < errands.size and errands[@errand].furniture is not none and @other < headcount
 }
 
-pub type Outcome = pending(Holdup?) | done | impossible(Fault) | crowded_out(Holdup) | out_of_time
+pub type Outcome =
+  | pending(Holdup?)
+  | done
+  | impossible(Fault)
+  | crowded_out(Holdup)
+  | out_of_time
+  // A meal is missed at the same time as its cooking.
+  | nothing_cooked(Minute)
+
+pub fn Outcome.is_missed(self) -> Bool { self is not :pending(_) | :done }
+
+// When they gave up, or when they would have started on something that was never possible.
+pub fn Outcome.time_missed(self, errand: Errand) -> Minute {
+  match self {
+    :impossible(_) => errand.earliest
+    :nothing_cooked(minute) => minute
+    else => errand.latest
+  }
+}
 
 pub type Agenda { pub readonly errands: List<Errand>, pub readonly outcomes: List<Outcome> }
   claim @errands.size == @outcomes.size
@@ -33,10 +51,15 @@ pub type Agenda { pub readonly errands: List<Errand>, pub readonly outcomes: Lis
   claim every index, outcome in @outcomes {
     if outcome == :done { @is_cooked_if_meal(index) }
   }
-  // The schedule is fixed, and nothing that's been settled comes up again.
+  // The schedule is fixed, nothing that's been settled comes up again, and what's done stays done.
   claim every method {
     @errands == old @errands and every index, outcome in @outcomes {
       if outcome is :pending(_) { (old @outcomes)[index] is :pending(_) }
+    }
+  }
+  claim every method {
+    every index, outcome in old @outcomes {
+      if outcome == :done { index < @outcomes.size and @outcomes[index] == :done }
     }
   }
 
@@ -51,11 +74,13 @@ pub spec fn Agenda.is_cooked_if_meal(self, index: Size) -> Bool {
     and (not @errands[index].is_meal or (index > 0 and @outcomes[index - 1] == :done))
 }
 
-// It's within its hours, and if it has to wait its turn, all those before it are settled.
+// It's within its hours, a meal has been cooked, and if it has to wait its turn, all those before
+// it are settled.
 pub spec fn Agenda.is_due(self, index: Size, minute: Int) -> Bool {
   index < @errands.size
     and @outcomes[index] is :pending(_)
     and @errands[index].earliest <= minute <= @errands[index].latest
+    and @is_cooked_if_meal(index)
     and (not @errands[index].is_in_turn
       or every earlier in 0..index { @outcomes[earlier] is not :pending(_) })
 }
@@ -90,9 +115,9 @@ pub fn Agenda.due(self, minute: Int) -> List<Size> {
     invariant is_next == every earlier in 0..index { @outcomes[earlier] is not :pending(_) }
 
     if @outcomes[index] is not :pending(_) { continue }
-    if errand.earliest <= minute <= errand.latest and (is_next or not errand.is_in_turn) {
-      due.push(index)
-    }
+    is_ready = (is_next or not errand.is_in_turn)
+      and (not errand.is_meal or (index > 0 and @outcomes[index - 1] == :done))
+    if is_ready and errand.earliest <= minute <= errand.latest { due.push(index) }
 
     is_next = false
   }
@@ -106,21 +131,41 @@ pub fn Agenda.note(edit self, holdup: Holdup) {
   @outcomes[holdup.errand] = :pending(holdup)
 }
 
-pub fn Agenda.finish(edit self, errand: Size) { @outcomes[errand] = :done }
+pub fn Agenda.finish(edit self, errand: Size) {
+  proved require @is_cooked_if_meal(errand)
 
-// Gives up on whatever it's too late to start.
-pub fn Agenda.expire(edit self, minute: Int) {
-  claim every index, before in old @outcomes {
-    match before {
-      :pending(some(why)) if @errands[index].latest < minute =>
-        @outcomes[index] == :crowded_out(why)
-      :pending(none) if @errands[index].latest < minute => @outcomes[index] == :out_of_time
-      else => @outcomes[index] == before
-    }
+  @outcomes[errand] = :done
+}
+
+// What has become of an errand by `minute`, if it stood at `before` and those ahead of it stand as
+// they do now.
+spec fn Agenda.fate(self, index: Size, before: Outcome, minute: Int) -> Outcome {
+  require index < @errands.size
+
+  errand = @errands[index]
+  match before {
+    :pending(_)
+      if errand.is_meal and index > 0 and @outcomes[index - 1] is not :pending(_) | :done =>
+        :nothing_cooked(@outcomes[index - 1].time_missed(@errands[index - 1]))
+    :pending(some(why)) if errand.latest < minute => :crowded_out(why)
+    :pending(none) if errand.latest < minute => :out_of_time
+    else => before
   }
+}
+
+// Gives up on whatever it's too late to start, and on any meal whose cooking was missed.
+pub fn Agenda.expire(edit self, minute: Int) {
+  claim every index, before in old @outcomes { @outcomes[index] == @fate(index, before, minute) }
 
   for index in 0..@errands.size {
-    if @outcomes[index] is :pending(holdup) and @errands[index].latest < minute {
+    invariant every i, before in old @outcomes {
+      @outcomes[i] == if i < index { @fate(i, before, minute) } else { before }
+    }
+
+    :pending(holdup) = @outcomes[index] else continue
+    if @errands[index].is_meal and index > 0 and @outcomes[index - 1].is_missed() {
+      @outcomes[index] = :nothing_cooked(@outcomes[index - 1].time_missed(@errands[index - 1]))
+    } else if @errands[index].latest < minute {
       @outcomes[index] = if holdup is some(why) { :crowded_out(copy why) } else { :out_of_time }
     }
   }

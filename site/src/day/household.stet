@@ -44,9 +44,7 @@ pub type Household {
   claim every who, resident in @residents { is_about_their_errand(resident, who, @home.pieces()) }
   // Nobody waits for, sets off for or sits at a meal that they haven't cooked.
   claim every resident in @residents {
-    if resident.stage is :waiting(Holdup { errand, .. }) | :heading(errand, _, _) | :using(errand, _, _) {
-      resident.agenda.is_cooked_if_meal(errand)
-    }
+    if resident.stage.errand() is some(errand) { resident.agenda.is_cooked_if_meal(errand) }
   }
   // All that's recorded about a wait names errands and people that there are.
   claim every resident in @residents {
@@ -70,6 +68,15 @@ pub type Household {
       resident.agenda.errands == (old @residents)[who].agenda.errands
     }
   }
+
+spec fn Stage.errand(self) -> Size? {
+  match self {
+    :idle => none
+    :waiting(holdup) => holdup.errand
+    :heading(errand, _, _) | :using(errand, _, _) | :stowing(errand, _) => errand
+    :leaving(errand) | :away(errand, _) => errand
+  }
+}
 
 pub spec fn Stage.fits(self, errands: [Errand], headcount: Int) -> Bool {
   if @holdup() is some(holdup) { holdup.fits(errands, headcount) } else { true }

@@ -15,6 +15,7 @@ pub fn entries(day: Day, score: Score) -> List<Entry> {
     + day.detours.map(detour => of_detour(day, detour))
     + score.misses.map(miss => of_miss(miss))
 
+  // The sort is stable, as the score's is, so a missed meal stays straight after its cooking.
   all.sorted_by(entry => entry.minute)
 }
 
@@ -68,6 +69,7 @@ fn of_miss(miss: Miss) -> Entry {
   detail: Text = match miss.outcome {
     :crowded_out(holdup) => "{name_of(holdup.other)} was in the way, and now it's too late."
     :impossible(fault) => words.fault_sentence(kind, fault)
+    :nothing_cooked(_) => "There's nothing cooked."
     else => "Other things ran on too long."
   }
 

@@ -74,6 +74,11 @@ fn misses_of(day: Day, who: Size) -> List<Entry> {
       :crowded_out(holdup) =>
         (errand.latest, "{names[holdup.other]} was in the way, and now it's too late.")
       :out_of_time => (errand.latest, "Other things ran on too long.")
+      :nothing_cooked(_) => {
+        cooking = found.last() else panic("the cooking was missed")
+        expect cooking.headline == "{names[who]} doesn't get to cook"
+        (cooking.minute, "There's nothing cooked.")
+      }
       :impossible(:not_placed) => (errand.earliest, "The {piece} is still in the hall.")
       :impossible(:hits(other)) =>
         (errand.earliest, "The {piece} can't open, because the {other.noun} is stored in its way.")
@@ -96,6 +101,10 @@ test "the diary tells of each wait, detour and miss once, in order and with the 
   day = sample.play()
   told = entries(day, Score.of(day, sample.chapter.par))
   for i in 1..told.size { expect told[i - 1].minute <= told[i].minute }
+  for i, entry in told {
+    if entry.detail != "There's nothing cooked." { continue }
+    expect i > 0 and told[i - 1].headline == "{names[entry.who]} doesn't get to cook"
+  }
 
   var expected = List<Entry>()
   for who in 0..day.agendas.size {

@@ -43,8 +43,11 @@ test "a task is started once at most, within its hours and in its turn" (sample:
         if extent(day, who, earlier) is some((_, end)) {
           expect end <= start
         } else {
+          // A meal that wasn't cooked is given up with its cooking, which has been checked already.
+          is_uncooked = schedule[earlier].verb == "eat" and extent(day, who, earlier - 1) is none
           expect schedule[earlier].latest < start
             or day.agendas[who].outcomes[earlier] is :impossible(_)
+            or is_uncooked
         }
       }
     }
@@ -82,7 +85,7 @@ test "a task is done just if they sat in its piece for its whole length" (sample
       kind = errand.furniture else continue
       outcome = day.agendas[who].outcomes[index]
       (start, end) = extent(day, who, index) else {
-        expect outcome is :impossible(_) | :crowded_out(_) | :out_of_time
+        expect outcome is :impossible(_) | :crowded_out(_) | :out_of_time | :nothing_cooked(_)
         continue
       }
 

@@ -8,10 +8,7 @@ pub data Miss { who: Size, errand: Errand, outcome: Outcome }
 
 pub fn Wait.minutes(self) -> Int { @to - @from }
 
-// When they gave up, or when they would have started on something that was never possible.
-pub fn Miss.minute(self) -> Int {
-  if @outcome is :impossible(_) { @errand.earliest } else { @errand.latest }
-}
+pub fn Miss.minute(self) -> Int { @outcome.time_missed(@errand) }
 
 // Both lists are in order of time.
 pub data Score { waits: List<Wait>, misses: List<Miss>, errand_count: Int, par: Int }

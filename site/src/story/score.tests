@@ -45,6 +45,7 @@ fn after_missing(outcomes: [Outcome]) -> Score {
 test "a missed task leaves one star, unless its piece could never be used" {
   crowded_out = Outcome.crowded_out(after_waiting(0).waits[0].holdup)
   expect after_missing([:out_of_time, crowded_out]).stars() == 1
+  expect after_missing([crowded_out, :nothing_cooked(135)]).stars() == 1
   expect after_missing([crowded_out, :impossible(:not_placed)]).stars() == 0
   expect after_missing([:impossible(:hits(:tub))]).stars() == 0
   expect after_missing([:impossible(:no_way_in), :out_of_time]).stars() == 0
@@ -74,6 +75,14 @@ test "the stars and the goals' figures follow from the layout and the day" (samp
     waited <= chapter.par,
   ]
   expect score.stars() == (goals.find(false) else 3)
+}
+
+test "a meal that's missed with its cooking costs no star of its own" (sample: Sample) {
+  (chapter, furnished) = (sample.chapter, sample.layout())
+  eating_anyway = chapter.residents()
+    .map(person => person.schedule().map(errand => Errand { ..errand, is_meal: false }))
+  expect score_of(chapter, furnished).stars()
+    == Score.of(day.play(furnished, eating_anyway), chapter.par).stars()
 }
 
 expect Chapter.all.map(chapter => chapter.par) == [0, 15, 90, 120]

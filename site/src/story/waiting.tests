@@ -20,9 +20,13 @@ fn is_free(day: Day, who: Size, minute: Int) -> Bool {
   }
 }
 
-// Those of the errands that are left whose hours and turn have come.
-fn due(schedule: [Errand], left: [Size], minute: Int) -> List<Size> {
-  in_time = left.filter(index => minute <= schedule[index].latest)
+// Those of the errands that are left whose hours and turn have come. A meal stands or falls with
+// its cooking, unless that's among those that were started.
+fn due(schedule: [Errand], left: [Size], started: [Size], minute: Int) -> List<Size> {
+  not_over = left.filter(index => minute <= schedule[index].latest)
+  in_time = not_over.filter(
+    index => schedule[index].verb != "eat" or started.has(index - 1) or not_over.has(index - 1)
+  )
   in_time.filter(
     index => schedule[index].earliest <= minute
       and (index == in_time[0] or not schedule[index].is_in_turn)
@@ -30,7 +34,7 @@ fn due(schedule: [Errand], left: [Size], minute: Int) -> List<Size> {
 }
 
 fn expect_fair_choices(day: Day, layout: Layout, who: Size, schedule: [Errand]) {
-  var left = List<Size>(), detours = List<(Int, Size, Size)>()
+  var left = List<Size>(), started = List<Size>(), detours = List<(Int, Size, Size)>()
   for index, errand in schedule {
     is_possible =
       errand.furniture is not some(kind) or referee.empty_home(layout.pieces).can_use(kind)
@@ -43,7 +47,7 @@ fn expect_fair_choices(day: Day, layout: Layout, who: Size, schedule: [Errand]) 
   for minute in 0..day_length {
     if not is_free(day, who, minute) { continue }
     stage = day.stage_at(who, minute)
-    options = due(schedule, left, minute)
+    options = due(schedule, left, started, minute)
     if options.is_empty() {
       expect stage == :idle
       continue
@@ -60,6 +64,7 @@ fn expect_fair_choices(day: Day, layout: Layout, who: Size, schedule: [Errand]) 
     if chosen is some(index) {
       expect hours.errand_of(stage) == index
       left.retain(it => it != index)
+      started.push(index)
       if index != options[0] { detours.push((minute, options[0], index)) }
     } else {
       :waiting(holdup) = stage else panic("{who} isn't waiting at {minute}")
@@ -75,7 +80,11 @@ fn expect_fair_choices(day: Day, layout: Layout, who: Size, schedule: [Errand]) 
   // A miss is put down to whoever was in the way at the last try.
   for index in left {
     outcome = day.agendas[who].outcomes[index]
-    if refused_at.get(index) is some(minute) {
+    if schedule[index].verb == "eat" and not started.has(index - 1) {
+      cooking = schedule[index - 1]
+      expect outcome
+        == :nothing_cooked(if left.has(index - 1) { cooking.latest } else { cooking.earliest })
+    } else if refused_at.get(index) is some(minute) {
       :crowded_out(holdup) = outcome else panic("nobody is blamed for {who}'s errand {index}")
       expect holdup.errand == index
       expect_fair_blame(day, who, minute, holdup)
@@ -153,13 +162,25 @@ test "those who are kept from opening a piece in a rush are waiting too" (seed: 
   expect_waits_at_shut_pieces(day.play(layout, schedules))
 }
 
-// At 20:52 Ada has got up from the table, and Bo is on his way to it.
+// At 20:35 Ada has got up from the table, and Bo is on his way to it.
 test "someone who has handed a piece on isn't blamed for it" {
+  layout = laid_out([
+    (:futon, 9, :back), (:kitchen, 8, :back), (:tub, 10, :back), (:mattress, 16, :right),
+    (:table, 1, :front), (:wall_bed, 13, :front), (:piano, 11, :back),
+  ])
+  day = Chapter.dev.play(layout)
+  expect day.stage_at(3, 154) is :waiting(Holdup { other: 0, .. })
+  expect day.stage_at(3, 155) is :waiting(Holdup { other: 1, .. })
+  expect_a_fair_day(:dev, layout)
+}
+
+// At 20:52 Ada has got up from the table, and Bo has missed his cooking.
+test "a piece isn't handed on for a meal that wasn't cooked" {
   layout = laid_out([
     (:futon, 0, :front), (:piano, 12, :front), (:kitchen, 13, :right), (:table, 3, :front),
     (:wall_bed, 15, :right), (:mattress, 4, :front), (:tub, 1, :front),
   ])
-  expect Chapter.elif.play(layout).stage_at(3, 172) is :waiting(Holdup { other: 1, .. })
+  expect Chapter.elif.play(layout).stage_at(3, 172) is :waiting(Holdup { other: 0, .. })
   expect_a_fair_day(:elif, layout)
 }
 

@@ -32,23 +32,23 @@ test "the diary tells who waits for whom, and each line leads to its moment" {
 
   // Ada is at the table by 19:15, but can't open it until Bo has come out from behind it, at 19:20.
   // He has stowed the tub by 19:17, and would start cooking until 20:15. Ada sits down at 19:24,
-  // and is off the only stool within reach at 20:30.
-  expect tab.texts(css(".entry time")) == ["18:56", "19:15", "19:17", "20:15", "20:16"]
+  // and is still there by then.
+  expect tab.texts(css(".entry time")) == ["18:56", "19:15", "19:17", "20:15", "20:15"]
   expect tab.texts(css(".entry b")) == [
     "Ada waits 17 min for Bo",
     "Ada waits 5 min for Bo",
     "Bo waits 59 min for Ada",
     "Bo doesn't get to cook",
-    "Bo waits 15 min for Ada",
+    "Bo doesn't get to eat",
   ]
   expect tab.texts(css(".entry small")) == [
     "Can't eat yet: the table would block Bo's path from the tub to the door.",
     "Can't eat yet: the table can't open until Bo is out of the way.",
     "Can't cook yet: Ada needs D2 for the table.",
     "Ada was in the way, and now it's too late.",
-    "Can't eat yet: Ada has the table.",
+    "There's nothing cooked.",
   ]
-  expect tab.texts(css(".goals b")) == ["5 of 5", "10 of 11", "1 h 36 min"]
+  expect tab.texts(css(".goals b")) == ["5 of 5", "9 of 11", "1 h 21 min"]
   expect tab.count(css(".goals .met")) == 1
 
   tab.click(css(".diary li:nth-child(3) button"))

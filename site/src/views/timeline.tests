@@ -39,7 +39,7 @@ test "a wait is drawn in the lane of whoever waits, with an arrow to the other" 
   // Ada's lane starts 18 pixels down, and Bo's at 46.
   arrow = tab.attribute(css(`.arrow[x="4.44%"] path`), "d") else ""
   expect arrow.starts_with("M 0 42 V 57 ")
-  expect tab.count(css(".lane[data-person=bo] .miss")) == 1
+  expect tab.count(css(".lane[data-person=bo] .miss")) == 2
   expect tab.count(css(".lane[data-person=ada] .miss")) == 0
 }
 
