@@ -20,7 +20,10 @@ test "someone who's crowded out of the kitchen misses the meal too, and others s
 
   // Ada has the table once to eat, and once to draw.
   expect blocks(tab, "bo", "table") == 0 and blocks(tab, "ada", "table") == 2
-  expect tab.count(css(`.lane[data-person=bo] .miss[x="9.38%"]`)) == 2
+  for y in [14, 23] {
+    expect tab.count(css(".lane[data-person=bo] .miss[x='9.38%'][y='{y}']")) == 1
+  }
+
   expect tab.texts(css(".goals b"))[..2] == ["5 of 5", "9 of 11"]
   expect tab.count(css(".goals .met")) == 1
 }

@@ -130,7 +130,9 @@ view Lane(who: Size, person: Person) {
     }
     for i, miss in game.score.misses key i {
       if miss.who == who {
-        <svg class="miss" x={percent(miss.minute())} y="14">
+        // A meal that's missed with its cooking is marked lower, or one cross would hide the other.
+        y = if miss.outcome is :nothing_cooked(_) { 23 } else { 14 }
+        <svg class="miss" x={percent(miss.minute())} y={y}>
           <circle r="7"/><path d="M -3 -3 l 6 6 m 0 -6 l -6 6"/>
         </svg>
       }
