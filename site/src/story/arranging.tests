@@ -39,3 +39,16 @@ test "hints lead from any layout to the solution" (chapter: Chapter, spots: [Pla
   expect take_hint(edit layout, chapter.solution()) is none
   expect layout.pieces.size == chapter.furniture().size
 }
+
+fn hints_from_nothing(chapter: Chapter) -> List<Kind> {
+  var layout = Layout(), moved = List<Kind>()
+  while take_hint(edit layout, chapter.solution()) is some(kind) { moved.push(kind) }
+  moved
+}
+
+test hints_from_nothing {
+  :bo   => [:futon, :kitchen, :tub, :mattress, :table]
+  :cleo => [:wall_bed, :mattress, :table, :futon, :kitchen, :tub]
+  :dev  => [:wall_bed, :mattress, :table, :futon, :piano, :kitchen, :tub]
+  :elif => [:wall_bed, :mattress, :table, :futon, :piano, :kitchen, :tub]
+}
