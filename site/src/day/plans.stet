@@ -7,7 +7,7 @@ import ../rules/layout { Layout }
 import ../rules/routes { has_route, reachable }
 import ./usable {
   all_floor, clearing_keeps_ways, floor_needed, floor_of, has_way_in, is_available, is_bound_to,
-  is_floor_free, is_on_offer, is_out, is_real, is_usable, is_way_in, stored_floor, traps_nobody,
+  is_floor_free, is_on_offer, is_out, is_real, is_stored_in_the_way, is_usable, is_way_in, stored_floor, traps_nobody,
 }
 
 // Someone is on their way to `stand`, where they'll open the item and step onto `seat`.
@@ -207,6 +207,12 @@ pub fn fault_of(layout: Layout, kind: Kind) -> Fault? {
   claim never panics
   claim (result is none) == is_usable(layout.pieces, kind)
   claim (result == :not_placed) == every piece in layout.pieces { piece.kind() != kind }
+
+  // Of the pieces that are stored in its way, the first kind is named.
+  claim if result is some(:hits(named)) {
+    is_stored_in_the_way(layout.pieces, named, kind)
+      and every other: Kind { Int(other) >= Int(named) or not is_stored_in_the_way(layout.pieces, other, kind) }
+  }
 
   index = layout.pieces.find_where(piece => piece.kind() == kind) else return :not_placed
   home = Apartment(layout, 1)

@@ -97,7 +97,7 @@ pub spec fn is_available(home: Apartment, plans: [Plan], index: Size) -> Bool {
     }
 }
 
-// Whatever is named as an obstacle is really there.
+// Whatever is named as an obstacle is really there, and of items that hold the floor, is the first.
 pub spec fn is_real(home: Apartment, plans: [Plan], index: Size, obstacle: Obstacle) -> Bool {
   require index < home.items.size
 
@@ -106,8 +106,11 @@ pub spec fn is_real(home: Apartment, plans: [Plan], index: Size, obstacle: Obsta
     :floor_held(other, squares) => other < home.items.size
       and other != index
       and not squares.is_empty()
-      and every square in squares {
+      and (every square in squares {
         floor_of(home, plans, other).has(square) and floor_needed(home, index).has(square)
+      })
+      and every earlier in 0..other {
+        earlier == index or are_apart(floor_of(home, plans, earlier), floor_needed(home, index))
       }
     :stand_held(who, square) => any plan in plans { plan.who == who and plan.stand == square }
     :way_blocked(other) => is_out(home, plans, other)
@@ -126,6 +129,12 @@ pub spec fn stored_floor(pieces: [Piece]) -> [Square] { pieces.flat_map(piece =>
 pub spec fn has_room(pieces: [Piece], index: Size) -> Bool {
   index < pieces.size
     and every i, other in pieces { i == index or are_apart(other.stored, pieces[index].sweep) }
+}
+
+pub spec fn is_stored_in_the_way(pieces: [Piece], other: Kind, kind: Kind) -> Bool {
+  other != kind and any a in pieces {
+    any b in pieces { a.kind() == other and b.kind() == kind and not are_apart(a.stored, b.sweep) }
+  }
 }
 
 pub spec fn can_be_reached(pieces: [Piece], index: Size) -> Bool {

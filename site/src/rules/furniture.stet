@@ -2,6 +2,7 @@
 import json { Json }
 import ./floor { Square, column_of, door, row_of, square_at }
 
+// Of several pieces that are in the way, the one that comes first here is named.
 pub table Kind | label: Str        | noun: Str  | hue: Int {
   futon        | "Roll-up futon"   | "futon"    | 345
   kitchen      | "Trunk kitchen"   | "kitchen"  | 150

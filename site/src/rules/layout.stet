@@ -19,6 +19,17 @@ pub type Layout { pub readonly pieces: List<Piece> }
       i == j or (a.kind() != b.kind() and are_apart(a.stored, b.stored))
     }
   }
+  // The pieces are in the order of their kinds, so a layout keeps no trace of how it came about.
+  claim every i, a in @pieces {
+    every j, b in @pieces { i >= j or Int(a.kind()) < Int(b.kind()) }
+  }
+
+// A day and its words are worked out from a layout, so the same floor always gives the same ones.
+pub proof fn same_floor_is_same_layout(a: Layout, b: Layout) {
+  require every piece in a.pieces { b.pieces.has(piece) }
+  require every piece in b.pieces { a.pieces.has(piece) }
+  claim a == b
+}
 
 pub fn Layout.new() -> Layout { Layout { pieces: [] } }
 

@@ -1,6 +1,8 @@
 // These spell the diary out again from the day itself, without the score or the page's wording.
+import random
 import ../day/agenda { Holdup }
 import ../day/errands { Errand, day_length }
+import ../day/plans
 import ./chapters { Chapter }
 import ./samples { Sample }
 
@@ -115,6 +117,30 @@ test "the diary tells of each wait, detour and miss once, in order and with the 
   for entry in expected {
     expect told.count(it => it == entry) == expected.count(it => it == entry)
   }
+}
+
+test "a floor gives the same day and words, however its pieces came to be there" (
+  sample: Sample,
+  seed: u64,
+) {
+  (chapter, first) = (sample.chapter, sample.layout())
+  var rng = random.new(seed), placements = first.placements()
+  rng.shuffle(edit placements)
+  var second = Layout.of(placements)
+  for piece in first.pieces {
+    if rng.chance(0.3) {
+      second.remove(piece.kind())
+      expect second.put(piece)
+    }
+  }
+
+  for kind in chapter.furniture() {
+    expect plans.fault_of(first, kind) == plans.fault_of(second, kind)
+  }
+
+  (one, other) = (chapter.play(first), chapter.play(second))
+  expect entries(one, Score.of(one, chapter.par)) == entries(other, Score.of(other, chapter.par))
+  expect one == other
 }
 
 test "anyone can be named for anyone's trouble" {

@@ -6,6 +6,8 @@ import ../rules/apartment { Place, Pose }
 import ../rules/floor { Square, door }
 import ../rules/furniture { Kind, Piece }
 
+const naming_order: List<Kind> = [:futon, :kitchen, :tub, :mattress, :table, :wall_bed, :piano]
+
 // Someone has a piece from when they set off for it until they've stowed it or handed it on.
 pub data Interest {
   who: Size,
@@ -72,6 +74,8 @@ fn newly_chosen(day: Day, who: Size, minute: Int) -> Interest? {
 pub fn Outlook.index_of(self, kind: Kind) -> Size? {
   @pieces.find_where(piece => piece.kind() == kind)
 }
+
+fn Outlook.items_in_order(self) -> List<Size> { naming_order.filter_map(kind => @index_of(kind)) }
 
 // Floor is spoken for as soon as someone sets off. A spring square is only needed on the way open.
 fn Outlook.floor_of(self, item: Size) -> List<Square> {
@@ -173,15 +177,19 @@ pub fn Outlook.is_fair(self, wanted: Kind, holdup: Holdup) -> Bool {
   }
 
   needed = @floor_needed(item)
+  first_holder = @items_in_order().first_where(
+    other => other != item and @floor_of(other).any(square => needed.has(square))
+  )
+
   match holdup.cause {
     :taken(_) => theirs == item and (blamed.seat is not none or @poses[item] is :closing(_))
     :floor_held(_) => if blamed.stand is some(stand) and holdup.squares == [stand] {
-      needed.has(stand) or @ways_in(item, []).has(stand)
+      first_holder is none and (needed.has(stand) or @ways_in(item, []).has(stand))
     } else {
       shared = @floor_of(theirs).filter(square => needed.has(square))
-      theirs != item and not shared.is_empty() and holdup.squares.sorted() == shared.sorted()
+      first_holder == theirs and holdup.squares.sorted() == shared.sorted()
     }
-    :way_blocked(_) => @is_across_the_way(theirs, item)
+    :way_blocked(_) => first_holder is none and @last_across_the_way(item) == theirs
     :would_trap(_) => blamed.square() is some(square)
       and holdup.squares == [square]
       and not has_way_out(square, @floor_with(item, []))
@@ -189,15 +197,12 @@ pub fn Outlook.is_fair(self, wanted: Kind, holdup: Holdup) -> Bool {
   }
 }
 
-// There's no way in, and `theirs` is one of a set of pieces that all have to go before there is.
-fn Outlook.is_across_the_way(self, theirs: Size, item: Size) -> Bool {
-  if not @ways_in(item, []).is_empty() { return false }
-  var sets: List<List<Size>> = [[]]
-  for other in 0..@pieces.size {
-    if other != theirs and @interests.any(it => it.item == other) {
-      sets.append(sets.map(set => set + [other]))
-    }
+// If there's no way in, the pieces are put away in order until there is. This is the last to go.
+fn Outlook.last_across_the_way(self, item: Size) -> Size? {
+  var put_away = List<Size>()
+  for other in @items_in_order() {
+    if @ways_in(item, put_away).is_empty() { put_away.push(other) }
   }
 
-  sets.any(set => @ways_in(item, set).is_empty() and not @ways_in(item, set + [theirs]).is_empty())
+  if @ways_in(item, put_away).is_empty() { none } else { put_away.last() }
 }
