@@ -140,7 +140,7 @@ pub fn take_out() {
 
 pub fn take_hint() {
   var changed = copy game.layout
-  kind = arranging.take_hint(edit changed, game.chapter.solution()) else return
+  kind = arranging.take_hint(edit changed, game.chapter.hints()) else return
   game.rearrange(changed)
   pick(kind)
 }

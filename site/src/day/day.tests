@@ -78,10 +78,10 @@ test "someone who's idle moves off the floor that another needs" {
 }
 
 test "the mattress's spring square is waited for as it opens, and not as it's put away" {
-  layout = laid_out([(:mattress, 15, :right), (:tub, 19, :left)])
+  layout = laid_out([(:tub, 19, :left), (:mattress, 15, :right)])
   sleeper = [errand(:mattress, 0, 0, 10)]
   alone = play(layout, [sleeper])
-  expect [7, 8, 19, 22].map(minute => alone.home_at(minute).items[0].pose)
+  expect [7, 8, 19, 22].map(minute => alone.home_at(minute).items[1].pose)
     == [:opening(4), :open, :closing(1), :closing(4)]
 
   holdup = Holdup { errand: 0, other: 0, cause: :floor_held(:mattress), squares: [18] }

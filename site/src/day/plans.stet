@@ -7,7 +7,8 @@ import ../rules/layout { Layout }
 import ../rules/routes { has_route, reachable }
 import ./usable {
   all_floor, clearing_keeps_ways, floor_needed, floor_of, has_way_in, is_available, is_bound_to,
-  is_floor_free, is_on_offer, is_out, is_real, is_stored_in_the_way, is_usable, is_way_in, stored_floor, traps_nobody,
+  is_floor_free, is_on_offer, is_out, is_real, is_stored_in_the_way, is_usable, is_way_in,
+  stored_floor, traps_nobody,
 }
 
 // Someone is on their way to `stand`, where they'll open the item and step onto `seat`.
@@ -143,7 +144,7 @@ fn ways_in(seats: [Square], blocked: [Square]) -> List<(Square, Square)> {
   ways
 }
 
-// Imagines the open pieces put away one by one, and blames the one that clears a way.
+// Imagines the open pieces put away one by one, in order, and blames the one that clears a way.
 fn what_blocks_the_way(
   home: Apartment,
   plans: [Plan],
@@ -210,8 +211,9 @@ pub fn fault_of(layout: Layout, kind: Kind) -> Fault? {
 
   // Of the pieces that are stored in its way, the first kind is named.
   claim if result is some(:hits(named)) {
-    is_stored_in_the_way(layout.pieces, named, kind)
-      and every other: Kind { Int(other) >= Int(named) or not is_stored_in_the_way(layout.pieces, other, kind) }
+    is_stored_in_the_way(layout.pieces, named, kind) and every other: Kind {
+      Int(other) >= Int(named) or not is_stored_in_the_way(layout.pieces, other, kind)
+    }
   }
 
   index = layout.pieces.find_where(piece => piece.kind() == kind) else return :not_placed
@@ -234,7 +236,11 @@ pub fn fault_of(layout: Layout, kind: Kind) -> Fault? {
   )
 
   _ = make(home, [], 0, index) catch obstacle {
-    if obstacle is :floor_held(other, _) { return :hits(layout.pieces[other].kind()) }
+    if obstacle is :floor_held(other, squares) {
+      prove layout.pieces[other].stored.has(squares[0]) and sweep.has(squares[0])
+      return :hits(layout.pieces[other].kind())
+    }
+
     return :no_way_in
   }
 

@@ -27,12 +27,12 @@ test "two can plan to sit at the table, and a third can't" {
 }
 
 test "a piece that would wall off another is blamed, whichever comes first" {
-  home = Apartment(laid_out([(:tub, 4, :front), (:futon, 0, :front), (:mattress, 1, :front)]), 3)
-  bather = make(home, [], 2, 0)
-  expect make(home, [bather, make(home, [], 0, 2)], 1, 1) fails :way_blocked(2)
-  expect make(home, [make(home, [], 0, 1)], 1, 2) fails :stand_held(0, 6)
+  home = Apartment(laid_out([(:futon, 0, :front), (:tub, 4, :front), (:mattress, 1, :front)]), 3)
+  bather = make(home, [], 2, 1)
+  expect make(home, [bather, make(home, [], 0, 2)], 1, 0) fails :way_blocked(2)
+  expect make(home, [make(home, [], 0, 0)], 1, 2) fails :stand_held(0, 6)
 
-  far_side = Plan { who: 0, item: 1, seat: 5, stand: 10 }
+  far_side = Plan { who: 0, item: 0, seat: 5, stand: 10 }
   expect make(home, [far_side], 1, 2) fails :would_trap(0, 10)
 }
 

@@ -133,7 +133,9 @@ pub spec fn has_room(pieces: [Piece], index: Size) -> Bool {
 
 pub spec fn is_stored_in_the_way(pieces: [Piece], other: Kind, kind: Kind) -> Bool {
   other != kind and any a in pieces {
-    any b in pieces { a.kind() == other and b.kind() == kind and not are_apart(a.stored, b.sweep) }
+    any b in pieces {
+      a.kind() == other and b.kind() == kind and not are_apart(a.stored, b.sweep)
+    }
   }
 }
 

@@ -15,11 +15,11 @@ fn finish_moving(edit home: Apartment, index: Size) {
 }
 
 test "the mattress holds the square that it springs over, until it has settled" {
-  var home = furnished([(:mattress, 0, :front), (:futon, 16, :left)])
-  expect home.unfold(0) is none
-  expect home.unfold(1) == :furniture_there(0)
-  finish_moving(edit home, 0)
+  var home = furnished([(:futon, 16, :left), (:mattress, 0, :front)])
   expect home.unfold(1) is none
+  expect home.unfold(0) == :furniture_there(1)
+  finish_moving(edit home, 1)
+  expect home.unfold(0) is none
 }
 
 test "a piece holds its floor until it's fully closed" {
@@ -33,13 +33,13 @@ test "a piece holds its floor until it's fully closed" {
 }
 
 test "nothing opens onto a person, or shuts one in" {
-  var home = furnished([(:mattress, 1, :front), (:futon, 9, :left)])
+  var home = furnished([(:futon, 9, :left), (:mattress, 1, :front)])
   walk_along(edit home, 0, [2, 7, 6])
-  expect home.unfold(0) == :person_there(0)
+  expect home.unfold(1) == :person_there(0)
   walk_along(edit home, 0, [5])
-  expect home.unfold(0) == :cuts_off(0)
+  expect home.unfold(1) == :cuts_off(0)
   walk_along(edit home, 0, [6, 7])
-  expect home.unfold(0) is none
+  expect home.unfold(1) is none
 }
 
 test "nobody is shut into bed, and a bed that's slept in stays open" {

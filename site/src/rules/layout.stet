@@ -71,11 +71,9 @@ pub fn Layout.put(edit self, piece: Piece) -> Bool {
   claim every other in @pieces { other == piece or (old @pieces).has(other) }
 
   if @in_the_way(piece.kind(), piece.stored) is not none { return false }
-  match @pieces.find_where(other => other.kind() == piece.kind()) {
-    some(index) => @pieces[index] = piece
-    none => @pieces.push(piece)
-  }
-
+  @remove(piece.kind())
+  index = @pieces.find_where(other => Int(other.kind()) > Int(piece.kind())) else @pieces.size
+  @pieces.insert(index, piece)
   true
 }
 

@@ -25,3 +25,8 @@ test "a layout comes back from its placements, which are what's saved" (spots: [
   layout = Layout.of(spots)
   expect Layout.of(layout.placements()) == layout
 }
+
+test "the pieces are kept in one order, whatever order they were saved in" {
+  layout = Layout.of([at(:piano, 14, :front), at(:futon, 0, :front), at(:tub, 10, :back)])
+  expect layout.pieces.map(piece => piece.kind()) == [:futon, :tub, :piano]
+}

@@ -49,12 +49,13 @@ pub fn anywhere(layout: Layout, kind: Kind) -> Piece? {
   none
 }
 
-// Moves one piece to where the solution has it, and sends back to the hall whatever is stored
-// there. Returns the piece that moved, or none if the layout is already the solution.
-pub fn take_hint(edit layout: Layout, solution: Layout) -> Kind? {
+// Follows the first hint that hasn't been followed yet, and sends back to the hall whatever is
+// stored there. Returns the piece that moved, or none if the layout is already the solution.
+pub fn take_hint(edit layout: Layout, hints: [Placement]) -> Kind? {
   claim never panics
 
-  piece = try solution.pieces.first_where(piece => not layout.pieces.has(piece))
+  piece =
+    try hints.filter_map(hint => Piece.at(hint)).first_where(piece => not layout.pieces.has(piece))
   pieces = copy layout.pieces
   for at, other in pieces {
     invariant every left in layout.pieces {

@@ -35,14 +35,14 @@ test "sliding jumps the doormat and other furniture, and stops at a wall" {
 
 test "hints lead from any layout to the solution" (chapter: Chapter, spots: [Placement]) {
   var layout = Layout.of(spots.filter(spot => chapter.furniture().has(spot.kind)))
-  for _ in chapter.furniture() { _ = take_hint(edit layout, chapter.solution()) }
-  expect take_hint(edit layout, chapter.solution()) is none
-  expect layout.pieces.size == chapter.furniture().size
+  for _ in chapter.furniture() { _ = take_hint(edit layout, chapter.hints()) }
+  expect take_hint(edit layout, chapter.hints()) is none
+  expect layout.pieces.size == chapter.furniture().size and layout == chapter.solution()
 }
 
 fn hints_from_nothing(chapter: Chapter) -> List<Kind> {
   var layout = Layout(), moved = List<Kind>()
-  while take_hint(edit layout, chapter.solution()) is some(kind) { moved.push(kind) }
+  while take_hint(edit layout, chapter.hints()) is some(kind) { moved.push(kind) }
   moved
 }
 

@@ -36,18 +36,23 @@ pub fn Chapter.play(self, layout: Layout) -> Day {
   day.play(layout, @residents().map(person => person.schedule()))
 }
 
-pub fn laid_out(spots: [(Kind, Square, Facing)]) -> Layout {
-  Layout.of(spots.map(((kind, anchor, facing)) => Placement { kind, anchor, facing }))
+fn placed(spots: [(Kind, Square, Facing)]) -> List<Placement> {
+  spots.map(((kind, anchor, facing)) => Placement { kind, anchor, facing })
 }
+
+pub fn laid_out(spots: [(Kind, Square, Facing)]) -> Layout { Layout.of(placed(spots)) }
 
 // How Ada had things before anyone else came.
 pub fn first_layout() -> Layout {
   laid_out([(:futon, 0, :front), (:kitchen, 3, :front), (:tub, 19, :back)])
 }
 
-// One of the layouts that earn three stars. Hints are taken from it.
-pub fn Chapter.solution(self) -> Layout {
-  laid_out(match self {
+// One of the layouts that earn three stars.
+pub fn Chapter.solution(self) -> Layout { Layout.of(@hints()) }
+
+// Where the solution has each piece, in the order that hints give them away.
+pub fn Chapter.hints(self) -> List<Placement> {
+  placed(match self {
     :bo => [
       (:futon, 0, :front), (:kitchen, 3, :front), (:tub, 19, :back), (:mattress, 15, :right),
       (:table, 12, :left),

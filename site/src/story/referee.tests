@@ -177,9 +177,8 @@ pub fn Outlook.is_fair(self, wanted: Kind, holdup: Holdup) -> Bool {
   }
 
   needed = @floor_needed(item)
-  first_holder = @items_in_order().first_where(
-    other => other != item and @floor_of(other).any(square => needed.has(square))
-  )
+  first_holder = @items_in_order()
+    .first_where(other => other != item and @floor_of(other).any(square => needed.has(square)))
 
   match holdup.cause {
     :taken(_) => theirs == item and (blamed.seat is not none or @poses[item] is :closing(_))
