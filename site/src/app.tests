@@ -1,5 +1,5 @@
 import test_tabs { BrowserTab, becomes_true, css, open_tab, wait }
-import ./helpers { arrange_badly, arrange_well, status_of, store_layout }
+import ./helpers { arrange_badly, arrange_well, open_chapter, status_of, store_layout }
 import ./story/chapters { Chapter }
 
 with test_tabs
@@ -13,8 +13,6 @@ test "the apartment has twenty squares, and starts with Ada's things in it" {
 fn stars_in_tabs(tab: BrowserTab) -> List<Int> {
   [1, 2, 3, 4].map(n => Int(tab.count(css("[role=tab]:nth-child({n}) .earned"))))
 }
-
-fn open_chapter(tab: BrowserTab, number: Int) { tab.click(css("[role=tab]:nth-child({number})")) }
 
 fn run_to_the_end(tab: BrowserTab) {
   tab.set_frame_rate(10)
