@@ -11,17 +11,18 @@ import ./story/score { Score }
 data Saved { chapter: Chapter = :bo, layouts: Map<Chapter, List<Placement>> = Map() }
 Saved is Json
 
-var history = undo.History<Layout>.new()
+// A chapter has steps to undo and redo from the first change that's made in it.
+var histories = Map<Chapter, undo.History<Layout>>()
 
-live store = storage.slot("fold-away-apartment", Saved {}, on.outside_change: @history.clear())
+live store = storage.slot("fold-away-apartment", Saved {}, on.outside_change: @histories.clear())
 
 pub live chapter = @store.value.chapter
 pub live layout = @store.value.layout_for(@chapter)
 pub live residents = @chapter.residents()
 pub live day = @chapter.play(@layout)
 pub live score = Score.of(@day, @chapter.par)
-pub live can_undo = @history.can_undo()
-pub live can_redo = @history.can_redo()
+pub live can_undo = @histories.get(@chapter) is some(history) and history.can_undo()
+pub live can_redo = @histories.get(@chapter) is some(history) and history.can_redo()
 
 // A chapter with no layout of its own starts with the furniture where the one before left it.
 fn Saved.layout_for(self, wanted: Chapter) -> Layout {
@@ -40,7 +41,6 @@ pub fn saved_layout(wanted: Chapter) -> Layout? {
 
 pub fn open(wanted: Chapter) {
   if wanted == @chapter { return }
-  @history.clear()
 
   // A layout can earn stars without being touched, and they'd be lost if it weren't kept.
   (left, placements, has_stars) = (@chapter, @layout.placements(), @score.stars() > 0)
@@ -57,16 +57,17 @@ fn save(changed: Layout) {
 
 pub fn rearrange(changed: Layout) {
   if changed == @layout { return }
-  @history.record(@layout)
+  (current, before) = (@chapter, @layout)
+  @histories.get_or_insert(current, undo.History<Layout>.new()).record(before)
   save(changed)
 }
 
 pub fn undo_change() {
   var changed = copy @layout
-  if @history.undo(edit changed) { save(changed) }
+  if edit @histories.get(@chapter) is some(history) and history.undo(edit changed) { save(changed) }
 }
 
 pub fn redo_change() {
   var changed = copy @layout
-  if @history.redo(edit changed) { save(changed) }
+  if edit @histories.get(@chapter) is some(history) and history.redo(edit changed) { save(changed) }
 }
