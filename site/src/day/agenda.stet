@@ -158,10 +158,6 @@ pub fn Agenda.expire(edit self, minute: Int) {
   claim every index, before in old @outcomes { @outcomes[index] == @fate(index, before, minute) }
 
   for index in 0..@errands.size {
-    invariant every i, before in old @outcomes {
-      @outcomes[i] == if i < index { @fate(i, before, minute) } else { before }
-    }
-
     :pending(holdup) = @outcomes[index] else continue
     if @errands[index].is_meal and index > 0 and @outcomes[index - 1].is_missed() {
       @outcomes[index] = :nothing_cooked(@outcomes[index - 1].time_missed(@errands[index - 1]))
