@@ -30,7 +30,9 @@ pub fn diary_of(tab: BrowserTab) -> List<Text> {
   List.filled_by(times.size, i => "{times[i]} {headlines[i]}. {details[i]}")
 }
 
-pub fn open_chapter(tab: BrowserTab, number: Int) { tab.click(css("[role=tab]:nth-child({number})")) }
+pub fn open_chapter(tab: BrowserTab, number: Int) {
+  tab.click(css("[role=tab]:nth-child({number})"))
+}
 
 pub fn press_square(tab: BrowserTab, name: Str) { tab.click(css(".tile[data-square={name}]")) }
 
