@@ -7,6 +7,7 @@ import ./rules/furniture { Placement }
 import ./rules/layout { Layout }
 import ./story/chapters { Chapter }
 import ./story/score { Score }
+import ./story/tally { Tally }
 
 data Saved { chapter: Chapter = :bo, layouts: Map<Chapter, List<Placement>> = Map() }
 Saved is Json
@@ -21,6 +22,7 @@ pub live layout = @store.value.layout_for(@chapter)
 pub live residents = @chapter.residents()
 pub live day = @chapter.play(@layout)
 pub live score = Score.of(@day, @chapter.par)
+pub live figures = Tally.of(@chapter, @layout, @score)
 pub live can_undo = @histories.get(@chapter) is some(history) and history.can_undo()
 pub live can_redo = @histories.get(@chapter) is some(history) and history.can_redo()
 

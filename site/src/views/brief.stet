@@ -1,7 +1,6 @@
 // What this chapter asks for, how the layout measures up, and the diary of what went wrong.
 import icons { Icon }
 import ../day/errands
-import ../day/plans
 import ../game
 import ../playback
 import ../scene/figures { Portrait }
@@ -23,9 +22,7 @@ pub view Brief() {
 }
 
 pub view Goals() {
-  live furniture = game.chapter.furniture()
-  live usable = @furniture.count(kind => plans.fault_of(game.layout, kind) is none)
-  live done = game.score.errand_count - game.score.misses.size
+  live tally = game.figures
   live limit = if game.score.par == 0 {
     "Nobody has to wait"
   } else {
@@ -33,9 +30,9 @@ pub view Goals() {
   }
 
   <ol class="goals">
-    <Goal star={1} figure="{@usable} of {@furniture.size}">"Every piece can be used"</Goal>
-    <Goal star={2} figure="{@done} of {game.score.errand_count}">"Every task gets done"</Goal>
-    <Goal star={3} figure={words.duration(game.score.minutes_waited())}>{@limit}</Goal>
+    <Goal star={1} figure="{@tally.usable} of {@tally.pieces}">"Every piece can be used"</Goal>
+    <Goal star={2} figure="{@tally.done} of {@tally.tasks}">"Every task gets done"</Goal>
+    <Goal star={3} figure={words.duration(@tally.waited)}>{@limit}</Goal>
   </ol>
 }
 

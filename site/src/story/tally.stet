@@ -1,0 +1,36 @@
+// A layout's three figures, which the goals show, and what makes one layout better than another.
+import ../day/plans
+import ../rules/layout { Layout }
+import ./chapters { Chapter }
+import ./score { Score }
+
+// `usable` is out of `pieces`, `done` is out of `tasks`, and `waited` is in minutes.
+pub data Tally { usable: Int, pieces: Int, done: Int, tasks: Int, waited: Int }
+
+// The score is that of the layout's own day.
+pub fn Tally.of(chapter: Chapter, layout: Layout, score: Score) -> Tally {
+  furniture = chapter.furniture()
+  Tally {
+    usable: furniture.count(kind => plans.fault_of(layout, kind) is none),
+    pieces: furniture.size,
+    done: score.errand_count - score.misses.size,
+    tasks: score.errand_count,
+    waited: score.minutes_waited(),
+  }
+}
+
+// Plays the layout's whole day, which takes a millisecond or two.
+pub fn measure(chapter: Chapter, layout: Layout) -> Tally {
+  Tally.of(chapter, layout, Score.of(chapter.play(layout), chapter.par))
+}
+
+pub fn Tally.beats(self, other: Tally) -> Bool {
+  claim result
+    == (@usable > other.usable
+      or (@usable == other.usable and @done > other.done)
+      or (@usable == other.usable and @done == other.done and @waited < other.waited))
+
+  if @usable != other.usable { return @usable > other.usable }
+  if @done != other.done { return @done > other.done }
+  @waited < other.waited
+}
