@@ -41,7 +41,7 @@ pub live in_the_air: (Kind, (F64, F64))? = match @drag {
 // The layout as it would be if the piece were dropped now.
 pub live layout = match @drag {
   some(Drag { spot: :at(piece), .. }) => hand.with_piece(piece)
-  some(Drag { spot: :outside, kind, .. }) => hand.without(kind)
+  some(Drag { spot: :outside, kind, .. }) => game.layout.without(kind)
   else => game.layout
 }
 

@@ -70,17 +70,7 @@ fn swing(kind: Kind, is_opening: Bool = false) {
   }
 }
 
-pub fn with_piece(piece: Piece) -> Layout {
-  var changed = copy game.layout
-  _ = changed.put(piece)
-  changed
-}
-
-pub fn without(kind: Kind) -> Layout {
-  var changed = copy game.layout
-  changed.remove(kind)
-  changed
-}
+pub fn with_piece(piece: Piece) -> Layout { game.layout.with_piece(piece) else game.layout }
 
 pub fn settle(piece: Piece) {
   game.rearrange(with_piece(piece))
@@ -134,7 +124,7 @@ pub fn slide(way: Facing) {
 
 pub fn take_out() {
   kind = @selected else return
-  game.rearrange(without(kind))
+  game.rearrange(game.layout.without(kind))
   select(none)
 }
 

@@ -83,3 +83,25 @@ pub fn Layout.remove(edit self, kind: Kind) {
 
   if @pieces.find_where(piece => piece.kind() == kind) is some(index) { _ = @pieces.remove(index) }
 }
+
+// The layout as it would be with the piece added or moved. It's none if another is stored there.
+pub fn Layout.with_piece(self, piece: Piece) -> Layout? {
+  claim (result is none) == (@in_the_way(piece.kind(), piece.stored) is not none)
+  claim if result is some(changed) {
+    every other: Piece {
+      changed.pieces.has(other)
+        == (other == piece or (other.kind() != piece.kind() and @pieces.has(other)))
+    }
+  }
+
+  var changed = copy self
+  if changed.put(piece) { changed } else { none }
+}
+
+pub fn Layout.without(self, kind: Kind) -> Layout {
+  claim every piece: Piece { result.pieces.has(piece) == (piece.kind() != kind and @pieces.has(piece)) }
+
+  var changed = copy self
+  changed.remove(kind)
+  changed
+}
