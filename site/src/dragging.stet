@@ -1,6 +1,7 @@
 // Dragging a piece, from the list or about the room. The layout only changes at the drop, so a drag
 // is one step to undo, and one that's interrupted leaves nothing behind.
 import page
+import ./forecast
 import ./game
 import ./hand
 import ./rules/floor { Square }
@@ -60,7 +61,7 @@ pub fn follow(event: PointerEvent) {
   if square_near(anchor_at(held, event) else return) is some(square) {
     held.square = square
     if arranging.put_down(game.layout, held.kind, square) is some(piece) {
-      held.spot = :at(piece)
+      held.spot = :at(forecast.faced(piece))
     } else if held.spot == :outside {
       held.spot = :unmoved
     }

@@ -1,18 +1,7 @@
-import test_tabs { BrowserTab, css, open_tab }
-import ./helpers { guidance, put, status_of }
+import test_tabs { css, open_tab }
+import ./helpers { guidance, hover_square, lift, put, status_of }
 
 with test_tabs
-
-fn hover_square(tab: BrowserTab, name: Str) {
-  box = tab.bounding_box(css(".tile[data-square={name}]"))
-  main = tab.bounding_box(css("main"))
-  tab.point_at(css("main"), box.x + box.width / 2.0 - main.x, box.y + box.height / 2.0 - main.y)
-}
-
-fn lift(tab: BrowserTab, selector: Str) {
-  tab.hover(css(selector))
-  tab.pointer_down()
-}
 
 test "a piece is dragged in from the list, moved, and dragged out again" {
   tab = open_tab("/")

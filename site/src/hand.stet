@@ -1,5 +1,6 @@
 // The piece that the player has hold of, and all that they can do with it.
 import ./playback
+import ./forecast
 import ./game
 import ./rules/floor { Square }
 import ./rules/furniture { Facing, Kind, Piece }
@@ -97,7 +98,7 @@ pub fn press_square(square: Square) {
   }
 
   if arranging.put_down(game.layout, kind, square) is some(piece) {
-    settle(piece)
+    settle(forecast.faced(piece))
   } else {
     refuse(kind, square)
   }
@@ -119,7 +120,7 @@ pub fn slide(way: Facing) {
     arranging.anywhere(game.layout, kind)
   }
 
-  settle_or_complain(moved, "There's no room for the {kind.noun} that way.")
+  settle_or_complain(moved.map(piece => forecast.faced(piece)), "There's no room for the {kind.noun} that way.")
 }
 
 pub fn take_out() {

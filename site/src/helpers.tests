@@ -41,6 +41,19 @@ pub fn put(tab: BrowserTab, piece: Str, square: Str) {
   press_square(tab, square)
 }
 
+pub fn hover_square(tab: BrowserTab, name: Str) {
+  box = tab.bounding_box(css(".tile[data-square={name}]"))
+  main = tab.bounding_box(css("main"))
+  tab.point_at(css("main"), box.x + box.width / 2.0 - main.x, box.y + box.height / 2.0 - main.y)
+}
+
+pub fn lift(tab: BrowserTab, selector: Str) {
+  tab.hover(css(selector))
+  tab.pointer_down()
+}
+
+pub fn goals_of(tab: BrowserTab) -> List<Text> { tab.texts(css(".goals b")) }
+
 // What the list of furniture says about a piece.
 pub fn status_of(tab: BrowserTab, kind: Str) -> Text {
   tab.texts(css(".piece[data-kind={kind}] small")).join("")
@@ -66,4 +79,13 @@ pub fn arrange_well(tab: BrowserTab) {
   put(tab, "Spring mattress", "A4")
   put(tab, "Drop-leaf table", "C3")
   tab.click("Turn")
+}
+
+// Everything gets done, but with a wait that costs the third star.
+pub fn open_with_a_wait() -> BrowserTab {
+  tab = test_tabs.open_tab("/")
+  put(tab, "Spring mattress", "A4")
+  put(tab, "Drop-leaf table", "B2")
+  expect goals_of(tab) == ["5 of 5", "11 of 11", "17 min"]
+  tab
 }

@@ -8,7 +8,7 @@
 #room.dragging { cursor: grabbing }
 
 @media (width < 760px) {
-  .stage { padding: 62px 0 50px }
+  .stage { padding: 84px 0 50px }
   #room { position: static; display: block; height: auto; max-height: 70dvh }
   .tools { gap: 4px }
   .history { top: 8px; left: 8px }

@@ -12,6 +12,7 @@ import ../scene/camera
 import ../scene/daylight
 import ../scene/room { Room }
 import ../scene/tableau
+import ./forecasting
 import ./guidance
 import ./marks
 
@@ -84,6 +85,7 @@ pub view Stage() {
     } else {
       <guidance.Advice/>
       <Tools/>
+      <forecasting.Switch/>
     }
     <controls.Controls/>
   </section>
