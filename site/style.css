@@ -42,7 +42,6 @@ html:root, body, main.page { background: var(--paper); color: var(--ink); color-
 }
 
 .tray { grid-area: tray }
-.stage { grid-area: stage }
 
 .panel { min-width: 0; padding: 10px 12px; border: 1px solid var(--line); border-radius: 16px; background: var(--sheet) }
 .panel h2 { margin: 0 0 6px; font-size: 17px }

@@ -1,9 +1,10 @@
 // The Forecast switch, and what it knows about the piece that the player has hold of.
 import storage
+import worker
 import ./game
-import ./rules/floor { Square }
+import ./hand
 import ./rules/furniture { Facing, Kind, Piece }
-import ./story/forecasts { Question, Trial }
+import ./story/forecasts { Prospect, Question, Trial }
 
 // It's saved apart from the layouts, or switching it in one tab would empty Undo in the others.
 live switch = storage.slot("fold-away-apartment-forecast", false)
@@ -12,17 +13,48 @@ pub live is_on = @switch.value
 
 pub fn turn_on(is_wanted: Bool) { @switch.set(is_wanted) }
 
-fn present_facing(kind: Kind) -> Facing? { game.layout.find(kind)?.placement.facing }
-
-// The piece's best facing on a square, if it can be put there.
-fn trial_on(kind: Kind, square: Square) -> Trial? {
-  trials = Question(game.chapter, game.layout, kind).trials_on(square)
-  forecasts.best_on(trials, square, present_facing(kind))
+live question: Question? = if @is_on and hand.selected is some(kind) {
+  Question(game.chapter, game.layout, kind)
+} else {
+  none
 }
 
-// How a piece that's about to be put down should face.
+data Answer { question: Question, trials: List<Trial> }
+
+var answer: Answer? = none
+
+task think {
+  restart on @question
+
+  asked = @question else return
+  if trials_for(asked) is not none { return }
+
+  // If the worker can't be loaded, a short pause is better than no answer.
+  trials = await worker.run(() => asked.trials()) else asked.trials()
+  @answer = Answer { question: asked, trials }
+}
+
+fn trials_for(asked: Question) -> List<Trial>? {
+  if @answer is some(known) and known.question == asked { known.trials } else { none }
+}
+
+// The squares to mark. It's none while there's no piece to mark them for, or no answer yet.
+pub live prospects: List<Prospect>? = if @question is some(asked)
+    and trials_for(asked) is some(trials) {
+  forecasts.prospects(trials, present_facing(asked.kind), game.figures)
+} else {
+  none
+}
+
+fn present_facing(kind: Kind) -> Facing? { game.layout.find(kind)?.placement.facing }
+
+// How a piece that's about to be put down should face. That can't wait for the worker, so one
+// square is worked out on the spot if need be.
 pub fn faced(piece: Piece) -> Piece {
   if not @is_on { return piece }
-  best = trial_on(piece.kind(), piece.placement.anchor) else panic("it fits the way that it faces")
+  (asked, square) = (Question(game.chapter, game.layout, piece.kind()), piece.placement.anchor)
+  trials = trials_for(asked) else asked.trials_on(square)
+  best = forecasts.best_on(trials, square, present_facing(piece.kind()))
+    else panic("it fits the way that it faces")
   best.piece
 }

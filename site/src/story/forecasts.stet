@@ -7,7 +7,7 @@ import ./tally { Tally, measure }
 
 // Where could this piece go, among the others? Moving the piece doesn't change the question, so one
 // answer lasts for as long as it's held.
-pub type Question { chapter: Chapter, others: Layout, kind: Kind }
+pub type Question { chapter: Chapter, others: Layout, pub readonly kind: Kind }
 
 pub fn Question.new(chapter: Chapter, layout: Layout, kind: Kind) -> Question {
   Question { chapter, others: layout.without(kind), kind }

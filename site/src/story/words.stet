@@ -2,8 +2,10 @@
 import ../day/errands { Errand }
 import ../day/agenda { Holdup }
 import ../day/day { Day }
+import ./forecasts { Prospect }
 import ./people { Person }
 import ./score { Wait }
+import ./tally { Tally }
 import ../day/plans { Fault }
 import ../rules/floor { Square }
 import ../rules/furniture { Kind }
@@ -91,4 +93,15 @@ pub table verdict(stars: Int) -> Str {
   2    => "Everyone managed, with some waiting"
   1    => "It fits, but somebody missed out"
   else => "Some furniture never came out"
+}
+
+pub fn figures(tally: Tally) -> Text {
+  "{tally.usable} of {tally.pieces} pieces, {tally.done} of {tally.tasks} tasks, {duration(tally.waited)} of waiting"
+}
+
+pub fn best_squares(kind: Kind, prospects: [Prospect]) -> Text {
+  best = prospects.filter(prospect => prospect.mark == :best)
+  first = best.first() else return "No square is better for the {kind.noun}."
+  squares = square_names(best.map(prospect => prospect.trial.square()))
+  "Best on {squares}: {figures(first.trial.tally)}."
 }

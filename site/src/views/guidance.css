@@ -19,4 +19,5 @@
 
 @media (width < 760px) {
   .guidance { top: 8px; right: 8px; max-width: calc(100% - 186px); padding: 5px 8px; font-size: 12px }
+  p.guidance { top: 44px; max-width: calc(100% - 136px) }
 }

@@ -1,4 +1,5 @@
-.stage { position: relative; border-radius: 16px; overflow: hidden; user-select: none; container-type: inline-size }
+.stage-and-notes { grid-area: stage; display: flex; flex-direction: column; gap: 6px; min-height: 0 }
+.stage { flex: 1; position: relative; border-radius: 16px; overflow: hidden; user-select: none; container-type: inline-size }
 #room { position: absolute; inset: 6px 0; width: 100%; height: calc(100% - 12px); touch-action: none }
 #room :global(.part) { cursor: grab }
 

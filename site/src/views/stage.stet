@@ -6,6 +6,7 @@ import ./controls
 import ../rules/floor { Square }
 import ../rules/furniture { Kind }
 import ../dragging
+import ../forecast
 import ../game
 import ../hand
 import ../scene/camera
@@ -17,6 +18,13 @@ import ./guidance
 import ./marks
 
 pub view Stage() {
+  <div class="stage-and-notes">
+    <Miniature/>
+    if forecast.is_on { <forecasting.Note/> }
+  </div>
+}
+
+view Miniature() {
   live scene = match playback.time {
     some(time) => replay.tableau_at(game.day, game.residents, time)
     none => tableau.of_layout(dragging.layout, game.chapter.newcomer, hand.demonstration)
@@ -75,6 +83,7 @@ pub view Stage() {
           }
         }
       </Room>
+      <forecasting.Marks/>
     </svg>
     if playback.minute is some(minute) {
       <controls.Clock minute={minute}/>
