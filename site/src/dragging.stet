@@ -39,6 +39,9 @@ pub live in_the_air: (Kind, (F64, F64))? = match @drag {
   else => none
 }
 
+// The piece as it would land if it were dropped now.
+pub live landing: Piece? = if @drag is some(Drag { spot: :at(piece), .. }) { piece } else { none }
+
 // The layout as it would be if the piece were dropped now.
 pub live layout = match @drag {
   some(Drag { spot: :at(piece), .. }) => hand.with_piece(piece)
@@ -104,6 +107,12 @@ fn anchor_at(held: Drag, event: PointerEvent) -> Point? {
   if not held.is_from_room { return now }
   moved = now.minus(try floor_at(held.start.0, held.start.1))
   camera.center_of(piece.placement.anchor).plus(moved)
+}
+
+// The square of floor under the pointer, whatever furniture stands in front of it.
+pub fn square_under(event: PointerEvent) -> Square? {
+  spot = try floor_at(event.client_x, event.client_y)
+  floor.square_at(try spot.x.floor().to_int(), try spot.y.floor().to_int())
 }
 
 // The picture is centered in its element, and as large as will fit.

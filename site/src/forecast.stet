@@ -1,8 +1,10 @@
 // The Forecast switch, and what it knows about the piece that the player has hold of.
 import storage
 import worker
+import ./dragging
 import ./game
 import ./hand
+import ./rules/floor { Square }
 import ./rules/furniture { Facing, Kind, Piece }
 import ./story/forecasts { Prospect, Question, Trial }
 
@@ -26,6 +28,8 @@ var answer: Answer? = none
 task think {
   restart on @question
 
+  // A mark that goes away with the focus on it doesn't say so.
+  @pointed = none
   asked = @question else return
   if trials_for(asked) is not none { return }
 
@@ -44,6 +48,17 @@ pub live prospects: List<Prospect>? = if @question is some(asked)
   forecasts.prospects(trials, present_facing(asked.kind), game.figures)
 } else {
   none
+}
+
+// The square that has the pointer over it, or the keyboard's focus on its mark.
+var pointed: Square? = none
+
+pub fn point_at(square: Square?) { @pointed = square }
+
+// The prospect that's read out. In a drag, it's the one that a drop would bring about.
+pub live looked_at: Prospect? = {
+  square = if dragging.is_dragging { dragging.landing?.placement.anchor } else { @pointed }
+  (@prospects else []).first_where(prospect => prospect.trial.square() == square)
 }
 
 fn present_facing(kind: Kind) -> Facing? { game.layout.find(kind)?.placement.facing }

@@ -1,6 +1,10 @@
 import test_tabs { BrowserTab, css, open_tab, wait }
-import ./helpers { footprint_of, goals_of, hover_square, lift, open_with_a_wait, put, status_of }
+import ./helpers {
+  footprint_of, ghost_of, goals_of, hover_square, lift, open_with_a_wait, put, status_of,
+}
 import ./rules/floor { Square }
+import ./rules/furniture { Kind }
+import ./story/chapters { Chapter }
 import ./story/forecasts { Mark }
 
 with test_tabs
@@ -45,8 +49,7 @@ test "an arrow key gives the best facing, which Turn and a click on the piece do
   tab.click("Turn")
   expect footprint_of(tab, "table") == ["C2", "D2", "D3", "E2"]
   tab.press("escape")
-  helpers.press_square(tab, "D3")
-  helpers.press_square(tab, "D3")
+  for _ in 0..2 { tab.click(css(".part[data-kind=table][data-square=D3]")) }
   expect footprint_of(tab, "table") == ["C2", "D2", "D3", "E2"] and not tab.is_disabled("Turn")
 }
 
@@ -85,6 +88,7 @@ test "the squares are marked while Forecast is on and a piece is picked" {
 
   // The marks follow a move with no more thinking.
   helpers.press_square(tab, "C3")
+  tab.hover(css("h1"))
   expect marks_of(tab) == ["", "", "A3 C3", "B1 A2 B2 C2 D2 E2 B3 D3 E3 B4 C4 D4"]
   expect note_of(tab) == "No square is better for the table."
   tab.press("escape")
@@ -118,4 +122,75 @@ test "marks never outlast the piece or the layout that they were for" {
   wait(1s)
   expect tab.count(css(".forecast-mark[data-square=B3]")) == 0
     and tab.count(css(".forecast-mark")) > 0
+}
+
+const reading_of_d3 =
+  "D3, facing left, is worse: 5 of 5 pieces, 10 of 11 tasks, 1 h 14 min of waiting."
+
+test "pointing at a square or dragging over it gives its facing and figures" {
+  tab = open_with_a_wait()
+  tab.click("Forecast")
+  wait(1s)
+  hover_square(tab, "D3")
+  expect note_of(tab) == reading_of_d3 and ghost_of(tab, "table") == ["C2", "C3", "C4", "D3"]
+  for unmarked in ["C1", "E4"] {
+    hover_square(tab, unmarked)
+    expect note_of(tab).starts_with("Best on") and ghost_of(tab, "table") == []
+  }
+
+  lift(tab, ".part[data-kind=table][data-square=B2]")
+  hover_square(tab, "A3")
+  expect note_of(tab)
+    == "A3, facing right, is best: 5 of 5 pieces, 11 of 11 tasks, 0 min of waiting."
+  tab.press("escape")
+  tab.pointer_up()
+  expect status_of(tab, "table") == "Stored on B2"
+}
+
+test "a square behind the wall bed can be pointed at" {
+  tab = helpers.open_saved(:cleo, [(:wall_bed, 17, :back)])
+  tab.click("Forecast")
+  tab.click("Roll-up futon")
+  wait(1s)
+  hover_square(tab, "B3")
+  expect note_of(tab).starts_with("B3, facing")
+}
+
+test "the keyboard reads a square without moving the piece, and then puts it there" {
+  tab = open_with_a_wait()
+  tab.press_in("Forecast", "space")
+  wait(1s)
+  tab.focus(css(".forecast-mark[data-square=C3]"))
+  tab.press("tab")
+  expect note_of(tab) == reading_of_d3 and status_of(tab, "table") == "Stored on B2"
+  tab.press("enter")
+  expect goals_of(tab) == ["5 of 5", "10 of 11", "1 h 14 min"]
+  expect tab.is_focused(css(".forecast-mark.same[data-square=D3]"))
+
+  tab.press("escape")
+  tab.press_in("Drop-leaf table", "enter")
+  expect note_of(tab).starts_with("Best on A3 and C3")
+}
+
+test "every square's reading is what the goals show once the piece is put there" {
+  set_time_limit(120s)
+  kind = each(Kind.all)
+  tab = open_tab("/")
+  helpers.store_layout(tab, :elif, Chapter.dev.solution().placements())
+  tab.click("Forecast")
+  tab.click(kind.label)
+  wait(1s)
+  var moves = 0
+  for square in 0..floor.square_count {
+    name = floor.name_of(square)
+    mark = css(".forecast-mark[data-square={name}]")
+    if tab.count(mark) == 0 or status_of(tab, kind.name).contains(name) { continue }
+    promised = tab.attribute(mark, "aria-label") else ""
+    tab.press_in(mark, "enter")
+    goals = goals_of(tab)
+    expect promised.ends_with(": {goals[0]} pieces, {goals[1]} tasks, {goals[2]} of waiting.")
+    moves += 1
+  }
+
+  expect moves >= 5
 }

@@ -61,8 +61,17 @@ pub fn status_of(tab: BrowserTab, kind: Str) -> Text {
 
 // The squares that are chalked on the floor for a piece, in order of their names.
 pub fn footprint_of(tab: BrowserTab, kind: Str) -> List<Text> {
+  squares_in(tab, ".footprint[data-kind={kind}]")
+}
+
+// The squares that are drawn for a move that hasn't been made.
+pub fn ghost_of(tab: BrowserTab, kind: Str) -> List<Text> {
+  squares_in(tab, ".ghost[data-kind={kind}]")
+}
+
+fn squares_in(tab: BrowserTab, selector: Str) -> List<Text> {
   names = ["A", "B", "C", "D", "E"].flat_map(column => [1, 2, 3, 4].map(row => "{column}{row}"))
-  names.filter(name => tab.count(css(".footprint[data-kind={kind}] [data-square={name}]")) > 0)
+  names.filter(name => tab.count(css("{selector} [data-square={name}]")) > 0)
 }
 
 pub fn guidance(tab: BrowserTab) -> Text { tab.texts(css(".guidance")).join("") }

@@ -99,6 +99,11 @@ pub fn figures(tally: Tally) -> Text {
   "{tally.usable} of {tally.pieces} pieces, {tally.done} of {tally.tasks} tasks, {duration(tally.waited)} of waiting"
 }
 
+pub fn reading(prospect: Prospect) -> Text {
+  trial = prospect.trial
+  "{floor.name_of(trial.square())}, facing {trial.facing().name}, is {prospect.mark.label}: {figures(trial.tally)}."
+}
+
 pub fn best_squares(kind: Kind, prospects: [Prospect]) -> Text {
   best = prospects.filter(prospect => prospect.mark == :best)
   first = best.first() else return "No square is better for the {kind.noun}."

@@ -16,6 +16,7 @@
 
 /* Each mark has a shape of its own, so color only repeats what it says. */
 .forecast-mark { pointer-events: none }
+.forecast-mark:focus-visible { outline: 3px solid var(--ink); border-radius: 50% }
 .forecast-badge circle { fill: var(--sheet); stroke: #6f665b; stroke-width: 1.5 }
 .forecast-badge path { fill: none; stroke: var(--ink); stroke-width: 3.5; stroke-linecap: round; stroke-linejoin: round }
 [data-mark="best"] circle { fill: #17402c; stroke: white; stroke-width: 3 }
@@ -23,7 +24,7 @@
 [data-mark="better"] circle { fill: #2b7a4b; stroke: white; stroke-width: 2 }
 [data-mark="better"] path { fill: white; stroke: none }
 [data-mark="worse"] circle { fill-opacity: 0.85; stroke-opacity: 0.5 }
-[data-mark="worse"] path { stroke: var(--trouble) }
+[data-mark="worse"] path { stroke: var(--trouble); stroke-width: 2.5 }
 
 /* The note keeps its height, or the room would move under the pointer as the words changed. */
 .forecast-note { display: flex; align-items: center; gap: 4px 12px; padding: 4px 12px; font-size: 13px; line-height: 1.35 }

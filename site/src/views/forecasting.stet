@@ -18,7 +18,7 @@ pub view Switch() {
   </label>
 }
 
-// These are drawn upright, in front of the furniture.
+// These are drawn upright, in front of the furniture. A pointer goes through them, but Tab stops at each.
 pub view Marks() {
   for prospect in forecast.prospects else [] key prospect.trial.square() {
     square = prospect.trial.square()
@@ -26,20 +26,28 @@ pub view Marks() {
       class="forecast-mark {prospect.mark.name}"
       data-square={floor.name_of(square)}
       transform="translate({corner_of(square)})"
+      role="button"
+      tabindex="0"
+      aria-label={words.reading(prospect)}
+      on.focus={forecast.point_at(square)}
+      on.blur={forecast.point_at(none)}
+      on.keydown.enter={hand.press_square(square)}
+      on.keydown.space.prevent={hand.press_square(square)}
     >
       <Badge mark={prospect.mark}/>
     </g>
   }
 }
 
-// A mark keeps to the left corner of its square, clear of the footprints and the square's name.
+// A mark keeps to its square's far corner, which is clear of the footprints, and is the last that
+// furniture hides.
 fn corner_of(square: Square) -> Text {
-  camera.center_of(square).plus(camera.point(-0.29, 0.29, 0.0)).text()
+  camera.center_of(square).plus(camera.point(-0.3, -0.3, 0.0)).text()
 }
 
 view Badge(mark: Mark) {
   <g class="forecast-badge" data-mark={mark.name}>
-    <circle r={if mark == :best { 18 } else { 13 }}/>
+    <circle r={if mark == :best { 17 } else { 13 }}/>
     <path d={shape_of(mark)}/>
   </g>
 }
@@ -48,7 +56,7 @@ table shape_of(mark: Mark) -> Str {
   :best   => "M 0 -14 L 4 -5 L 13.5 -4.5 L 6.5 2 L 8.5 11.5 L 0 6.5 L -8.5 11.5 L -6.5 2 L -13.5 -4.5 L -4 -5 Z"
   :better => "M 0 -9 L 8.5 6 H -8.5 Z"
   :same   => "M -7 -3.5 H 7 M -7 3.5 H 7"
-  :worse  => "M -6.5 -3 L 0 4.5 L 6.5 -3"
+  :worse  => "M 0 7.5 L 7 -4.5 H -7 Z"
 }
 
 pub view Note() {
@@ -60,7 +68,11 @@ pub view Note() {
           <span class="spinner"></span>
           "Thinking about the {kind.noun}…"
         }
-        (some(kind), some(prospects)) => "{words.best_squares(kind, prospects)}"
+        (some(kind), some(prospects)) => if forecast.looked_at is some(prospect) {
+          "{words.reading(prospect)}"
+        } else {
+          "{words.best_squares(kind, prospects)}"
+        }
       }
     </p>
     <ul>

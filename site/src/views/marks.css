@@ -10,3 +10,7 @@
 .disputed { fill: rgb(230 70 45 / 0.14); stroke: #e0341c; stroke-width: 5 }
 .wanted { stroke-width: 4; stroke-dasharray: 10 7 }
 .inspected { fill: none; stroke: #2f6f75; stroke-width: 4 }
+.ghost rect, .ghost path { fill: none; stroke: hsl(var(--hue) 65% 30%); stroke-width: 4; stroke-linecap: round; stroke-linejoin: round }
+.ghost rect:not(.stored) { stroke-dasharray: 1 9 }
+.ghost .stored { fill: hsl(var(--hue) 70% 60% / 0.4); stroke-width: 6 }
+.ghost path { stroke-width: 7 }

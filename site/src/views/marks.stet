@@ -72,6 +72,30 @@ pub view Outlines(layout: Layout, selected: furniture.Kind?) {
   }
 }
 
+// Where a piece would be stored and unfold, and which way it would face, if it were moved.
+pub view Ghost(piece: Piece) {
+  live facing = piece.placement.facing
+
+  <g class="ghost" data-kind={piece.kind().name} style.--hue={piece.kind().hue}>
+    for square in piece.sweep {
+      <rect
+        class.stored={piece.stored.has(square)}
+        data-square={floor.name_of(square)}
+        transform={corner_of(square)}
+        x="8"
+        y="8"
+        width="84"
+        height="84"
+        rx="9"
+      />
+    }
+    <path
+      transform="{corner_of(piece.placement.anchor)} rotate({90 * Int(@facing)} 50 50)"
+      d="M 32 74 L 50 90 L 68 74"
+    />
+  </g>
+}
+
 view Dispute(square: floor.Square) {
   <rect
     class="disputed"

@@ -55,14 +55,15 @@ view Miniature() {
     <svg
       id="room"
       viewBox="{camera.left} {camera.top} {camera.width} {camera.height}"
-      role="img"
+      role={if forecast.prospects is none { "img" } else { "group" }}
       aria-label="A floor of five squares by four, with the door at C1"
       class.dragging={dragging.is_dragging}
       on.pointerdown={
         if @pressed is some(kind) { dragging.begin(kind, event, is_from_room: true) }
         @pressed = none
       }
-      on.pointermove={}
+      on.pointermove={if forecast.is_on { forecast.point_at(dragging.square_under(event)) }}
+      on.pointerleave={forecast.point_at(none)}
     >
       <Room
         scene={@scene}
@@ -80,6 +81,9 @@ view Miniature() {
             <marks.Disputes day={game.day} minute={minute}/>
           } else {
             <marks.Outlines layout={dragging.layout} selected={hand.selected}/>
+            if forecast.looked_at is some(prospect) and not dragging.layout.pieces.has(prospect.trial.piece) {
+              <marks.Ghost piece={prospect.trial.piece}/>
+            }
           }
         }
       </Room>
