@@ -1,0 +1,103 @@
+import ../rules/floor { Square }
+import ../rules/furniture { Kind }
+import ./chapters { laid_out }
+import ./samples { Sample }
+
+pub const crowded_elif: List<(Kind, Square, Facing)> = [
+  (:futon, 19, :back), (:kitchen, 10, :right), (:tub, 3, :front), (:mattress, 6, :right),
+  (:table, 18, :back), (:wall_bed, 17, :back), (:piano, 0, :right),
+]
+
+pub const blocked_dev: List<(Kind, Square, Facing)> = [
+  (:futon, 5, :right), (:kitchen, 3, :front), (:tub, 0, :right), (:mattress, 18, :left),
+  (:table, 10, :right), (:wall_bed, 9, :left), (:piano, 12, :right),
+]
+
+// Takes the next offer, and says what moved and the figures that it came to.
+fn follow(chapter: Chapter, edit layout: Layout) -> Text {
+  offer = best_move(chapter, layout) else return "none"
+  moves = offer.moved_from(layout).map(
+    piece => "{piece.kind().noun} {floor.name_of(piece.placement.anchor)} {piece.placement.facing.name}"
+  )
+
+  layout = offer.layout
+  "{moves.join(", ")}: {offer.tally.usable} {offer.tally.done} {offer.tally.waited}"
+}
+
+test "of many moves that are as good, the first piece's first is offered" {
+  var layout = laid_out([
+    (:futon, 0, :front), (:kitchen, 3, :front), (:tub, 19, :back), (:mattress, 15, :right),
+    (:table, 6, :front),
+  ])
+  expect follow(:bo, edit layout) == "futon E2 front: 5 11 0"
+  expect follow(:bo, edit layout) == "none"
+}
+
+test "two pieces may swap, and the offers run out short of the best layout" {
+  var layout = laid_out(crowded_elif)
+  expect follow(:elif, edit layout) == "futon B2 back, mattress E4 back: 7 21 255"
+  expect follow(:elif, edit layout) == "mattress E1 front, table D3 right: 7 23 212"
+  expect follow(:elif, edit layout) == "futon A1 right, piano B2 front: 7 23 182"
+  expect follow(:elif, edit layout) == "none"
+}
+
+test "one piece is moved alone if no two do better" {
+  var layout = laid_out(blocked_dev)
+  expect follow(:dev, edit layout) == "mattress E4 left: 7 19 160"
+  expect follow(:dev, edit layout) == "futon A1 right, tub A2 right: 7 20 85"
+}
+
+// The ticket's words, done the slow way: build every layout afresh, and sort by the whole order.
+fn plain_best_move(chapter: Chapter, layout: Layout) -> Layout? {
+  var elsewhere = List<Placement>()
+  for piece in layout.pieces {
+    for anchor in 0..floor.square_count {
+      for facing in Facing.all {
+        placement = Placement { kind: piece.kind(), anchor, facing }
+        if placement != piece.placement and Piece.at(placement) is not none {
+          elsewhere.push(placement)
+        }
+      }
+    }
+  }
+
+  var moves = List<List<Placement>>()
+  for first in elsewhere.reversed() {
+    moves.push([first])
+    for second in elsewhere {
+      if Int(first.kind) < Int(second.kind) { moves.push([first, second]) }
+    }
+  }
+
+  weighed = moves.filter_map(move => {
+    left = layout.placements().filter(it => not move.any(moved => moved.kind == it.kind))
+    changed = Layout.of(left + move)
+    if changed.pieces.size < layout.pieces.size { return none }
+    if move.size == 2 and changed.pieces.any(it => plans.fault_of(changed, it.kind()) is not none) {
+      return none
+    }
+
+    order = move.map(it => {
+      is_turned = layout.find(it.kind)?.placement.facing != it.facing
+      (Int(it.kind), Int(it.anchor), is_turned, Int(it.facing))
+    })
+
+    some((changed, (rank(measure(chapter, changed)), move.size, order)))
+  })
+
+  (best, key) = try weighed.min_by(it => it.1)
+  if key.0 < rank(measure(chapter, layout)) { best } else { none }
+}
+
+fn rank(tally: Tally) -> (Int, Int, Int) { (-tally.usable, -tally.done, tally.waited) }
+
+// Each search plays up to a few thousand days, so these are a fixed few and not generated.
+test "the offer is the one that the plain search finds, ties and all" {
+  set_time_limit(120s)
+  (chapter, seed) = (each(Chapter.all), u64(each(0..3)))
+  layout =
+    Sample { chapter, spread: each(samples.Spread.scattered(seed), :workable(seed)) }.layout()
+  offer = best_move(chapter, layout)
+  expect offer?.layout == plain_best_move(chapter, layout)
+  if offer is some(found) { expect found.tally == measure(chapter, found.layout) }
+}
