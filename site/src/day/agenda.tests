@@ -1,7 +1,16 @@
 import ../rules/furniture { Placement }
 
 fn errand(kind: Kind, earliest: Int, latest: Int, is_in_turn: Bool = false) -> Errand {
-  Errand { verb: "", doing: "", furniture: kind, earliest, latest, length: :lasting(5), is_in_turn }
+  Errand {
+    verb: "",
+    doing: "",
+    noun: "",
+    furniture: kind,
+    earliest,
+    latest,
+    length: :lasting(5),
+    is_in_turn,
+  }
 }
 
 fn with_a_tub() -> Layout {

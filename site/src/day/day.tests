@@ -8,7 +8,15 @@ fn laid_out(spots: [(Kind, Square, Facing)]) -> Layout {
 }
 
 fn errand(kind: Kind, earliest: Int, latest: Int, minutes: Int) -> Errand {
-  Errand { verb: "", doing: "", furniture: kind, earliest, latest, length: :lasting(minutes) }
+  Errand {
+    verb: "",
+    doing: "",
+    noun: "",
+    furniture: kind,
+    earliest,
+    latest,
+    length: :lasting(minutes),
+  }
 }
 
 fn waits(day: Day, who: Size) -> List<(Int, Int, Holdup)> {

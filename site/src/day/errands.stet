@@ -22,9 +22,10 @@ pub fn clock_text(minute: Int) -> Text {
 pub type Length = lasting(minutes: Minute) | until(minute: Minute)
 
 pub data Errand {
-  // These complete "She wants to …" and "She is …".
+  // These complete "She wants to …", "She is …" and "It saves her …".
   verb: Text,
   doing: Text,
+  noun: Text,
   // This is none for going out.
   furniture: Kind?,
   // It's missed unless the resident can set about it between these two times.
@@ -48,6 +49,7 @@ pub fn outing(doing: Str, from: Minute, until: Minute) -> Errand {
   Errand {
     verb: "go out",
     doing,
+    noun: "outing",
     furniture: none,
     earliest: from,
     latest: day_length,

@@ -21,19 +21,20 @@ pub fn Person.brings(self) -> List<Kind> {
   }
 }
 
-table Chore | verb: Str     | doing: Str      | furniture: Kind {
-  cook      | "cook"        | "cooking"       | :kitchen
-  brew      | "make coffee" | "making coffee" | :kitchen
-  bathe     | "take a bath" | "in the bath"   | :tub
-  eat       | "eat"         | "eating"        | :table
-  draw      | "draw"        | "drawing"       | :table
-  practice  | "practice"    | "practicing"    | :piano
+table Chore | verb: Str     | doing: Str      | noun: Str  | furniture: Kind {
+  cook      | "cook"        | "cooking"       | "cooking"  | :kitchen
+  brew      | "make coffee" | "making coffee" | "coffee"   | :kitchen
+  bathe     | "take a bath" | "in the bath"   | "bath"     | :tub
+  eat       | "eat"         | "eating"        | "meal"     | :table
+  draw      | "draw"        | "drawing"       | "drawing"  | :table
+  practice  | "practice"    | "practicing"    | "practice" | :piano
 }
 
 fn chore(what: Chore, earliest: Minute, latest: Minute, minutes: Minute) -> Errand {
   Errand {
     verb: what.verb,
     doing: what.doing,
+    noun: what.noun,
     furniture: what.furniture,
     earliest,
     latest,
@@ -48,6 +49,7 @@ fn sleep(bed: Kind, bedtime: Minute, alarm: Minute) -> Errand {
   Errand {
     verb: "sleep",
     doing: "asleep",
+    noun: "sleep",
     furniture: bed,
     earliest: bedtime,
     latest: bedtime + 120,

@@ -84,6 +84,7 @@ pub fn rush_hour(seed: u64) -> (Layout, List<List<Errand>>) {
       schedule.push(Errand {
         verb: "",
         doing: "",
+        noun: "",
         furniture: Kind.all[rng.below(Kind.all.size)],
         earliest,
         latest: earliest + rng.below(60),

@@ -79,6 +79,13 @@ spec fn is_missed(day: Day, miss: Miss) -> Bool {
 
 pub fn Score.minutes_waited(self) -> Int { @waits.sum(wait => wait.minutes()) }
 
+// The tasks that are missed in this day but done in the other, whatever the reason for the miss.
+pub fn Score.missed_unlike(self, other: Score) -> List<Miss> {
+  @misses.filter(
+    miss => not other.misses.any(it => it.who == miss.who and it.errand == miss.errand)
+  )
+}
+
 // Each star needs the ones before it, so leaving the furniture out is no way to avoid waiting.
 pub fn Score.stars(self) -> Int {
   claim 0 <= result <= 3

@@ -1,14 +1,14 @@
 // The sentences that the page uses to explain itself.
-import ../day/errands { Errand }
+import ../day/errands { Errand, clock_text }
 import ../day/agenda { Holdup }
 import ../day/day { Day }
 import ./forecasts { Prospect }
 import ./people { Person }
-import ./score { Wait }
+import ./score { Miss, Score, Wait }
 import ./tally { Tally }
 import ../day/plans { Fault }
 import ../rules/floor { Square }
-import ../rules/furniture { Kind }
+import ../rules/furniture { Kind, Piece }
 import ../rules/layout { Layout }
 
 pub fn why_not_here(layout: Layout, kind: Kind, square: Square) -> Text {
@@ -53,7 +53,10 @@ pub fn reason(errand: Errand, holdup: Holdup) -> Text {
 }
 
 pub fn square_names(squares: [Square]) -> Text {
-  names = squares.sorted().map(square => floor.name_of(square))
+  listed(squares.sorted().map(square => floor.name_of(square)))
+}
+
+fn listed(names: [Text]) -> Text {
   if names.size < 2 { return names.join("") }
   "{names[..names.size - 1].join(", ")} and {names[names.size - 1]}"
 }
@@ -109,4 +112,32 @@ pub fn best_squares(kind: Kind, prospects: [Prospect]) -> Text {
   first = best.first() else return "No square is better for the {kind.noun}."
   squares = square_names(best.map(prospect => prospect.trial.square()))
   "Best on {squares}: {figures(first.trial.tally)}."
+}
+
+pub fn what_goes_where(before: Layout, moved: [Piece]) -> Text {
+  steps = moved.map(piece => {
+    (kind, anchor) = (piece.kind(), piece.placement.anchor)
+    way = if before.find(kind)?.placement.anchor == anchor { "round on" } else { "to" }
+    "the {kind.noun} {way} {floor.name_of(anchor)}, facing {piece.placement.facing.name}"
+  })
+
+  "Move {steps.join(", and ")}."
+}
+
+pub fn tasks_saved_and_lost(before: Score, after: Score) -> Text {
+  saved = listed(before.missed_unlike(after).map(task_name))
+  lost = listed(after.missed_unlike(before).map(task_name))
+  match (saved.is_empty(), lost.is_empty()) {
+    (true, true) => "No task is saved or lost."
+    (false, true) => "It saves {saved}."
+    (true, false) => "It loses {lost}."
+    (false, false) => "It saves {saved}. It loses {lost}."
+  }
+}
+
+// A task that someone does twice a day is told apart by when it's due.
+fn task_name(miss: Miss) -> Text {
+  name = "{name_of(miss.who)}'s {miss.errand.noun}"
+  alike = Person.all[miss.who].schedule().count(errand => errand.noun == miss.errand.noun)
+  if alike > 1 { "{name} at {clock_text(miss.errand.earliest)}" } else { name }
 }
