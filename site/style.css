@@ -30,6 +30,10 @@ html:root, body, main.page { background: var(--paper); color: var(--ink); color-
   padding: 8px 16px 12px;
 }
 
+/* In a low window, the page scrolls before an offer can squeeze the room. */
+.page:has(.suggestion) { min-height: 780px }
+.page:has(.suggestion + .forecast-note) { min-height: 830px }
+
 .board {
   display: grid;
   grid-template:

@@ -5,8 +5,9 @@ import ./dragging
 import ./game
 import ./hand
 import ./rules/furniture { Facing }
+import ./suggest
 
-pub type Shortcut = slide(Facing) | turn | take_out | let_go | undo | redo | run_or_pause
+pub type Shortcut = slide(Facing) | turn | take_out | let_go | drop_offer | undo | redo | run_or_pause
 
 const for_the_piece: List<Command<Shortcut>> = [
   Command { id: :slide(:left), label: "Move the piece left", keys: "left" },
@@ -18,18 +19,25 @@ const for_the_piece: List<Command<Shortcut>> = [
   Command { id: :let_go, label: "Let go of it", keys: "escape" },
 ]
 
+const for_an_offer: List<Command<Shortcut>> = [
+  Command { id: :drop_offer, label: "Drop a suggestion", keys: "escape" },
+]
+
 const for_any_time: List<Command<Shortcut>> = [
   Command { id: :run_or_pause, label: "Run or pause the day", keys: "p" },
   Command { id: :undo, label: "Undo", keys: "mod+z" },
   Command { id: :redo, label: "Redo", keys: "mod+shift+z" },
 ]
 
-pub const all: List<Command<Shortcut>> = for_the_piece + for_any_time
+pub const all: List<Command<Shortcut>> = for_the_piece + for_an_offer + for_any_time
 
 var listener = shortcuts.Listener()
 
 pub fn press(event: KeyEvent) {
   var commands = copy for_any_time
+
+  // The earlier command gets a key, so Escape drops an offer before it lets go of a piece.
+  if suggest.reply is not none { commands.extend(for_an_offer) }
   if hand.selected is not none {
     commands.extend(for_the_piece)
 
@@ -46,6 +54,7 @@ pub fn press(event: KeyEvent) {
     :turn => hand.turn()
     :take_out => hand.take_out()
     :let_go => hand.select(none)
+    :drop_offer => suggest.drop()
     :undo => hand.undo()
     :redo => hand.redo()
     :run_or_pause => controls.run_or_pause()

@@ -13,13 +13,16 @@ import ../scene/camera
 import ../scene/daylight
 import ../scene/room { Room }
 import ../scene/tableau
+import ../suggest
 import ./forecasting
 import ./guidance
 import ./marks
+import ./suggesting
 
 pub view Stage() {
   <div class="stage-and-notes">
     <Miniature/>
+    if suggest.reply is some(reply) { <suggesting.Note reply={reply}/> }
     if forecast.is_on { <forecasting.Note/> }
   </div>
 }
@@ -81,6 +84,7 @@ view Miniature() {
             <marks.Disputes day={game.day} minute={minute}/>
           } else {
             <marks.Outlines layout={dragging.layout} selected={hand.selected}/>
+            if suggest.reply is some(:offer(offer)) { <suggesting.Moves offer={offer}/> }
             if forecast.looked_at is some(prospect) and not dragging.layout.pieces.has(prospect.trial.piece) {
               <marks.Ghost piece={prospect.trial.piece}/>
             }
@@ -131,6 +135,7 @@ view Tools() {
     >
       <Icon name={icons.lightbulb}/>"Hint"
     </button>
+    <suggesting.Button/>
   </div>
   <div class="tools handling">
     <button

@@ -1,0 +1,61 @@
+// Suggest's search, and the offer that it ends in.
+import worker
+import ./game
+import ./hand
+import ./playback
+import ./rules/layout { Layout }
+import ./story/chapters { Chapter }
+import ./story/suggestions { Offer }
+
+pub type Reply = thinking | offer(Offer) | nothing_better
+
+data Request { chapter: Chapter, layout: Layout, reply: Reply }
+
+var request: Request? = none
+
+// A reply is never shown or taken for any layout but its own, even in the moment before it's
+// dropped.
+pub live reply: Reply? = if @request is some(asked)
+    and asked.chapter == game.chapter
+    and asked.layout == game.layout {
+  asked.reply
+} else {
+  none
+}
+
+pub live can_ask = game.layout.pieces.size == game.figures.pieces and game.score.stars() < 3
+
+pub action ask() {
+  skip if running
+
+  hand.let_go()
+  (chapter, layout) = (game.chapter, game.layout)
+  @request = Request { chapter, layout, reply: :thinking }
+
+  // If the worker can't be loaded, a pause is better than no answer.
+  found = await worker.run(() => suggestions.best_move(chapter, layout))
+    else suggestions.best_move(chapter, layout)
+  @request = Request {
+    chapter,
+    layout,
+    reply: if found is some(offer) { :offer(offer) } else { :nothing_better },
+  }
+}
+
+pub fn accept() {
+  some(:offer(offer)) = @reply else return
+  hand.let_go()
+  game.rearrange(offer.layout)
+}
+
+pub fn drop() {
+  ask.stop()
+  @request = none
+}
+
+// This watches for the change itself, so it also hears of one that's made in another tab.
+task drop_when_things_move_on {
+  restart on game.chapter, game.layout, playback.is_watching
+
+  drop()
+}
