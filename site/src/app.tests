@@ -1,6 +1,7 @@
 import test_tabs { BrowserTab, becomes_true, css, open_tab, wait }
 import ./helpers { arrange_badly, arrange_well, open_chapter, status_of, store_layout }
 import ./story/chapters { Chapter }
+import ./story/suggestions
 
 with test_tabs
 
@@ -159,7 +160,7 @@ test "a saved layout that breaks the rules loses only the pieces at fault" {
 test "the instructions open and close" {
   tab = open_tab("/")
   tab.click("How to play")
-  expect tab.is_visible("House rules")
+  expect tab.is_visible("House rules") and tab.texts(css(".help li b")) == ["Forecast", "Suggest"]
   tab.click("Got it")
   expect not tab.is_visible("House rules")
 }
@@ -181,4 +182,32 @@ test "the fullest chapter fits a phone, and is played by tapping" {
   tab.tap(css(".tile[data-square=B3]"))
   expect status_of(tab, "piano") == "Stored on B3"
   expect not tab.overflows_horizontally(css("html"))
+}
+
+test "Forecast and Suggest fit a phone, and work by touch" {
+  set_time_limit(120s)
+  tab = test_tabs.open_blank_tab()
+  tab.add_touch_screen()
+  tab.resize(360, 740)
+  tab.visit("/")
+  store_layout(tab, :elif, chapters.laid_out(suggestions.crowded_elif).placements())
+  tab.tap("Suggest")
+  wait(1s)
+  tab.tap("Forecast")
+  expect not tab.overflows_horizontally(css("html"))
+  tab.tap("Do it")
+  expect helpers.goals_of(tab) == ["7 of 7", "21 of 23", "4 h 15 min"]
+
+  // A finger that goes down on the piece and slides reads the squares before it lets go.
+  tab.tap("Folding piano")
+  wait(1s)
+  promised = tab.attribute(css(".forecast-mark[data-square=E2]"), "aria-label") else ""
+  (from, to) = (helpers.middle_of(tab, "A1"), helpers.middle_of(tab, "E2"))
+  tab.finger_down(css("main"), from.0, from.1)
+  tab.finger_move(css("main"), to.0, to.1)
+  expect tab.texts(css(".forecast-note p")) == [promised] and promised.starts_with("E2")
+  tab.finger_up()
+  goals = helpers.goals_of(tab)
+  expect promised.ends_with(": {goals[0]} pieces, {goals[1]} tasks, {goals[2]} of waiting.")
+  expect status_of(tab, "piano") == "Stored on E2"
 }

@@ -41,10 +41,16 @@ pub fn put(tab: BrowserTab, piece: Str, square: Str) {
   press_square(tab, square)
 }
 
-pub fn hover_square(tab: BrowserTab, name: Str) {
+// Where a square is, within <main>.
+pub fn middle_of(tab: BrowserTab, name: Str) -> (F64, F64) {
   box = tab.bounding_box(css(".tile[data-square={name}]"))
   main = tab.bounding_box(css("main"))
-  tab.point_at(css("main"), box.x + box.width / 2.0 - main.x, box.y + box.height / 2.0 - main.y)
+  (box.x + box.width / 2.0 - main.x, box.y + box.height / 2.0 - main.y)
+}
+
+pub fn hover_square(tab: BrowserTab, name: Str) {
+  (x, y) = middle_of(tab, name)
+  tab.point_at(css("main"), x, y)
 }
 
 pub fn lift(tab: BrowserTab, selector: Str) {

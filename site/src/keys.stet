@@ -29,7 +29,7 @@ const for_any_time: List<Command<Shortcut>> = [
   Command { id: :redo, label: "Redo", keys: "mod+shift+z" },
 ]
 
-pub const all: List<Command<Shortcut>> = for_the_piece + for_an_offer + for_any_time
+pub const all: List<Command<Shortcut>> = for_the_piece + for_any_time
 
 var listener = shortcuts.Listener()
 

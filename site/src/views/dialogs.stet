@@ -49,6 +49,23 @@ pub view Help(on.close) {
       </li>
       <li>"Nothing is folded away while someone is using it."</li>
     </ul>
+    <h3>"Help with your layout"</h3>
+    <p>
+      "One layout is better than another if it has more usable pieces, or as many and more tasks done, or as many of both and less waiting."
+    </p>
+    <ul>
+      <li>
+        <b>"Forecast"</b>
+        " marks each square for the piece that you pick: ▲ better, = the same or ▽ worse, with ★ for the best. "
+        "Point at a square, drag over it or tab to its mark to read its figures. "
+        "A piece that you put down takes its best facing there."
+      </li>
+      <li>
+        <b>"Suggest"</b>
+        " finds the best move of one or two pieces, once they're all in the room. "
+        "Nothing moves until you press “Do it”. “No thanks” or Escape drops the offer."
+      </li>
+    </ul>
     <h3>"Keys"</h3>
     <shortcuts.Sheet commands={keys.all}/>
     <footer><button class="primary" on.click={on.close()}>"Got it"</button></footer>
