@@ -51,7 +51,7 @@ test "a swap is one step of Undo, and when the offers run out, Hint still leads 
   set_time_limit(120s)
   tab = open_saved(:elif, crowded_elif)
   expect ask_and_wait(tab) == [
-    "Move the futon to B2, facing back, and the mattress to E4, facing back.",
+    "Move the futon to B2, facing back. Move the mattress to E4, facing back.",
     "Now: 7 of 7 pieces, 19 of 23 tasks, 6 h 21 min of waiting.",
     "After: 7 of 7 pieces, 21 of 23 tasks, 4 h 15 min of waiting.",
     "It saves Bo's sleep and Cleo's cooking.",
@@ -67,14 +67,14 @@ test "a swap is one step of Undo, and when the offers run out, Hint still leads 
   expect [status_of(tab, "futon"), status_of(tab, "mattress")] == ["Stored on B2", "Stored on E4"]
 
   expect ask_and_wait(tab) == [
-    "Move the mattress to E1, facing front, and the table to D3, facing right.",
+    "Move the mattress to E1, facing front. Move the table to D3, facing right.",
     "Now: 7 of 7 pieces, 21 of 23 tasks, 4 h 15 min of waiting.",
     "After: 7 of 7 pieces, 23 of 23 tasks, 3 h 32 min of waiting.",
     "It saves Ada's drawing and Cleo's meal.",
   ]
   tab.click("Do it")
   expect ask_and_wait(tab)[0]
-    == "Move the futon to A1, facing right, and the piano to B2, facing front."
+    == "Move the futon to A1, facing right. Move the piano to B2, facing front."
   tab.click("Do it")
   expect goals_of(tab) == ["7 of 7", "23 of 23", "3 h 2 min"] and stars_of(tab) == 2
   expect ask_and_wait(tab) == [
@@ -97,7 +97,7 @@ test "offers mend a piece that can't be used, and go on to three stars" {
   tab.click("Do it")
   expect goals_of(tab) == ["7 of 7", "19 of 20", "2 h 40 min"]
   expect ask_and_wait(tab)[0]
-    == "Move the futon to A1, facing right, and the tub to A2, facing right."
+    == "Move the futon to A1, facing right. Move the tub to A2, facing right."
   tab.click("Do it")
   expect goals_of(tab) == ["7 of 7", "20 of 20", "1 h 25 min"] and stars_of(tab) == 3
 }
@@ -151,7 +151,7 @@ test "a search that was dropped doesn't answer for the next one" {
   tab.click("Suggest")
   put(tab, "Spring mattress", "E4")
   expect ask_and_wait(tab)[0]
-    == "Move the futon to A1, facing right, and the tub to A2, facing right."
+    == "Move the futon to A1, facing right. Move the tub to A2, facing right."
 }
 
 test "Undo during an offer takes back the last change, and the offer goes" {

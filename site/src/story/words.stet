@@ -116,12 +116,15 @@ pub fn best_squares(kind: Kind, prospects: [Prospect]) -> Text {
 
 pub fn what_goes_where(before: Layout, moved: [Piece]) -> Text {
   steps = moved.map(piece => {
-    (kind, anchor) = (piece.kind(), piece.placement.anchor)
-    way = if before.find(kind)?.placement.anchor == anchor { "round on" } else { "to" }
-    "the {kind.noun} {way} {floor.name_of(anchor)}, facing {piece.placement.facing.name}"
+    (kind, anchor, facing) = (piece.kind(), piece.placement.anchor, piece.placement.facing)
+    if before.find(kind)?.placement.anchor == anchor {
+      "Turn the {kind.noun} on {floor.name_of(anchor)} to face {facing.name}."
+    } else {
+      "Move the {kind.noun} to {floor.name_of(anchor)}, facing {facing.name}."
+    }
   })
 
-  "Move {steps.join(", and ")}."
+  steps.join(" ")
 }
 
 pub fn tasks_saved_and_lost(before: Score, after: Score) -> Text {

@@ -7,7 +7,7 @@ test "a move says what goes where, and a turn on the spot says that it's one" {
   after = laid_out([(:futon, 0, :right), (:wall_bed, 17, :back)])
   expect what_goes_where(before, after.pieces[1..]) == "Move the wall bed to C4, facing back."
   expect what_goes_where(before, after.pieces)
-    == "Move the futon round on A1, facing right, and the wall bed to C4, facing back."
+    == "Turn the futon on A1 to face right. Move the wall bed to C4, facing back."
 }
 
 test "each task that's saved or lost is named, with whose it is" {
