@@ -64,7 +64,9 @@ fn moves_along_with(layout: Layout, first: Piece, second: Piece) -> List<Layout>
 }
 
 fn is_all_usable(layout: Layout) -> Bool {
-  layout.pieces.all(piece => plans.fault_of(layout, piece.kind()) is none)
+  // Most moves leave some piece no room to open, which is far quicker to see than a missing path.
+  layout.pieces.all(piece => layout.in_the_way(piece.kind(), piece.sweep) is none)
+    and layout.pieces.all(piece => plans.fault_of(layout, piece.kind()) is none)
 }
 
 // Every other way to place a piece within the walls. On each square, its present facing is first.
