@@ -120,7 +120,10 @@ pub fn slide(way: Facing) {
     arranging.anywhere(game.layout, kind)
   }
 
-  settle_or_complain(moved.map(piece => forecast.faced(piece)), "There's no room for the {kind.noun} that way.")
+  settle_or_complain(
+    moved.map(piece => forecast.faced(piece)),
+    "There's no room for the {kind.noun} that way.",
+  )
 }
 
 pub fn take_out() {

@@ -7,7 +7,15 @@ import ./hand
 import ./rules/furniture { Facing }
 import ./suggest
 
-pub type Shortcut = slide(Facing) | turn | take_out | let_go | drop_offer | undo | redo | run_or_pause
+pub type Shortcut =
+  | slide(Facing)
+  | turn
+  | take_out
+  | let_go
+  | drop_offer
+  | undo
+  | redo
+  | run_or_pause
 
 const for_the_piece: List<Command<Shortcut>> = [
   Command { id: :slide(:left), label: "Move the piece left", keys: "left" },

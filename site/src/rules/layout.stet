@@ -99,7 +99,9 @@ pub fn Layout.with_piece(self, piece: Piece) -> Layout? {
 }
 
 pub fn Layout.without(self, kind: Kind) -> Layout {
-  claim every piece: Piece { result.pieces.has(piece) == (piece.kind() != kind and @pieces.has(piece)) }
+  claim every piece: Piece {
+    result.pieces.has(piece) == (piece.kind() != kind and @pieces.has(piece))
+  }
 
   var changed = copy self
   changed.remove(kind)

@@ -19,8 +19,25 @@ pub data Trial { piece: Piece, tally: Tally }
 pub fn Trial.square(self) -> Square { @piece.placement.anchor }
 pub fn Trial.facing(self) -> Facing { @piece.placement.facing }
 
+// The piece can be put there, and these are the figures that the layout would then have.
+spec fn Question.is_answered_by(self, trial: Trial) -> Bool {
+  trial.piece.kind() == @kind
+    and Piece.at(trial.piece.placement) == trial.piece
+    and @others.with_piece(trial.piece) is some(changed)
+    and trial.tally == measure(@chapter, changed)
+}
+
+// Lifting a piece and putting it down is the same as moving it, which is what the page does.
+pub proof fn lifting_makes_no_difference(layout: Layout, piece: Piece) {
+  claim layout.without(piece.kind()).with_piece(piece) == layout.with_piece(piece)
+}
+
 // Plays a day for each facing that fits, in the order front, left, back, right.
 pub fn Question.trials_on(self, anchor: Square) -> List<Trial> {
+  claim every trial: Trial {
+    result.has(trial) == (trial.square() == anchor and @is_answered_by(trial))
+  }
+
   var trials = List<Trial>()
   for facing in Facing.all {
     piece = Piece.at(Placement { kind: @kind, anchor, facing }) else continue
@@ -32,6 +49,8 @@ pub fn Question.trials_on(self, anchor: Square) -> List<Trial> {
 }
 
 pub fn Question.trials(self) -> List<Trial> {
+  claim every trial: Trial { result.has(trial) == @is_answered_by(trial) }
+
   var trials = List<Trial>()
   for anchor in 0..floor.square_count { trials.append(@trials_on(anchor)) }
   trials
@@ -39,6 +58,18 @@ pub fn Question.trials(self) -> List<Trial> {
 
 // The best facing on a square. A tie keeps the present one, or else goes to the first.
 pub fn best_on(trials: [Trial], square: Square, present: Facing?) -> Trial? {
+  claim (result is none) == every trial in trials { trial.square() != square }
+  claim if result is some(best) {
+    trials.has(best) and best.square() == square and every trial in trials {
+      if trial.square() == square {
+        not trial.tally.beats(best.tally)
+          and (trial.facing() != present
+            or best.facing() == present
+            or best.tally.beats(trial.tally))
+      }
+    }
+  }
+
   var best: Trial? = none
   for trial in trials {
     if trial.square() != square { continue }
@@ -63,6 +94,19 @@ pub data Prospect { trial: Trial, mark: Mark }
 
 // Each square that the piece can be put on, in order, and how it compares with `now`.
 pub fn prospects(trials: [Trial], present: Facing?, now: Tally) -> List<Prospect> {
+  claim every trial in trials {
+    any prospect in result { prospect.trial.square() == trial.square() }
+  }
+
+  claim every prospect in result {
+    best_on(trials, prospect.trial.square(), present) == prospect.trial
+      and (prospect.mark == :worse) == now.beats(prospect.trial.tally)
+      and (prospect.mark is :best | :better) == prospect.trial.tally.beats(now)
+      and (prospect.mark == :best)
+        == (prospect.trial.tally.beats(now)
+          and every trial in trials { not trial.tally.beats(prospect.trial.tally) })
+  }
+
   var found = List<Prospect>()
   for square in 0..floor.square_count {
     trial = best_on(trials, square, present) else continue

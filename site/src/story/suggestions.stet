@@ -1,5 +1,6 @@
 // The search for the best move of one or two pieces.
 import ../day/plans
+import ../day/usable { is_usable }
 import ../rules/floor
 import ../rules/furniture { Facing, Piece, Placement }
 import ../rules/layout { Layout }
@@ -9,13 +10,103 @@ import ./tally { Tally, measure }
 // The layout after a move, and its figures.
 pub data Offer { layout: Layout, tally: Tally }
 
+// It's a new place within the walls, for a piece that's in the room.
+spec fn is_new_place(layout: Layout, moved: Piece) -> Bool {
+  any piece in layout.pieces { is_elsewhere(piece, moved) }
+}
+
+spec fn is_elsewhere(piece: Piece, moved: Piece) -> Bool {
+  moved.kind() == piece.kind() and moved != piece and Piece.at(moved.placement) == moved
+}
+
+// These two, which may be one and the same, are in their places, and the rest are where they were.
+spec fn has_moved(before: Layout, after: Layout, first: Piece, second: Piece) -> Bool {
+  every piece: Piece {
+    after.pieces.has(piece)
+      == (piece == first
+        or piece == second
+        or (before.pieces.has(piece)
+          and piece.kind() != first.kind()
+          and piece.kind() != second.kind()))
+  }
+}
+
+spec fn is_single_move(before: Layout, after: Layout) -> Bool {
+  any moved: Piece {
+    is_new_place(before, moved) and has_moved(before, after, moved, moved)
+  }
+}
+
+spec fn is_double_move(before: Layout, after: Layout) -> Bool {
+  leaves_all_usable(after) and any first: Piece {
+    any second: Piece {
+      Int(first.kind()) < Int(second.kind())
+        and is_new_place(before, first)
+        and is_new_place(before, second)
+        and has_moved(before, after, first, second)
+    }
+  }
+}
+
+spec fn keeps_every_piece(before: Layout, after: Layout) -> Bool {
+  every piece in before.pieces {
+    any kept in after.pieces { kept.kind() == piece.kind() }
+  }
+}
+
+proof fn no_move_loses_a_piece(before: Layout, after: Layout) {
+  claim if is_single_move(before, after) or is_double_move(before, after) {
+    keeps_every_piece(before, after)
+  }
+}
+
+spec fn leaves_all_usable(layout: Layout) -> Bool {
+  every piece in layout.pieces { is_usable(layout.pieces, piece.kind()) }
+}
+
 // It's none if no move does better than the layout as it is.
 pub fn best_move(chapter: Chapter, layout: Layout) -> Offer? {
+  // The offer is a move that Suggest should weigh, its figures are its own, and they beat now's.
+  claim if result is some(offer) {
+    (is_single_move(layout, offer.layout) or is_double_move(layout, offer.layout))
+      and offer.tally == measure(chapter, offer.layout)
+      and offer.tally.beats(measure(chapter, layout))
+  }
+
+  // No such move beats the offer, or if there's none, the layout as it is.
+  claim every after: Layout {
+    if is_single_move(layout, after) or is_double_move(layout, after) {
+      not measure(chapter, after).beats(result?.tally else measure(chapter, layout))
+    }
+  }
+
+  // Taking an offer never sends a piece to the hall, or leaves fewer that can be used.
+  claim if result is some(offer) {
+    offer.tally.usable >= measure(chapter, layout).usable
+      and keeps_every_piece(layout, offer.layout)
+  }
+
+  prove every after: Layout {
+    if is_single_move(layout, after) or is_double_move(layout, after) {
+      keeps_every_piece(layout, after)
+    }
+  } by {
+    no_move_loses_a_piece(layout, after)
+  }
+
   best_of(chapter, single_moves(layout) + double_moves(layout), measure(chapter, layout))
 }
 
 // A tie goes to the earlier layout.
 fn best_of(chapter: Chapter, layouts: [Layout], now: Tally) -> Offer? {
+  claim if result is some(offer) {
+    layouts.has(offer.layout)
+      and offer.tally == measure(chapter, offer.layout)
+      and offer.tally.beats(now)
+  }
+
+  claim every layout in layouts { not measure(chapter, layout).beats(result?.tally else now) }
+
   var best: Offer? = none
   for layout in layouts {
     tally = measure(chapter, layout)
@@ -27,43 +118,137 @@ fn best_of(chapter: Chapter, layouts: [Layout], now: Tally) -> Offer? {
 
 // Moves are listed in the order that ties go: by the piece, then its square, then its facing.
 fn single_moves(layout: Layout) -> List<Layout> {
-  var moves = List<Layout>()
-  for piece in layout.pieces {
-    for moved in other_places(piece) {
-      if layout.with_piece(moved) is some(changed) { moves.push(changed) }
-    }
+  claim every after in result { is_single_move(layout, after) }
+  claim every after: Layout {
+    if is_single_move(layout, after) { result.has(after) }
   }
 
-  moves
+  with_each(layout, new_places(layout))
 }
 
 // Only those that leave every piece usable.
 fn double_moves(layout: Layout) -> List<Layout> {
+  claim every after in result { is_double_move(layout, after) }
+  claim every after: Layout {
+    if is_double_move(layout, after) { result.has(after) }
+  }
+
   var moves = List<Layout>()
-  for at, first in layout.pieces {
-    for moved in other_places(first) {
-      for second in layout.pieces[at + 1..] {
-        moves.append(moves_along_with(layout, moved, second))
+  places = new_places(layout)
+  for at, first in places {
+    invariant every after in moves { is_double_move(layout, after) }
+    invariant every i in 0..at {
+      every after: Layout {
+        if is_led_by(layout, after, places[i]) { moves.has(after) }
       }
+    }
+
+    moves.append(moves_led_by(layout, first))
+  }
+
+  moves
+}
+
+fn moves_led_by(layout: Layout, first: Piece) -> List<Layout> {
+  claim every after in result { is_led_by(layout, after, first) }
+  claim every after: Layout {
+    if is_led_by(layout, after, first) { result.has(after) }
+  }
+
+  var moves = List<Layout>()
+  for at, second in layout.pieces {
+    invariant every after in moves { is_led_by(layout, after, first) }
+    invariant every i in 0..at {
+      every after: Layout {
+        if Int(first.kind()) < Int(layout.pieces[i].kind())
+            and is_move_along_with(layout, after, first, layout.pieces[i]) {
+          moves.has(after)
+        }
+      }
+    }
+
+    if Int(first.kind()) < Int(second.kind()) {
+      moves.append(moves_along_with(layout, first, second))
     }
   }
 
   moves
 }
 
+spec fn is_led_by(before: Layout, after: Layout, first: Piece) -> Bool {
+  any second in before.pieces {
+    Int(first.kind()) < Int(second.kind()) and is_move_along_with(before, after, first, second)
+  }
+}
+
 // The second piece is lifted before the first is put down, so they can take each other's squares.
 fn moves_along_with(layout: Layout, first: Piece, second: Piece) -> List<Layout> {
-  var moves = List<Layout>()
-  halfway = layout.without(second.kind()).with_piece(first) else return moves
-  for moved in other_places(second) {
-    changed = halfway.with_piece(moved) else continue
-    if is_all_usable(changed) { moves.push(changed) }
+  proved require first.kind() != second.kind()
+  claim every after in result { is_move_along_with(layout, after, first, second) }
+  claim every after: Layout {
+    if is_move_along_with(layout, after, first, second) { result.has(after) }
   }
 
-  moves
+  halfway = layout.without(second.kind()).with_piece(first) else return []
+  prove every after: Layout {
+    every moved: Piece {
+      if moved.kind() == second.kind() {
+        has_moved(layout, after, first, moved) == has_moved(halfway, after, moved, moved)
+      }
+    }
+  }
+
+  with_each(halfway, other_places(second)).filter(is_all_usable)
+}
+
+// The layout with each of these in turn, apart from those that another piece is stored under.
+fn with_each(before: Layout, places: [Piece]) -> List<Layout> {
+  claim every after in result {
+    any moved in places { has_moved(before, after, moved, moved) }
+  }
+
+  claim every moved in places {
+    every after: Layout {
+      if has_moved(before, after, moved, moved) { result.has(after) }
+    }
+  }
+
+  var layouts = List<Layout>()
+  for at, moved in places {
+    invariant every i in 0..at {
+      every after: Layout {
+        if has_moved(before, after, places[i], places[i]) { layouts.has(after) }
+      }
+    }
+
+    changed = before.with_piece(moved) else continue
+    prove every after: Layout {
+      if has_moved(before, after, moved, moved) { after == changed }
+    } by {
+      layout.same_floor_is_same_layout(after, changed)
+    }
+
+    layouts.push(changed)
+  }
+
+  layouts
+}
+
+fn new_places(layout: Layout) -> List<Piece> {
+  claim every moved: Piece { result.has(moved) == is_new_place(layout, moved) }
+
+  layout.pieces.flat_map(piece => other_places(piece))
+}
+
+spec fn is_move_along_with(before: Layout, after: Layout, first: Piece, second: Piece) -> Bool {
+  leaves_all_usable(after) and any moved: Piece {
+    is_elsewhere(second, moved) and has_moved(before, after, first, moved)
+  }
 }
 
 fn is_all_usable(layout: Layout) -> Bool {
+  claim result == leaves_all_usable(layout)
+
   // Most moves leave some piece no room to open, which is far quicker to see than a missing path.
   layout.pieces.all(piece => layout.in_the_way(piece.kind(), piece.sweep) is none)
     and layout.pieces.all(piece => plans.fault_of(layout, piece.kind()) is none)
@@ -71,17 +256,20 @@ fn is_all_usable(layout: Layout) -> Bool {
 
 // Every other way to place a piece within the walls. On each square, its present facing is first.
 fn other_places(piece: Piece) -> List<Piece> {
+  claim every moved: Piece { result.has(moved) == is_elsewhere(piece, moved) }
+
   present = piece.placement
   facings = [present.facing] + Facing.all.filter(facing => facing != present.facing)
-  var places = List<Piece>()
+  var placements = List<Placement>()
   for anchor in 0..floor.square_count {
-    for facing in facings {
-      placement = Placement { kind: present.kind, anchor, facing }
-      if placement != present and Piece.at(placement) is some(moved) { places.push(moved) }
+    invariant every it: Placement {
+      placements.has(it) == (it.kind == present.kind and it.anchor < anchor)
     }
+
+    placements.append(facings.map(facing => Placement { kind: present.kind, anchor, facing }))
   }
 
-  places
+  placements.filter_map(placement => Piece.at(placement)).filter(moved => moved != piece)
 }
 
 // The pieces that an offer moves, as they'd then be.

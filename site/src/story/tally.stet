@@ -21,6 +21,10 @@ pub fn Tally.of(chapter: Chapter, layout: Layout, score: Score) -> Tally {
 
 // Plays the layout's whole day, which takes a millisecond or two.
 pub fn measure(chapter: Chapter, layout: Layout) -> Tally {
+  // Forecast and Suggest try layouts that nobody has played before.
+  claim never panics
+  claim terminates
+
   Tally.of(chapter, layout, Score.of(chapter.play(layout), chapter.par))
 }
 

@@ -18,7 +18,8 @@ pub view Switch() {
   </label>
 }
 
-// These are drawn upright, in front of the furniture. A pointer goes through them, but Tab stops at each.
+// These are drawn upright, in front of the furniture. A pointer goes through them, but Tab stops at
+// each.
 pub view Marks() {
   for prospect in forecast.prospects else [] key prospect.trial.square() {
     square = prospect.trial.square()

@@ -85,7 +85,8 @@ view Miniature() {
           } else {
             <marks.Outlines layout={dragging.layout} selected={hand.selected}/>
             if suggest.reply is some(:offer(offer)) { <suggesting.Moves offer={offer}/> }
-            if forecast.looked_at is some(prospect) and not dragging.layout.pieces.has(prospect.trial.piece) {
+            if forecast.looked_at is some(prospect)
+                and not dragging.layout.pieces.has(prospect.trial.piece) {
               <marks.Ghost piece={prospect.trial.piece}/>
             }
           }

@@ -26,7 +26,9 @@ pub view Moves(offer: Offer) {
     <marks.Ghost piece={piece}/>
     if from.placement.anchor != piece.placement.anchor {
       path = trail(from.placement.anchor, piece.placement.anchor)
-      <g class="trail" style.--hue={piece.kind().hue}><path class="halo" d={path}/><path d={path}/></g>
+      <g class="trail" style.--hue={piece.kind().hue}>
+        <path class="halo" d={path}/><path d={path}/>
+      </g>
     }
   }
 }
@@ -62,7 +64,9 @@ pub view Note(reply: suggest.Reply) {
   <section class="panel suggestion" aria-label="The suggestion">
     <div role="status">
       match reply {
-        :thinking => <p><span class="spinner"></span>"Thinking about every move of one or two pieces…"</p>
+        :thinking => <p>
+          <span class="spinner"></span>"Thinking about every move of one or two pieces…"
+        </p>
         :offer(offer) => <Terms offer={offer}/>
         :nothing_better => {
           <p><b>"No move of one or two pieces does better."</b></p>
@@ -82,7 +86,9 @@ pub view Note(reply: suggest.Reply) {
           "Do it"
         </button>
       }
-      <button on.click={close()}>if reply is :nothing_better { "OK" } else { "No thanks" }</button>
+      <button on.click={close()}>
+        if reply is :nothing_better { "OK" } else { "No thanks" }
+      </button>
     </footer>
   </section>
 }
