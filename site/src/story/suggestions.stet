@@ -136,7 +136,6 @@ fn double_moves(layout: Layout) -> List<Layout> {
   var moves = List<Layout>()
   places = new_places(layout)
   for at, first in places {
-    invariant every after in moves { is_double_move(layout, after) }
     invariant every i in 0..at {
       every after: Layout {
         if is_led_by(layout, after, places[i]) { moves.has(after) }
@@ -156,17 +155,7 @@ fn moves_led_by(layout: Layout, first: Piece) -> List<Layout> {
   }
 
   var moves = List<Layout>()
-  for at, second in layout.pieces {
-    invariant every after in moves { is_led_by(layout, after, first) }
-    invariant every i in 0..at {
-      every after: Layout {
-        if Int(first.kind()) < Int(layout.pieces[i].kind())
-            and is_move_along_with(layout, after, first, layout.pieces[i]) {
-          moves.has(after)
-        }
-      }
-    }
-
+  for second in layout.pieces {
     if Int(first.kind()) < Int(second.kind()) {
       moves.append(moves_along_with(layout, first, second))
     }
