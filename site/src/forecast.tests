@@ -194,3 +194,16 @@ test "every square's reading is what the goals show once the piece is put there"
 
   expect moves >= 5
 }
+
+test "a piece that's dragged in from the hall gets its marks on the way" {
+  tab = open_tab("/")
+  tab.click("Forecast")
+  lift(tab, ".piece[data-kind=mattress]")
+  hover_square(tab, "A4")
+  wait(1s)
+  expect marks_of(tab)[0] == "B1 A3 A4 D4"
+  expect note_of(tab)
+    == "A4, facing right, is best: 4 of 5 pieces, 8 of 11 tasks, 0 min of waiting."
+  tab.pointer_up()
+  expect goals_of(tab) == ["4 of 5", "8 of 11", "0 min"]
+}
