@@ -1,0 +1,28 @@
+import ./floor { Square }
+import ./furniture { Facing, Placement }
+
+fn with_tub(futon: (Square, Facing), tub: Square) -> Layout {
+  Layout.of([
+    Placement { kind: :futon, anchor: futon.0, facing: futon.1 },
+    Placement { kind: :tub, anchor: tub, facing: :back },
+  ])
+}
+
+test "a locked piece can't be moved, turned or taken out, but the others can" {
+  before = Arrangement(with_tub((0, :front), 10), [:futon])
+  expect before.with_layout(with_tub((1, :front), 10)) is none
+  expect before.with_layout(with_tub((0, :right), 10)) is none
+  expect before.with_layout(before.layout.without(:futon)) is none
+  for changed in [with_tub((0, :front), 11), before.layout.without(:tub)] {
+    expect before.with_layout(changed) == Arrangement(changed, [:futon])
+  }
+}
+
+test "only a piece in the room is locked, and the order of locking leaves no trace" {
+  free = Arrangement(with_tub((0, :front), 10))
+  both = free.with_lock_toggled(:tub).with_lock_toggled(:futon)
+  expect both.locked == [:futon, :tub]
+  expect both == Arrangement(free.layout, [:tub, :piano, :futon, :tub])
+  expect both.with_lock_toggled(:futon).locked == [:tub]
+  expect free.with_lock_toggled(:piano) == free
+}
