@@ -133,10 +133,14 @@ pub fn take_out() {
 }
 
 pub fn take_hint() {
-  var changed = copy game.layout
-  kind = arranging.take_hint(edit changed, game.chapter.hints()) else return
-  game.rearrange(changed)
-  pick(kind)
+  hints = game.chapter.hints()
+  if arranging.next_hint(game.arrangement, hints) is some(hint) {
+    game.rearrange(hint.layout)
+    pick(hint.kind)
+  } else {
+    // Hint is disabled at three stars, so only locks can leave it nothing to do.
+    @complaint = words.unlock_for_a_hint(arranging.locked_against(game.arrangement, hints))
+  }
 }
 
 pub fn undo() {

@@ -1,4 +1,5 @@
 // Where a piece ends up when the player puts it down, turns it, slides it or asks for a hint.
+import ../rules/arrangement { Arrangement }
 import ../rules/floor { Square, column_of, row_of, square_at }
 import ../rules/furniture { Facing, Kind, Piece, Placement }
 import ../rules/layout { Layout, are_apart, overlap }
@@ -49,14 +50,27 @@ pub fn anywhere(layout: Layout, kind: Kind) -> Piece? {
   none
 }
 
-// Follows the first hint that hasn't been followed yet, and sends back to the hall whatever is
-// stored there. Returns the piece that moved, or none if the layout is already the solution.
-pub fn take_hint(edit layout: Layout, hints: [Placement]) -> Kind? {
-  claim never panics
+// The piece that a hint moves, and the layout afterward.
+pub data Hint { kind: Kind, layout: Layout }
 
-  piece =
-    try hints.filter_map(hint => Piece.at(hint)).first_where(piece => not layout.pieces.has(piece))
-  pieces = copy layout.pieces
+// The piece isn't there yet, it isn't locked, and no locked piece is stored in its place.
+fn can_follow(now: Arrangement, hinted: Piece) -> Bool {
+  not now.layout.pieces.has(hinted)
+    and not now.is_locked(hinted.kind())
+    and not now.layout.pieces.any(
+      other => now.is_locked(other.kind()) and overlap(other.stored, hinted.stored)
+    )
+}
+
+// Follows the first hint that can be followed, and sends back to the hall whatever is stored there.
+// It's none if the layout is already the solution, or if locks rule out every hint that's left.
+pub fn next_hint(now: Arrangement, hints: [Placement]) -> Hint? {
+  claim never panics
+  claim if result is some(hint) { now.allows(hint.layout) and hint.layout != now.layout }
+
+  piece = try hints.filter_map(hint => Piece.at(hint)).first_where(piece => can_follow(now, piece))
+  var layout = copy now.layout
+  pieces = now.layout.pieces
   for at, other in pieces {
     invariant every left in layout.pieces {
       are_apart(left.stored, piece.stored) or pieces[at..].has(left)
@@ -66,5 +80,13 @@ pub fn take_hint(edit layout: Layout, hints: [Placement]) -> Kind? {
   }
 
   if not layout.put(piece) { panic("its squares have just been cleared") }
-  piece.kind()
+  Hint { kind: piece.kind(), layout }
+}
+
+// The locked pieces that aren't as the hints have them. That takes in any that's stored in another
+// piece's place.
+pub fn locked_against(now: Arrangement, hints: [Placement]) -> List<Kind> {
+  now.layout.pieces
+    .filter(piece => now.is_locked(piece.kind()) and not hints.has(piece.placement))
+    .map(piece => piece.kind())
 }

@@ -33,17 +33,27 @@ test "sliding jumps the doormat and other furniture, and stops at a wall" {
   expect slide(layout, placement, :back) is none
 }
 
+// Takes hints until there are no more, and returns the pieces that they moved.
+fn follow_hints(chapter: Chapter, edit now: Arrangement) -> List<Kind> {
+  var moved = List<Kind>()
+  while next_hint(now, chapter.hints()) is some(hint) {
+    moved.push(hint.kind)
+    expect moved.size <= chapter.furniture().size
+    now = now.with_layout(hint.layout) else panic("the hint moved a locked piece")
+  }
+
+  moved
+}
+
 test "hints lead from any layout to the solution" (chapter: Chapter, spots: [Placement]) {
-  var layout = Layout.of(spots.filter(spot => chapter.furniture().has(spot.kind)))
-  for _ in chapter.furniture() { _ = take_hint(edit layout, chapter.hints()) }
-  expect take_hint(edit layout, chapter.hints()) is none
-  expect layout.pieces.size == chapter.furniture().size and layout == chapter.solution()
+  var now = Arrangement(Layout.of(spots.filter(spot => chapter.furniture().has(spot.kind))))
+  _ = follow_hints(chapter, edit now)
+  expect now.layout.pieces.size == chapter.furniture().size and now.layout == chapter.solution()
 }
 
 fn hints_from_nothing(chapter: Chapter) -> List<Kind> {
-  var layout = Layout(), moved = List<Kind>()
-  while take_hint(edit layout, chapter.hints()) is some(kind) { moved.push(kind) }
-  moved
+  var now = Arrangement(Layout())
+  follow_hints(chapter, edit now)
 }
 
 test hints_from_nothing {
@@ -51,4 +61,33 @@ test hints_from_nothing {
   :cleo => [:wall_bed, :mattress, :table, :futon, :kitchen, :tub]
   :dev  => [:wall_bed, :mattress, :table, :futon, :piano, :kitchen, :tub]
   :elif => [:wall_bed, :mattress, :table, :futon, :piano, :kitchen, :tub]
+}
+
+// The tub is on the mattress's square, the futon only faces the wrong way, and the kitchen is
+// right.
+test "hints pass over a locked piece, and over one whose place it has" {
+  layout = laid_out([(:futon, 0, :right), (:kitchen, 3, :front), (:tub, 15, :back)])
+  var now = Arrangement(layout, [:futon, :kitchen, :tub])
+  expect follow_hints(:bo, edit now) == [:table]
+  expect locked_against(now, Chapter.bo.hints()) == [:futon, :tub]
+}
+
+test "when hints stop short, unlocking the pieces that are named lets them finish" (
+  chapter: Chapter,
+  spots: [Placement; 16],
+  locked: [Kind; 4],
+) {
+  start = Layout.of(spots.filter(spot => chapter.furniture().has(spot.kind)))
+  var now = Arrangement(start, locked)
+  _ = follow_hints(chapter, edit now)
+  expect locked.all(kind => start.find(kind) is none or now.layout.find(kind) == start.find(kind))
+
+  named = locked_against(now, chapter.hints())
+  expect named.is_empty() == (now.layout == chapter.solution())
+  for kind in named {
+    now = now.with_lock_toggled(kind)
+    _ = follow_hints(chapter, edit now)
+  }
+
+  expect now.layout == chapter.solution()
 }

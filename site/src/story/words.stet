@@ -20,6 +20,10 @@ pub fn why_not_here(layout: Layout, kind: Kind, square: Square) -> Text {
   "The {kind.noun} doesn't fit on {floor.name_of(square)}, whichever way it faces."
 }
 
+pub fn unlock_for_a_hint(kinds: [Kind]) -> Text {
+  "For another hint, unlock {listed(kinds.map(kind => "the {kind.noun}"))}."
+}
+
 // A few words to go under a piece's name.
 pub fn fault_label(fault: Fault) -> Text {
   match fault {

@@ -30,3 +30,8 @@ test "a task that's still missed, for another reason, is neither saved nor lost"
   expect tasks_saved_and_lost(score_of(:bo, no_kitchen), score_of(:bo, no_kitchen.without(:table)))
     == "It loses Ada's drawing."
 }
+
+test unlock_for_a_hint {
+  [:futon]                  => "For another hint, unlock the futon."
+  [:futon, :tub, :wall_bed] => "For another hint, unlock the futon, the tub and the wall bed."
+}
