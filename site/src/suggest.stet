@@ -3,21 +3,21 @@ import worker
 import ./game
 import ./hand
 import ./playback
-import ./rules/layout { Layout }
+import ./rules/arrangement { Arrangement }
 import ./story/chapters { Chapter }
 import ./story/suggestions { Offer }
 
 pub type Reply = thinking | offer(Offer) | nothing_better
 
-data Request { chapter: Chapter, layout: Layout, reply: Reply }
+data Request { chapter: Chapter, arrangement: Arrangement, reply: Reply }
 
 var request: Request? = none
 
-// A reply is never shown or taken for any layout but its own, even in the moment before it's
-// dropped.
+// A reply is never shown or taken for any layout or locks but its own, even in the moment before
+// it's dropped.
 pub live reply: Reply? = if @request is some(asked)
     and asked.chapter == game.chapter
-    and asked.layout == game.layout {
+    and asked.arrangement == game.arrangement {
   asked.reply
 } else {
   none
@@ -29,15 +29,15 @@ pub action ask() {
   skip if running
 
   hand.let_go()
-  (chapter, layout) = (game.chapter, game.layout)
-  @request = Request { chapter, layout, reply: :thinking }
+  (chapter, arrangement) = (game.chapter, game.arrangement)
+  @request = Request { chapter, arrangement, reply: :thinking }
 
   // If the worker can't be loaded, a pause is better than no answer.
-  found = await worker.run(() => suggestions.best_move(chapter, layout))
-    else suggestions.best_move(chapter, layout)
+  found = await worker.run(() => suggestions.best_move(chapter, arrangement))
+    else suggestions.best_move(chapter, arrangement)
   @request = Request {
     chapter,
-    layout,
+    arrangement,
     reply: if found is some(offer) { :offer(offer) } else { :nothing_better },
   }
 }
@@ -55,7 +55,7 @@ pub fn drop() {
 
 // This watches for the change itself, so it also hears of one that's made in another tab.
 task drop_when_things_move_on {
-  restart on game.chapter, game.layout, playback.is_watching
+  restart on game.chapter, game.arrangement, playback.is_watching
 
   drop()
 }

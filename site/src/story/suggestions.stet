@@ -1,6 +1,7 @@
 // The search for the best move of one or two pieces.
 import ../day/plans
 import ../day/usable { is_usable }
+import ../rules/arrangement { Arrangement }
 import ../rules/floor
 import ../rules/furniture { Facing, Piece, Placement }
 import ../rules/layout { Layout }
@@ -64,18 +65,21 @@ spec fn leaves_all_usable(layout: Layout) -> Bool {
   every piece in layout.pieces { is_usable(layout.pieces, piece.kind()) }
 }
 
-// It's none if no move does better than the layout as it is.
-pub fn best_move(chapter: Chapter, layout: Layout) -> Offer? {
+// It's none if no move of unlocked pieces does better than the layout as it is.
+pub fn best_move(chapter: Chapter, now: Arrangement) -> Offer? {
+  spec layout = now.layout
+
   // The offer is a move that Suggest should weigh, its figures are its own, and they beat now's.
   claim if result is some(offer) {
     (is_single_move(layout, offer.layout) or is_double_move(layout, offer.layout))
+      and now.allows(offer.layout)
       and offer.tally == measure(chapter, offer.layout)
       and offer.tally.beats(measure(chapter, layout))
   }
 
   // No such move beats the offer, or if there's none, the layout as it is.
   claim every after: Layout {
-    if is_single_move(layout, after) or is_double_move(layout, after) {
+    if (is_single_move(layout, after) or is_double_move(layout, after)) and now.allows(after) {
       not measure(chapter, after).beats(result?.tally else measure(chapter, layout))
     }
   }
@@ -94,7 +98,8 @@ pub fn best_move(chapter: Chapter, layout: Layout) -> Offer? {
     no_move_loses_a_piece(layout, after)
   }
 
-  best_of(chapter, single_moves(layout) + double_moves(layout), measure(chapter, layout))
+  moves = single_moves(now.layout) + double_moves(now.layout)
+  best_of(chapter, moves.filter(after => now.allows(after)), measure(chapter, now.layout))
 }
 
 // A tie goes to the earlier layout.

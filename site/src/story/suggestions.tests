@@ -14,8 +14,8 @@ pub const blocked_dev: List<(Kind, Square, Facing)> = [
 ]
 
 // Takes the next offer, and says what moved and the figures that it came to.
-fn follow(chapter: Chapter, edit layout: Layout) -> Text {
-  offer = best_move(chapter, layout) else return "none"
+fn follow(chapter: Chapter, edit layout: Layout, locked: [Kind] = []) -> Text {
+  offer = best_move(chapter, Arrangement(layout, locked)) else return "none"
   moves = offer.moved_from(layout).map(
     piece => "{piece.kind().noun} {floor.name_of(piece.placement.anchor)} {piece.placement.facing.name}"
   )
@@ -47,10 +47,18 @@ test "one piece is moved alone if no two do better" {
   expect follow(:dev, edit layout) == "futon A1 right, tub A2 right: 7 20 85"
 }
 
+test "a locked piece is left out of a swap" {
+  var layout = laid_out(crowded_elif)
+  expect follow(:elif, edit layout, locked: [:mattress])
+    == "kitchen E1 left, tub A3 right: 7 20 485"
+  expect follow(:elif, edit layout, locked: Kind.all) == "none"
+}
+
 // The ticket's words, done the slow way: build every layout afresh, and sort by the whole order.
-fn plain_best_move(chapter: Chapter, layout: Layout) -> Layout? {
+fn plain_best_move(chapter: Chapter, layout: Layout, locked: [Kind]) -> Layout? {
   var elsewhere = List<Placement>()
   for piece in layout.pieces {
+    if locked.has(piece.kind()) { continue }
     for anchor in 0..floor.square_count {
       for facing in Facing.all {
         placement = Placement { kind: piece.kind(), anchor, facing }
@@ -97,7 +105,14 @@ test "the offer is the one that the plain search finds, ties and all" {
   (chapter, seed) = (each(Chapter.all), u64(each(0..3)))
   layout =
     Sample { chapter, spread: each(samples.Spread.scattered(seed), :workable(seed)) }.layout()
-  offer = best_move(chapter, layout)
-  expect offer?.layout == plain_best_move(chapter, layout)
-  if offer is some(found) { expect found.tally == measure(chapter, found.layout) }
+  offer = best_move(chapter, Arrangement(layout))
+  expect offer?.layout == plain_best_move(chapter, layout, [])
+  if offer is some(found) {
+    expect found.tally == measure(chapter, found.layout)
+
+    // The player refuses, and locks a piece that it would have moved.
+    locked = [found.moved_from(layout)[0].kind()]
+    expect best_move(chapter, Arrangement(layout, locked))?.layout
+      == plain_best_move(chapter, layout, locked)
+  }
 }

@@ -69,7 +69,8 @@ pub view Note(reply: suggest.Reply) {
         </p>
         :offer(offer) => <Terms offer={offer}/>
         :nothing_better => {
-          <p><b>"No move of one or two pieces does better."</b></p>
+          pieces = if game.arrangement.locked.is_empty() { "pieces" } else { "unlocked pieces" }
+          <p><b>"No move of one or two {pieces} does better."</b></p>
           <p>"Try Hint, which leads to a three-star layout."</p>
         }
       }
