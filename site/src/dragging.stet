@@ -60,6 +60,7 @@ pub fn follow(event: PointerEvent) {
   if event.id != held.pointer or (held.position is none and distance < slack) { return }
 
   hand.select(held.kind)
+  if hand.refuse_if_locked(held.kind) { return cancel() }
   held.position = (event.client_x, event.client_y)
   if square_near(anchor_at(held, event) else return) is some(square) {
     held.square = square

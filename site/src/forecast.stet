@@ -15,7 +15,7 @@ pub live is_on = @switch.value
 
 pub fn turn_on(is_wanted: Bool) { @switch.set(is_wanted) }
 
-live question: Question? = if @is_on and hand.selected is some(kind) {
+live question: Question? = if @is_on and not hand.has_locked_piece and hand.selected is some(kind) {
   Question(game.chapter, game.layout, kind)
 } else {
   none

@@ -85,6 +85,8 @@ pub fn rearrange(changed: Layout) {
   take_step(@arrangement.with_layout(changed) else panic("nothing asks to move a locked piece"))
 }
 
+pub fn toggle_lock(kind: Kind) { take_step(@arrangement.with_lock_toggled(kind)) }
+
 pub fn undo_change() {
   var changed = copy @arrangement
   if edit @histories.get(@chapter) is some(history) and history.undo(edit changed) { save(changed) }

@@ -29,6 +29,8 @@ pub live selected_piece: Piece? = if @selected is some(kind) {
   none
 }
 
+pub live has_locked_piece = @selected is some(kind) and game.arrangement.is_locked(kind)
+
 pub fn let_go() {
   @complaint = none
   @picked = none
@@ -73,7 +75,16 @@ fn swing(kind: Kind, is_opening: Bool = false) {
 
 pub fn with_piece(piece: Piece) -> Layout { game.layout.with_piece(piece) else game.layout }
 
+// Returns true if the piece is locked, having said so.
+pub fn refuse_if_locked(kind: Kind) -> Bool {
+  is_locked = game.arrangement.is_locked(kind)
+  if is_locked { @complaint = words.locked(kind) }
+  is_locked
+}
+
 pub fn settle(piece: Piece) {
+  // Another tab may have locked it during a drag.
+  if refuse_if_locked(piece.kind()) { return }
   game.rearrange(with_piece(piece))
   pick(piece.kind())
 }
@@ -97,6 +108,7 @@ pub fn press_square(square: Square) {
     return
   }
 
+  if refuse_if_locked(kind) { return }
   if arranging.put_down(game.layout, kind, square) is some(piece) {
     settle(forecast.faced(piece))
   } else {
@@ -106,6 +118,7 @@ pub fn press_square(square: Square) {
 
 pub fn turn() {
   piece = @selected_piece else return
+  if refuse_if_locked(piece.kind()) { return }
   settle_or_complain(
     arranging.turn(game.layout, piece.placement),
     "That's the only way the {piece.kind().noun} fits here.",
@@ -114,6 +127,7 @@ pub fn turn() {
 
 pub fn slide(way: Facing) {
   kind = @selected else return
+  if refuse_if_locked(kind) { return }
   moved = if @selected_piece is some(piece) {
     arranging.slide(game.layout, piece.placement, way)
   } else {
@@ -128,8 +142,15 @@ pub fn slide(way: Facing) {
 
 pub fn take_out() {
   kind = @selected else return
+  if refuse_if_locked(kind) { return }
   game.rearrange(game.layout.without(kind))
   select(none)
+}
+
+pub fn toggle_lock() {
+  kind = @selected_piece?.kind() else return
+  game.toggle_lock(kind)
+  @complaint = none
 }
 
 pub fn take_hint() {

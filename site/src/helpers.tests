@@ -80,6 +80,17 @@ fn squares_in(tab: BrowserTab, selector: Str) -> List<Text> {
   names.filter(name => tab.count(css("{selector} [data-square={name}]")) > 0)
 }
 
+// The pieces that have a padlock in the list.
+pub fn locked_in(tab: BrowserTab) -> List<Kind> {
+  Kind.all.filter(kind => tab.count(css(".piece[data-kind={kind.name}] .padlock")) == 1)
+}
+
+// Picks a piece, and locks or unlocks it.
+pub fn toggle_lock(tab: BrowserTab, kind: Kind) {
+  tab.click(kind.label)
+  tab.click("Lock")
+}
+
 pub fn guidance(tab: BrowserTab) -> Text { tab.texts(css(".guidance")).join("") }
 
 // The table opens across the middle of the room, which cuts off the kitchen and the tub.

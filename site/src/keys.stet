@@ -11,6 +11,7 @@ pub type Shortcut =
   | slide(Facing)
   | turn
   | take_out
+  | toggle_lock
   | let_go
   | drop_offer
   | undo
@@ -24,6 +25,7 @@ const for_the_piece: List<Command<Shortcut>> = [
   Command { id: :slide(:front), label: "Move it forward", keys: "down" },
   Command { id: :turn, label: "Turn it", keys: "r" },
   Command { id: :take_out, label: "Take it out", keys: "delete" },
+  Command { id: :toggle_lock, label: "Lock or unlock it", keys: "l" },
   Command { id: :let_go, label: "Let go of it", keys: "escape" },
 ]
 
@@ -61,6 +63,7 @@ pub fn press(event: KeyEvent) {
     :slide(way) => hand.slide(way)
     :turn => hand.turn()
     :take_out => hand.take_out()
+    :toggle_lock => hand.toggle_lock()
     :let_go => hand.select(none)
     :drop_offer => suggest.drop()
     :undo => hand.undo()

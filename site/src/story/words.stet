@@ -20,6 +20,8 @@ pub fn why_not_here(layout: Layout, kind: Kind, square: Square) -> Text {
   "The {kind.noun} doesn't fit on {floor.name_of(square)}, whichever way it faces."
 }
 
+pub fn locked(kind: Kind) -> Text { "The {kind.noun} is locked." }
+
 pub fn unlock_for_a_hint(kinds: [Kind]) -> Text {
   "For another hint, unlock {listed(kinds.map(kind => "the {kind.noun}"))}."
 }

@@ -65,6 +65,7 @@ pub view Note() {
     <p role="status">
       match (hand.selected, forecast.prospects) {
         (none, _) => "Pick a piece to see where it would do better."
+        (some(kind), _) if hand.has_locked_piece => "{words.locked(kind)}"
         (some(kind), none) => {
           <span class="spinner"></span>
           "Thinking about the {kind.noun}…"

@@ -6,6 +6,7 @@
 .tools { position: absolute; display: flex; gap: 6px }
 .history { top: 12px; left: 12px }
 .handling { bottom: 12px; left: 12px }
+.handling [aria-pressed="true"] { background: var(--gold); color: var(--ink) }
 #room.dragging { cursor: grabbing }
 
 @media (width < 760px) {

@@ -110,6 +110,8 @@ view Miniature() {
 }
 
 view Tools() {
+  live can_move = hand.selected_piece is not none and not hand.has_locked_piece
+
   <div class="tools history">
     <button
       class="icon"
@@ -142,7 +144,7 @@ view Tools() {
     <button
       data-tip="Turn the piece"
       data-tip-keys="R"
-      disabled={hand.selected_piece is none}
+      disabled={not @can_move}
       on.click={hand.turn()}
     >
       <Icon name={icons.rotate_cw}/>"Turn"
@@ -150,10 +152,19 @@ view Tools() {
     <button
       data-tip="Send it back to the hall"
       data-tip-keys="Delete"
-      disabled={hand.selected_piece is none}
+      disabled={not @can_move}
       on.click={hand.take_out()}
     >
       <Icon name={icons.package}/>"Take out"
+    </button>
+    <button
+      data-tip={if hand.has_locked_piece { "Unlock the piece" } else { "Keep the piece where it is" }}
+      data-tip-keys="L"
+      aria-pressed={hand.has_locked_piece}
+      disabled={hand.selected_piece is none}
+      on.click={hand.toggle_lock()}
+    >
+      <Icon name={icons.lock}/>"Lock"
     </button>
   </div>
 }

@@ -3,6 +3,7 @@
 ul { list-style: none; margin: 0; padding: 0; display: grid; gap: 4px }
 
 .piece {
+  position: relative;
   display: grid;
   grid-template-columns: 54px minmax(0, 1fr) 40px;
   align-items: center;
@@ -21,6 +22,8 @@ ul { list-style: none; margin: 0; padding: 0; display: grid; gap: 4px }
 .piece.waiting { border: 1.5px dashed var(--gold); background: #fff6df }
 .piece[aria-pressed="true"] { border: 1.5px solid hsl(var(--hue) 48% 50%); background: hsl(var(--hue) 60% 95%) }
 .piece :global(.thumbnail) { width: 54px; height: 44px; overflow: visible }
+
+.padlock { position: absolute; top: 2px; left: 2px; display: flex; padding: 4px; border-radius: 50%; background: hsl(var(--hue) 55% 30%); color: white; font-size: 11px }
 
 .about { display: grid; line-height: 1.2 }
 .about b { font-size: 13px; font-weight: 600 }

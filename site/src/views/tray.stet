@@ -1,4 +1,5 @@
 // The list of furniture, from which pieces are picked up.
+import icons { Icon }
 import ../dragging
 import ../day/errands { day_length }
 import ../day/plans
@@ -20,6 +21,7 @@ pub view Tray() {
 
 view Card(kind: Kind) {
   live fault = plans.fault_of(game.layout, kind)
+  live is_locked = game.arrangement.is_locked(kind)
   live status = match (@fault, game.layout.find(kind)) {
     (some(problem), _) => words.fault_label(problem)
     (none, some(piece)) => "Stored on {words.square_names(piece.stored)}"
@@ -38,7 +40,7 @@ view Card(kind: Kind) {
     data-kind={kind.name}
     style.--hue={kind.hue}
     aria-label={kind.label}
-    aria-description={@status}
+    aria-description={if @is_locked { "{@status}, locked" } else { @status }}
     aria-pressed={hand.selected == kind}
     on.click={pick()}
     on.pointerdown={dragging.begin(kind, event)}
@@ -51,6 +53,7 @@ view Card(kind: Kind) {
       <Hours kind={kind}/>
     </span>
     <Shape kind={kind}/>
+    if @is_locked { <span class="padlock"><Icon name={icons.lock}/></span> }
   </button>
 }
 

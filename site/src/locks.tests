@@ -1,0 +1,141 @@
+import test_tabs { BrowserTab, css, open_tab, wait }
+import ./helpers {
+  diary_of, footprint_of, goals_of, guidance, hover_square, lift, locked_in, open_chapter,
+  open_with_a_wait, press_square, put, status_of, toggle_lock,
+}
+import ./story/chapters { Chapter }
+
+with test_tabs
+
+fn has_table_on_b2(tab: BrowserTab) -> Bool {
+  footprint_of(tab, "table") == ["A3", "B2", "B3", "C3"]
+}
+
+test "L locks the picked piece, which changes nothing about the day, and is saved" {
+  tab = open_with_a_wait()
+  (goals, diary) = (goals_of(tab), diary_of(tab))
+  expect locked_in(tab) == [] and tab.attribute("Lock", "aria-pressed") == "false"
+  tab.press("l")
+  expect tab.is_disabled("Turn") and tab.is_disabled("Take out")
+  expect tab.attribute("Lock", "aria-pressed") == "true"
+  expect tab.attribute("Drop-leaf table", "aria-description") == "Stored on B2, locked"
+  for _ in 0..2 {
+    expect locked_in(tab) == [:table] and has_table_on_b2(tab)
+    expect goals_of(tab) == goals and diary_of(tab) == diary and diary != []
+    tab.reload()
+  }
+
+  expect tab.is_disabled("Lock")
+  tab.click(css(".part[data-kind=table]"))
+  tab.press("l")
+  expect locked_in(tab) == [] and not tab.is_disabled("Turn") and not tab.is_disabled("Take out")
+}
+
+type Attempt = key(Text) | click(Text) | drag(handle: Text, to: Text?)
+
+test "trying to move, turn or remove a locked piece only says that it's locked" {
+  set_time_limit(120s)
+  tab = open_with_a_wait()
+  tab.press("l")
+  if each(false, true) { tab.click("Forecast") }
+  (in_room, in_list) = (".part[data-kind=table][data-square=B2]", ".piece[data-kind=table]")
+  attempts: List<Attempt> = [
+    :key("left"), :key("right"), :key("up"), :key("down"), :key("r"), :key("delete"),
+    :key("backspace"), :click("D3"), :click("C1"), :drag(in_room, "D3"), :drag(in_room, none),
+    :drag(in_list, "D3"), :drag(in_list, none),
+  ]
+
+  for attempt in attempts {
+    tab.click("Roll-up futon")
+    tab.click("Drop-leaf table")
+    expect guidance(tab) != "The table is locked."
+    match attempt {
+      :key(name) => tab.press(name)
+      :click(square) => press_square(tab, square)
+      :drag(handle, to) => {
+        lift(tab, handle)
+        if to is some(square) { hover_square(tab, square) } else { tab.hover(css("h1")) }
+        expect has_table_on_b2(tab) and tab.count(css(".in-the-air")) == 0
+        tab.pointer_up()
+      }
+    }
+
+    expect guidance(tab) == "The table is locked." and has_table_on_b2(tab)
+  }
+
+  // None of that was a step, so this takes back the lock.
+  tab.click("Undo")
+  expect locked_in(tab) == [] and has_table_on_b2(tab)
+}
+
+test "a piece that another tab locks in the middle of a drag stays where it is" {
+  tab = open_with_a_wait()
+  lift(tab, ".piece[data-kind=table]")
+  hover_square(tab, "D3")
+  if each(false, true) { tab.hover(css("h1")) }
+  saved = tab.stored(:local, "fold-away-apartment") else panic("two pieces were put down")
+  tab.store(:local, "fold-away-apartment", saved.replace(`["bo",[]]`, `["bo",["table"]]`))
+  expect locked_in(tab) == [:table]
+  tab.pointer_up()
+  expect guidance(tab) == "The table is locked." and has_table_on_b2(tab)
+}
+
+test "Forecast marks no squares for a locked piece" {
+  tab = open_with_a_wait()
+  tab.click("Forecast")
+  wait(1s)
+  marks = tab.count(css(".forecast-mark"))
+  tab.click("Lock")
+  wait(1s)
+  expect tab.count(css(".forecast-mark")) == 0
+  expect tab.texts(css(".forecast-note p")) == ["The table is locked."]
+  tab.click("Lock")
+  wait(1s)
+  expect tab.count(css(".forecast-mark")) == marks and marks > 0
+}
+
+test "a lock is one step of Undo, and the next chapter has it until it's changed there" {
+  tab = open_with_a_wait()
+  tab.click("Lock")
+  tab.click("Undo")
+  expect has_table_on_b2(tab) and locked_in(tab) == []
+  tab.click("Undo")
+  tab.click("Drop-leaf table")
+  tab.press("l")
+  expect status_of(tab, "table") == "Still in the hall" and tab.is_disabled("Lock")
+  for _ in 0..2 { tab.click("Redo") }
+  expect has_table_on_b2(tab) and locked_in(tab) == [:table]
+
+  open_chapter(tab, 2)
+  expect locked_in(tab) == [:table]
+  toggle_lock(tab, :table)
+  expect locked_in(tab) == []
+  open_chapter(tab, 1)
+  expect locked_in(tab) == [:table]
+  open_chapter(tab, 3)
+  expect locked_in(tab) == []
+}
+
+// Elif brings no furniture, so she can have stars while her chapter still follows Dev's.
+test "a chapter that's left with a star keeps the locks that it had then" {
+  tab = open_tab("/")
+  helpers.store_layout(tab, :dev, Chapter.elif.solution().placements())
+  toggle_lock(tab, :piano)
+  open_chapter(tab, 4)
+  open_chapter(tab, 3)
+  toggle_lock(tab, :piano)
+  expect locked_in(tab) == []
+  open_chapter(tab, 4)
+  expect locked_in(tab) == [:piano]
+}
+
+test "an older save has nothing locked, and a saved lock on a piece in the hall is dropped" {
+  tab = open_tab("/")
+  layouts = `{"layouts":[["bo",[{"kind":"tub","anchor":5,"facing":"front"}]]]`
+  tab.store(:local, "fold-away-apartment", layouts + "}")
+  tab.reload()
+  expect status_of(tab, "tub") == "Stored on A2" and locked_in(tab) == []
+  tab.store(:local, "fold-away-apartment", layouts + `,"locks":[["bo",["table","tub"]]]}`)
+  put(tab, "Drop-leaf table", "C3")
+  expect status_of(tab, "table") == "Stored on C3" and locked_in(tab) == [:tub]
+}
