@@ -3,7 +3,9 @@ import ./helpers {
   diary_of, footprint_of, goals_of, guidance, hover_square, lift, locked_in, open_chapter,
   open_with_a_wait, press_square, put, status_of, toggle_lock,
 }
+import ./rules/furniture { Kind }
 import ./story/chapters { Chapter }
+import ./story/suggestions
 
 with test_tabs
 
@@ -138,4 +140,72 @@ test "an older save has nothing locked, and a saved lock on a piece in the hall 
   tab.store(:local, "fold-away-apartment", layouts + `,"locks":[["bo",["table","tub"]]]}`)
   put(tab, "Drop-leaf table", "C3")
   expect status_of(tab, "table") == "Stored on C3" and locked_in(tab) == [:tub]
+}
+
+fn refuse_and_lock(tab: BrowserTab, kinds: [Kind]) {
+  tab.click("No thanks")
+  for kind in kinds { toggle_lock(tab, kind) }
+}
+
+// The move that's offered, and the figures that it would come to.
+fn offer_of(tab: BrowserTab) -> List<Text> {
+  tab.click("Suggest")
+  wait(1s)
+  tab.texts(css(".suggestion p:nth-child(odd)"))
+}
+
+test "each lock makes Suggest look elsewhere, until nothing that's unlocked does better" {
+  set_time_limit(120s)
+  tab = open_with_a_wait()
+  no_wait = "After: 5 of 5 pieces, 11 of 11 tasks, 0 min of waiting."
+  expect offer_of(tab) == ["Move the futon to E2, facing front.", no_wait]
+  refuse_and_lock(tab, [:futon])
+  expect offer_of(tab) == ["Move the table to A3, facing right.", no_wait]
+  refuse_and_lock(tab, [:table])
+  expect offer_of(tab)
+    == ["Move the tub to E2, facing front. Move the mattress to E4, facing left.", no_wait]
+  refuse_and_lock(tab, [:mattress])
+  expect offer_of(tab) == [
+    "Move the kitchen to E1, facing left. Move the tub to D3, facing right.",
+    "After: 5 of 5 pieces, 11 of 11 tasks, 14 min of waiting.",
+  ]
+  refuse_and_lock(tab, [:kitchen, :tub])
+  expect offer_of(tab) == ["No move of one or two unlocked pieces does better."]
+}
+
+test "taking an offer leaves the locks as they were" {
+  set_time_limit(120s)
+  tab = helpers.open_saved(:elif, suggestions.crowded_elif)
+  expect goals_of(tab) == ["7 of 7", "19 of 23", "6 h 21 min"]
+  toggle_lock(tab, :mattress)
+  expect offer_of(tab) == [
+    "Move the kitchen to E1, facing left. Move the tub to A3, facing right.",
+    "After: 7 of 7 pieces, 20 of 23 tasks, 8 h 5 min of waiting.",
+  ]
+  tab.click("Do it")
+  expect goals_of(tab) == ["7 of 7", "20 of 23", "8 h 5 min"]
+  expect locked_in(tab) == [:mattress] and status_of(tab, "mattress") == "Stored on B2"
+}
+
+test "Hint goes round a locked piece, and then says to unlock it" {
+  tab = open_tab("/")
+  put(tab, "Roll-up futon", "B1")
+  tab.click("Lock")
+  tab.click("Hint")
+  expect footprint_of(tab, "mattress") == ["A4", "B4", "C4", "D4"]
+  tab.click("Hint")
+  expect footprint_of(tab, "table") == ["B2", "B3", "B4", "C3"]
+  expect goals_of(tab) == ["5 of 5", "10 of 11", "2 h 1 min"]
+
+  saved = tab.stored(:local, "fold-away-apartment")
+  tab.click("Hint")
+  expect guidance(tab) == "For another hint, unlock the futon."
+  expect tab.stored(:local, "fold-away-apartment") == saved
+  tab.click("Undo")
+  expect status_of(tab, "table") == "Still in the hall"
+  tab.click("Redo")
+
+  toggle_lock(tab, :futon)
+  tab.click("Hint")
+  expect status_of(tab, "futon") == "Stored on A1" and tab.count(css(".goals .met")) == 3
 }

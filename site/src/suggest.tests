@@ -102,7 +102,7 @@ test "offers mend a piece that can't be used, and go on to three stars" {
   expect goals_of(tab) == ["7 of 7", "20 of 20", "1 h 25 min"] and stars_of(tab) == 3
 }
 
-type Interruption = no_thanks | escape | visit | undo | turn | hint | other_tab | run | wind
+type Interruption = no_thanks | escape | visit | undo | turn | lock | hint | other_tab | run | wind
 
 test "an offer or a search is dropped for good by a refusal, a change, a visit or the day" {
   set_time_limit(120s)
@@ -123,6 +123,7 @@ test "an offer or a search is dropped for good by a refusal, a change, a visit o
       expect note_of(tab) != []
       tab.click("Turn")
     }
+    :lock => helpers.toggle_lock(tab, :futon)
     :hint => tab.click("Hint")
     :other_tab => open_tab("/").click("Hint")
     :run => tab.click("Run the day")
@@ -135,7 +136,7 @@ test "an offer or a search is dropped for good by a refusal, a change, a visit o
   match interruption {
     :visit => open_chapter(tab, 3)
     :undo => tab.click("Redo")
-    :turn | :hint => tab.click("Undo")
+    :turn | :lock | :hint => tab.click("Undo")
     :run | :wind => tab.click("Rearrange")
     :no_thanks | :escape | :other_tab => {}
   }
