@@ -161,6 +161,7 @@ test "the instructions open and close" {
   tab = open_tab("/")
   tab.click("How to play")
   expect tab.is_visible("House rules") and tab.texts(css(".help li b")) == ["Forecast", "Suggest"]
+  expect tab.texts(css(".help p b")) == ["Lock"] and tab.is_visible("Lock or unlock it")
   tab.click("Got it")
   expect not tab.is_visible("House rules")
 }

@@ -80,9 +80,12 @@ fn squares_in(tab: BrowserTab, selector: Str) -> List<Text> {
   names.filter(name => tab.count(css("{selector} [data-square={name}]")) > 0)
 }
 
-// The pieces that have a padlock in the list.
+// The pieces that have a padlock, on which the list and the room have to agree.
 pub fn locked_in(tab: BrowserTab) -> List<Kind> {
-  Kind.all.filter(kind => tab.count(css(".piece[data-kind={kind.name}] .padlock")) == 1)
+  listed = Kind.all.filter(kind => tab.count(css(".piece[data-kind={kind.name}] .padlock")) == 1)
+  expect listed
+    == Kind.all.filter(kind => tab.count(css("#room .padlock[data-kind={kind.name}]")) == 1)
+  listed
 }
 
 // Picks a piece, and locks or unlocks it.

@@ -209,3 +209,17 @@ test "Hint goes round a locked piece, and then says to unlock it" {
   tab.click("Hint")
   expect status_of(tab, "futon") == "Stored on A1" and tab.count(css(".goals .met")) == 3
 }
+
+test "Lock fits a phone, and works by touch" {
+  tab = test_tabs.open_blank_tab()
+  tab.add_touch_screen()
+  tab.resize(each(320, 360, 491, 777), 740)
+  tab.visit("/")
+  tab.tap(css(".part[data-kind=futon]"))
+  tab.tap("Lock")
+  tab.tap(css(".tile[data-square=B3]"))
+  expect locked_in(tab) == [:futon] and guidance(tab) == "The futon is locked."
+
+  row = ["Turn", "Take out", "Lock", "Run the day"].map(label => tab.bounding_box(label))
+  for i in 1..row.size { expect row[i - 1].x + row[i - 1].width < row[i].x }
+}

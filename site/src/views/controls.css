@@ -17,3 +17,7 @@
 @media (width < 760px) {
   .controls { right: 8px; bottom: 8px }
 }
+
+@container (width < 475px) {
+  .controls button { font-size: 14px }
+}

@@ -41,6 +41,12 @@ pub view Help(on.close) {
       "Two pieces can unfold over the same floor if they're wanted at different hours. "
       "People get in at the footprints, so leave a path to those."
     </p>
+    <p>
+      <b>"Lock"</b>
+      " keeps the piece that you've picked where it is, and gives it a padlock. "
+      "You can't move, turn or take it out until you press Lock again, and Hint and Suggest leave it alone. "
+      "Everyone still uses it as usual."
+    </p>
     <h3>"House rules"</h3>
     <ul>
       <li>"No square ever holds two things, even while one is unfolding."</li>

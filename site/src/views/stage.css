@@ -17,3 +17,14 @@
   .handling { bottom: 8px; left: 8px }
   .tools button:not(.icon) { padding-inline: 9px }
 }
+
+/* On a narrow stage, three tools only fit beside Run the day without their icons, and in smaller
+   type than a touch screen's. */
+@container (width < 475px) {
+  .handling button { font-size: 14px }
+  .handling button:not(:only-child) :global(svg) { display: none }
+}
+
+@container (width < 330px) {
+  .handling button:not(:only-child) { padding-inline: 4px }
+}

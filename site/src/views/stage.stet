@@ -17,6 +17,7 @@ import ../suggest
 import ./forecasting
 import ./guidance
 import ./marks
+import ./padlocks { Padlocks }
 import ./suggesting
 
 pub view Stage() {
@@ -92,6 +93,7 @@ view Miniature() {
           }
         }
       </Room>
+      <Padlocks/>
       <forecasting.Marks/>
     </svg>
     if playback.minute is some(minute) {
@@ -158,7 +160,9 @@ view Tools() {
       <Icon name={icons.package}/>"Take out"
     </button>
     <button
-      data-tip={if hand.has_locked_piece { "Unlock the piece" } else { "Keep the piece where it is" }}
+      data-tip={
+        if hand.has_locked_piece { "Unlock the piece" } else { "Keep the piece where it is" }
+      }
       data-tip-keys="L"
       aria-pressed={hand.has_locked_piece}
       disabled={hand.selected_piece is none}
