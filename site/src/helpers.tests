@@ -24,6 +24,14 @@ pub fn open_saved(chapter: Chapter, spots: [(Kind, Square, Facing)]) -> BrowserT
   tab
 }
 
+pub fn open_on_a_phone(width: Int) -> BrowserTab {
+  tab = test_tabs.open_blank_tab()
+  tab.add_touch_screen()
+  tab.resize(width, 740)
+  tab.visit("/")
+  tab
+}
+
 pub fn diary_of(tab: BrowserTab) -> List<Text> {
   (headlines, details) = (tab.texts(css(".entry b")), tab.texts(css(".entry small")))
   times = tab.texts(css(".entry time"))

@@ -211,10 +211,7 @@ test "Hint goes round a locked piece, and then says to unlock it" {
 }
 
 test "Lock fits a phone, and works by touch" {
-  tab = test_tabs.open_blank_tab()
-  tab.add_touch_screen()
-  tab.resize(each(320, 360, 491, 777), 740)
-  tab.visit("/")
+  tab = helpers.open_on_a_phone(each(320, 360, 491, 777))
   tab.tap(css(".part[data-kind=futon]"))
   tab.tap("Lock")
   tab.tap(css(".tile[data-square=B3]"))
@@ -222,4 +219,14 @@ test "Lock fits a phone, and works by touch" {
 
   row = ["Turn", "Take out", "Lock", "Run the day"].map(label => tab.bounding_box(label))
   for i in 1..row.size { expect row[i - 1].x + row[i - 1].width < row[i].x }
+}
+
+test "on a phone, the switch and the words of a refusal are clear of the buttons above them" {
+  tab = helpers.open_on_a_phone(360)
+  toggle_lock(tab, :futon)
+  tab.tap(css(".tile[data-square=B3]"))
+  buttons = tab.bounding_box(css(".history"))
+  for name in [".forecast-switch", ".complaint"] {
+    expect buttons.y + buttons.height < tab.bounding_box(css(name)).y
+  }
 }

@@ -40,3 +40,7 @@
   .forecast-note ul { display: flex }
   .forecast-switch { top: 44px; left: 8px }
 }
+
+@media (pointer: coarse) {
+  .forecast-switch { margin-top: 12px }
+}

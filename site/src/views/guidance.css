@@ -21,3 +21,7 @@
   .guidance { top: 8px; right: 8px; max-width: calc(100% - 186px); padding: 5px 8px; font-size: 12px }
   p.guidance { top: 44px; max-width: calc(100% - 136px) }
 }
+
+@media (pointer: coarse) and (width < 760px) {
+  p.guidance { top: 56px; max-width: calc(100% - 144px) }
+}

@@ -28,3 +28,8 @@
 @container (width < 330px) {
   .handling button:not(:only-child) { padding-inline: 4px }
 }
+
+/* A touch screen's buttons are taller, so what's under them moves down. */
+@media (pointer: coarse) and (width < 760px) {
+  .stage { padding-block: 96px 56px }
+}
