@@ -22,6 +22,8 @@ data Drag {
   pointer: Int,
   start: (F64, F64),
   is_from_room: Bool,
+  // The square of the Forecast mark that was pressed, if one was drawn over the piece.
+  mark: Square?,
   spot: Spot = :unmoved,
   // The last square that the piece was held over, whether or not it fitted.
   square: Square? = none,
@@ -49,9 +51,15 @@ pub live layout = match @drag {
   else => game.layout
 }
 
-pub fn begin(kind: Kind, event: PointerEvent, is_from_room: Bool = false) {
+pub fn begin(kind: Kind, event: PointerEvent, is_from_room: Bool = false, mark: Square? = none) {
   if event.button != 0 or @is_dragging { return }
-  @drag = Drag { kind, pointer: event.id, start: (event.client_x, event.client_y), is_from_room }
+  @drag = Drag {
+    kind,
+    pointer: event.id,
+    start: (event.client_x, event.client_y),
+    is_from_room,
+    mark,
+  }
 }
 
 pub fn follow(event: PointerEvent) {
@@ -80,6 +88,7 @@ pub fn follow(event: PointerEvent) {
 pub fn drop(event: PointerEvent) {
   if @drag?.pointer != event.id { return }
   held = replace(edit @drag, none) else return
+  if held.position is none and held.mark is some(square) { return hand.put_on(square) }
   match held.spot {
     :at(piece) => hand.settle(piece)
     :outside => {
@@ -117,7 +126,7 @@ pub fn square_under(event: PointerEvent) -> Square? {
 }
 
 // The picture is centered in its element, and as large as will fit.
-fn floor_at(client_x: F64, client_y: F64) -> Point? {
+pub fn floor_at(client_x: F64, client_y: F64) -> Point? {
   box = try page.rect("#room")
   scale = min(box.width / camera.width, box.height / camera.height)
   camera.floor_under(

@@ -6,6 +6,7 @@ import ./rules/floor { Square }
 import ./rules/furniture { Kind }
 import ./story/chapters { Chapter }
 import ./story/forecasts { Mark }
+import ./story/suggestions
 
 with test_tabs
 
@@ -138,7 +139,8 @@ test "pointing at a square or dragging over it gives its facing and figures" {
     expect note_of(tab).starts_with("Best on") and ghost_of(tab, "table") == []
   }
 
-  lift(tab, ".part[data-kind=table][data-square=B2]")
+  // The middle of the table is under its own mark.
+  lift(tab, mark_on("B2"))
   hover_square(tab, "A3")
   expect note_of(tab)
     == "A3, facing right, is best: 5 of 5 pieces, 11 of 11 tasks, 0 min of waiting."
@@ -184,7 +186,7 @@ test "every square's reading is what the goals show once the piece is put there"
   for square in 0..floor.square_count {
     name = floor.name_of(square)
     mark = css(".forecast-mark[data-square={name}]")
-    if tab.count(mark) == 0 or status_of(tab, kind.name).contains(name) { continue }
+    if tab.count(mark) == 0 { continue }
     promised = tab.attribute(mark, "aria-label") else ""
     tab.press_in(mark, "enter")
     goals = goals_of(tab)
@@ -206,4 +208,92 @@ test "a piece that's dragged in from the hall gets its marks on the way" {
     == "A4, facing right, is best: 4 of 5 pieces, 8 of 11 tasks, 0 min of waiting."
   tab.pointer_up()
   expect goals_of(tab) == ["4 of 5", "8 of 11", "0 min"]
+}
+
+fn mark_on(name: Str) -> Text { ".forecast-mark[data-square={name}]" }
+
+fn pick_the_piano(tab: BrowserTab) {
+  helpers.store_layout(tab, :elif, chapters.laid_out(suggestions.crowded_elif).placements())
+  tab.click("Forecast")
+  tab.click("Folding piano")
+  wait(1s)
+}
+
+type Press = click | tap | enter
+
+fn press_mark(tab: BrowserTab, name: Str, press: Press) {
+  match press {
+    :click => tab.click(css(mark_on(name)))
+    :tap => tab.tap(css(mark_on(name)))
+    :enter => tab.press_in(css(mark_on(name)), "enter")
+  }
+}
+
+fn open_for(press: Press) -> BrowserTab {
+  if press == :tap { helpers.open_on_a_phone(360) } else { open_tab("/") }
+}
+
+test "a mark that's drawn over furniture takes the piece, and the rest of that furniture picks it" {
+  set_time_limit(120s)
+  press = each(Press.all)
+  tab = open_for(press)
+  pick_the_piano(tab)
+  press_mark(tab, "B3", press)
+  expect footprint_of(tab, "piano") == ["B3", "B4", "C3"]
+  expect goals_of(tab) == ["4 of 7", "7 of 23", "4 h 13 min"]
+  expect tab.attribute("Folding piano", "aria-pressed") == "true"
+
+  wall_bed = css(".part[data-kind=wall_bed][data-square=C4]")
+  if press == :tap { tab.tap(wall_bed) } else { tab.click(wall_bed) }
+  expect tab.attribute("Wall bed", "aria-pressed") == "true"
+  tab.click("Undo")
+  expect status_of(tab, "piano") == "Stored on A1" and tab.is_disabled("Undo")
+}
+
+test "the mark on a piece's own square turns it to its best facing, in one step" {
+  set_time_limit(120s)
+  press = each(Press.all)
+  tab = open_for(press)
+  helpers.arrange_badly(tab)
+  expect goals_of(tab) == ["5 of 5", "9 of 11", "1 h 21 min"]
+  tab.click("Forecast")
+  wait(1s)
+  for _ in 0..2 { press_mark(tab, "C3", press) }
+  expect footprint_of(tab, "table") == ["B4", "C3", "C4", "D4"]
+  expect tab.count(css(".goals .met")) == 3
+  tab.click("Undo")
+  expect goals_of(tab) == ["5 of 5", "9 of 11", "1 h 21 min"]
+}
+
+// Drags from a point of the window to E2, says what's held and where everything is then, and takes
+// it all back.
+fn drag_from(tab: BrowserTab, x: F64, y: F64) -> List<Text> {
+  main = tab.bounding_box(css("main"))
+  tab.point_at(css("main"), x - main.x, y - main.y)
+  tab.pointer_down()
+  hover_square(tab, "E2")
+  tab.pointer_up()
+  outcome = tab.texts(css(".piece[aria-pressed=true] b")) + tab.texts(css(".piece small"))
+  expect not tab.is_disabled("Undo")
+  while not tab.is_disabled("Undo") { tab.click("Undo") }
+  outcome
+}
+
+// The marks are over the piano itself, each half of the wall bed, and bare floor.
+test "a drag that starts on a mark goes just as it does before the marks are ready" {
+  set_time_limit(120s)
+  (name, dragged) =
+    each(("A1", Kind.piano), ("C3", Kind.wall_bed), ("B3", Kind.wall_bed), ("D2", Kind.piano))
+  tab = open_tab("/")
+  pick_the_piano(tab)
+  wait(3s)
+  box = tab.bounding_box(css(mark_on(name)))
+  (x, y) = (box.x + box.width / 2.0, box.y + box.height * 0.8)
+  with_marks = drag_from(tab, x, y)
+  expect with_marks[0] == dragged.label
+
+  tab.reload()
+  tab.click("Folding piano")
+  expect tab.count(css(".forecast-mark")) == 0
+  expect drag_from(tab, x, y) == with_marks
 }

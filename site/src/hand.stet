@@ -99,10 +99,14 @@ pub fn refuse(kind: Kind, square: Square) {
 
 // Picks what's stored on a square, or else puts the selected piece there.
 pub fn press_square(square: Square) {
-  if game.layout.pieces.first_where(piece => piece.stored.has(square)) is some(piece) {
-    return pick(piece.kind())
-  }
+  if stored_on(square) is some(kind) { pick(kind) } else { put_on(square) }
+}
 
+pub fn stored_on(square: Square) -> Kind? {
+  game.layout.pieces.first_where(piece => piece.stored.has(square))?.kind()
+}
+
+pub fn put_on(square: Square) {
   kind = @selected else {
     @complaint = "Pick a piece first, and then a square for it."
     return

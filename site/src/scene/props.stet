@@ -1,7 +1,7 @@
 // Draws the furniture, a square at a time.
 import ../rules/floor { Square }
 import ../rules/furniture { Kind }
-import ./camera { center_of }
+import ./camera { Point, center_of }
 import ./models { Motion }
 import ./shell { Solids }
 import ./solids { Solid }
@@ -24,11 +24,18 @@ fn square_under(prop: Prop, solid: Solid) -> Square? {
   })
 }
 
+fn solids_over(prop: Prop, square: Square) -> List<Solid> {
+  solids_of(prop).filter(solid => square_under(prop, solid) == square)
+}
+
+pub fn part_hides(prop: Prop, square: Square, spot: Point) -> Bool {
+  solids_over(prop, square).any(solid => solid.hides(spot))
+}
+
 // The part of a piece that's over one square. Since no square holds two things, painting the
 // squares from back to front is all it takes to hide what should be hidden.
 pub view Part(prop: Prop, square: Square) {
-  live parts =
-    solids.back_to_front(solids_of(prop).filter(solid => square_under(prop, solid) == square))
+  live parts = solids.back_to_front(solids_over(prop, square))
 
   <Solids solids={@parts}/>
 }

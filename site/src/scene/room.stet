@@ -1,7 +1,7 @@
 // Draws a tableau: the shell, the floor, and all that stands on it.
 import ../rules/floor { Square, column_of, door, row_of }
 import ../rules/furniture { Kind }
-import ./camera { center_of }
+import ./camera { Point, center_of }
 import ./props
 import ./shell
 import ./tableau { Figure, Prop, Tableau }
@@ -34,6 +34,18 @@ fn sprites_of(scene: Tableau) -> List<Sprite> {
   }
 
   sprites.sorted_by(sprite => (sprite.nearness * 1000.0).to_int_clamped(-10_000, 10_000))
+}
+
+// The piece that a press at this point of the floor would reach, if nothing were drawn over the room.
+pub fn piece_over(scene: Tableau, spot: Point) -> Kind? {
+  for sprite in reverse sprites_of(scene) {
+    :part(prop, square) = sprite.subject else continue
+    if prop.piece.stored.has(square) and props.part_hides(prop, square, spot) {
+      return prop.piece.kind()
+    }
+  }
+
+  none
 }
 
 // The children are drawn flat on the floor, with a hundred units to a square. The overlay is too,

@@ -91,6 +91,19 @@ fn Solid.visible_sides(self) -> List<Side> {
   })
 }
 
+// Whether it's drawn over a point, which is so if a side's edges all go the same way round that.
+pub fn Solid.hides(self, spot: Point) -> Bool {
+  @visible_sides().any(side => {
+    corners = side.corners.map(corner => corner.minus(spot))
+    turns = List.filled_by(corners.size, i => {
+      (from, to) = (corners[i], corners[(i + 1) % corners.size])
+      from.across() * to.down() - from.down() * to.across()
+    })
+
+    turns.all(turn => turn >= 0.0) or turns.all(turn => turn <= 0.0)
+  })
+}
+
 pub data Face { outline: Text, paint: Paint }
 
 pub fn Solid.faces(self) -> List<Face> {

@@ -25,3 +25,9 @@ test "a tilted board hides what lies on its far side" {
   sheet = block((0.0, 1.0), (0.0, 1.0), (0.1, 0.3), gray).tipped(0.0, 0.0, 0.22)
   expect back_to_front([board, sheet]) == [sheet, board]
 }
+
+test "a block hides the floor under it and behind it, but not in front or to the side" {
+  spots = [(0.5, 0.5), (-0.3, -0.5), (-0.7, -1.1), (0.5, 1.1), (1.1, 0.5), (-0.5, 0.9)]
+  expect spots.map(((x, y)) => cube(0.0, 0.0, 0.0).hides(point(x, y, 0.0)))
+    == [true, true, false, false, false, false]
+}

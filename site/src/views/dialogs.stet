@@ -64,7 +64,7 @@ pub view Help(on.close) {
         <b>"Forecast"</b>
         " marks each square for the piece that you pick: ▲ better, = the same or ▽ worse, with ★ for the best. "
         "Point at a square, drag over it or tab to its mark to read its figures. "
-        "A piece that you put down takes its best facing there."
+        "Click a mark to put the piece there. A piece that you put down takes its best facing."
       </li>
       <li>
         <b>"Suggest"</b>

@@ -15,7 +15,7 @@
 }
 
 /* Each mark has a shape of its own, so color only repeats what it says. */
-.forecast-mark { pointer-events: none }
+.forecast-mark { cursor: pointer; outline: none; -webkit-tap-highlight-color: transparent }
 .forecast-mark:focus-visible { outline: 3px solid var(--ink); border-radius: 50% }
 .forecast-badge circle { fill: var(--sheet); stroke: #6f665b; stroke-width: 1.5 }
 .forecast-badge path { fill: none; stroke: var(--ink); stroke-width: 3.5; stroke-linecap: round; stroke-linejoin: round }

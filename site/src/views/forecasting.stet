@@ -18,9 +18,8 @@ pub view Switch() {
   </label>
 }
 
-// These are drawn upright, in front of the furniture. A pointer goes through them, but Tab stops at
-// each.
-pub view Marks() {
+// These are drawn upright, in front of the furniture. Tab stops at each.
+pub view Marks(on.press: (Square, PointerEvent)) {
   for prospect in forecast.prospects else [] key prospect.trial.square() {
     square = prospect.trial.square()
     <g
@@ -32,8 +31,11 @@ pub view Marks() {
       aria-label={words.reading(prospect)}
       on.focus={forecast.point_at(square)}
       on.blur={forecast.point_at(none)}
-      on.keydown.enter={hand.press_square(square)}
-      on.keydown.space.prevent={hand.press_square(square)}
+      on.keydown.enter={hand.put_on(square)}
+      on.keydown.space.prevent={hand.put_on(square)}
+      on.pointerdown={if event.button == 0 { on.press((square, event)) }}
+      // A star's edge is over the next square, and has to read out the one that a click would choose.
+      on.mousemove={forecast.point_at(square)}
     >
       <Badge mark={prospect.mark}/>
     </g>

@@ -51,6 +51,16 @@ view Miniature() {
     if hand.selected_piece is some(piece) and piece.stored.has(square) { @pressed = piece.kind() }
   }
 
+  // Over furniture, only the release can tell a click on the mark from a drag of what's under it.
+  fn press_mark(square: Square, event: PointerEvent) {
+    if piece_under(@scene, event) is some(kind) {
+      dragging.begin(kind, event, is_from_room: true, mark: square)
+    } else {
+      hand.put_on(square)
+      @pressed = hand.selected
+    }
+  }
+
   <section
     class="stage"
     aria-label="The apartment"
@@ -94,7 +104,7 @@ view Miniature() {
         }
       </Room>
       <Padlocks/>
-      <forecasting.Marks/>
+      <forecasting.Marks on.press={press_mark(value.0, value.1)}/>
     </svg>
     if playback.minute is some(minute) {
       <controls.Clock minute={minute}/>
@@ -109,6 +119,11 @@ view Miniature() {
     }
     <controls.Controls/>
   </section>
+}
+
+fn piece_under(scene: tableau.Tableau, event: PointerEvent) -> Kind? {
+  spot = try dragging.floor_at(event.client_x, event.client_y)
+  room.piece_over(scene, spot) else hand.stored_on(try dragging.square_under(event))
 }
 
 view Tools() {
