@@ -67,6 +67,13 @@ fn can_follow(now: Arrangement, hinted: Piece) -> Bool {
 pub fn next_hint(now: Arrangement, hints: [Placement]) -> Hint? {
   claim never panics
   claim if result is some(hint) { now.allows(hint.layout) and hint.layout != now.layout }
+  claim (result is none) == every hint in hints {
+    if Piece.at(hint) is some(piece) {
+      now.layout.pieces.has(piece) or any other in now.layout.pieces {
+        now.is_locked(other.kind()) and (other.kind() == hint.kind or not are_apart(other.stored, piece.stored))
+      }
+    }
+  }
 
   piece = try hints.filter_map(hint => Piece.at(hint)).first_where(piece => can_follow(now, piece))
   var layout = copy now.layout
