@@ -15,7 +15,7 @@ const slack = 6.0
 // A piece that's dragged this many squares past a wall has left the room.
 const margin = 0.9
 
-type Spot = unmoved | at(Piece) | outside
+type Spot = unmoved | at(Piece) | outside | locked
 
 data Drag {
   kind: Kind,
@@ -68,9 +68,11 @@ pub fn follow(event: PointerEvent) {
   if event.id != held.pointer or (held.position is none and distance < slack) { return }
 
   hand.select(held.kind)
-  if hand.refuse_if_locked(held.kind) { return cancel() }
   held.position = (event.client_x, event.client_y)
-  if square_near(anchor_at(held, event) else return) is some(square) {
+  if game.arrangement.is_locked(held.kind) {
+    // The refusal waits for the drop, since a finger on a card may only be swiping the list along.
+    held.spot = :locked
+  } else if square_near(anchor_at(held, event) else return) is some(square) {
     held.square = square
     if arranging.put_down(game.layout, held.kind, square) is some(piece) {
       held.spot = :at(forecast.faced(piece))
@@ -95,6 +97,7 @@ pub fn drop(event: PointerEvent) {
       hand.select(held.kind)
       hand.take_out()
     }
+    :locked => _ = hand.refuse_if_locked(held.kind)
     :unmoved => if held.square is some(square) { hand.refuse(held.kind, square) }
   }
 }

@@ -230,3 +230,15 @@ test "on a phone, the switch and the words of a refusal are clear of the buttons
     expect buttons.y + buttons.height < tab.bounding_box(css(name)).y
   }
 }
+
+test "swiping the list along by a locked piece's card isn't an attempt to move it" {
+  tab = helpers.open_on_a_phone(360)
+  toggle_lock(tab, :futon)
+  card = css(".piece[data-kind=futon]")
+  before = tab.bounding_box(card).x
+  tab.finger_down(card, 40.0, 20.0)
+  for x in [60.0, 90.0, 120.0] { tab.finger_move(card, x, 20.0) }
+  tab.finger_up()
+  expect tab.bounding_box(card).x > before
+  expect guidance(tab) != "The futon is locked."
+}
