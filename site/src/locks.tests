@@ -1,8 +1,10 @@
+import random
 import test_tabs { BrowserTab, css, open_tab, wait }
 import ./helpers {
   diary_of, footprint_of, goals_of, guidance, hover_square, lift, locked_in, open_chapter,
   open_with_a_wait, press_square, put, status_of, toggle_lock,
 }
+import ./rules/floor
 import ./rules/furniture { Kind }
 import ./story/chapters { Chapter }
 import ./story/suggestions
@@ -140,6 +142,27 @@ test "an older save has nothing locked, and a saved lock on a piece in the hall 
   tab.store(:local, "fold-away-apartment", layouts + `,"locks":[["bo",["table","tub"]]]}`)
   put(tab, "Drop-leaf table", "C3")
   expect status_of(tab, "table") == "Stored on C3" and locked_in(tab) == [:tub]
+}
+
+test "whatever is pressed, a piece keeps its place for as long as it's locked" {
+  set_time_limit(120s)
+  var rng = random.new(u64(each(0..2))), steps_while_locked = 0
+  (tab, kinds) = (open_with_a_wait(), Chapter.bo.furniture())
+  keys = ["l", "l", "l", "r", "left", "down", "delete", "ctrl+z", "ctrl+shift+z"]
+  for _ in 0..50 {
+    before = locked_in(tab).map(kind => (kind, footprint_of(tab, kind.name)))
+    tab.click(kinds[rng.below(kinds.size)].label)
+    match rng.below(8) {
+      0 => press_square(tab, floor.name_of(rng.below(floor.square_count)))
+      1 => if not tab.is_disabled("Hint") { tab.click("Hint") }
+      else => tab.press(keys[rng.below(keys.size)])
+    }
+
+    for (kind, footprint) in before { expect footprint_of(tab, kind.name) == footprint }
+    if before != [] { steps_while_locked += 1 }
+  }
+
+  expect steps_while_locked > 20
 }
 
 fn refuse_and_lock(tab: BrowserTab, kinds: [Kind]) {

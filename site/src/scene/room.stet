@@ -36,7 +36,8 @@ fn sprites_of(scene: Tableau) -> List<Sprite> {
   sprites.sorted_by(sprite => (sprite.nearness * 1000.0).to_int_clamped(-10_000, 10_000))
 }
 
-// The piece that a press at this point of the floor would reach, if nothing were drawn over the room.
+// The piece that a press at this point of the floor would reach, if nothing were drawn over the
+// room.
 pub fn piece_over(scene: Tableau, spot: Point) -> Kind? {
   for sprite in reverse sprites_of(scene) {
     :part(prop, square) = sprite.subject else continue

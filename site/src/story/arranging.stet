@@ -70,7 +70,8 @@ pub fn next_hint(now: Arrangement, hints: [Placement]) -> Hint? {
   claim (result is none) == every hint in hints {
     if Piece.at(hint) is some(piece) {
       now.layout.pieces.has(piece) or any other in now.layout.pieces {
-        now.is_locked(other.kind()) and (other.kind() == hint.kind or not are_apart(other.stored, piece.stored))
+        now.is_locked(other.kind())
+          and (other.kind() == hint.kind or not are_apart(other.stored, piece.stored))
       }
     }
   }

@@ -34,7 +34,8 @@ pub view Marks(on.press: (Square, PointerEvent)) {
       on.keydown.enter={hand.put_on(square)}
       on.keydown.space.prevent={hand.put_on(square)}
       on.pointerdown={if event.button == 0 { on.press((square, event)) }}
-      // A star's edge is over the next square, and has to read out the one that a click would choose.
+      // A star's edge is over the next square, and has to read out the one that a click would
+      // choose.
       on.mousemove={forecast.point_at(square)}
     >
       <Badge mark={prospect.mark}/>
