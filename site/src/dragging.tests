@@ -1,5 +1,5 @@
-import test_tabs { css, open_tab }
-import ./helpers { guidance, hover_square, lift, put, status_of }
+import test_tabs { BrowserTab, css, open_tab }
+import ./helpers { guidance, hover_point, hover_square, lift, put, status_of }
 
 with test_tabs
 
@@ -97,4 +97,35 @@ test "a piece can be moved onto floor that it's only showing itself off on" {
   tab.pointer_down()
   tab.pointer_up()
   expect helpers.footprint_of(tab, "mattress") == ["B4", "C4", "D4", "E4"]
+}
+
+fn open_cleos_chapter(width: Int, height: Int) -> BrowserTab {
+  tab = open_tab("/")
+  tab.resize(width, height)
+  helpers.open_chapter(tab, 2)
+  tab
+}
+
+fn slip(tab: BrowserTab, x: F64, y: F64) {
+  hover_point(tab, x, y)
+  tab.pointer_down()
+  hover_point(tab, x + 3.0, y + 3.0)
+  tab.pointer_up()
+}
+
+test "a click that slips on a card only picks its piece" {
+  tab = open_cleos_chapter(1280, 800)
+  slip(tab, 246.0, 396.0)
+  expect status_of(tab, "futon") == "Stored on A1" and tab.is_disabled("Undo")
+  expect tab.attribute("Roll-up futon", "aria-pressed") == "true"
+}
+
+test "a piece that's dropped on the edge of a card goes to the hall" {
+  tab = open_cleos_chapter(1280, 800)
+  lift(tab, ".part[data-kind=tub]")
+  hover_point(tab, 246.0, 411.0)
+  tab.pointer_up()
+  expect status_of(tab, "tub") == "Still in the hall"
+  tab.click("Undo")
+  expect status_of(tab, "tub") == "Stored on E4" and tab.is_disabled("Undo")
 }

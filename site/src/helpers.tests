@@ -61,6 +61,12 @@ pub fn hover_square(tab: BrowserTab, name: Str) {
   tab.point_at(css("main"), x, y)
 }
 
+// Moves the mouse to a point of the window.
+pub fn hover_point(tab: BrowserTab, x: F64, y: F64) {
+  main = tab.bounding_box(css("main"))
+  tab.point_at(css("main"), x - main.x, y - main.y)
+}
+
 pub fn lift(tab: BrowserTab, selector: Str) {
   tab.hover(css(selector))
   tab.pointer_down()
