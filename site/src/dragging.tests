@@ -129,3 +129,74 @@ test "a piece that's dropped on the edge of a card goes to the hall" {
   tab.click("Undo")
   expect status_of(tab, "tub") == "Stored on E4" and tab.is_disabled("Undo")
 }
+
+const windows: List<(Int, Int)> = [(390, 800), (768, 1024), (844, 390), (1280, 800), (1440, 1000)]
+
+// Points of the window all round the room's panel, both just outside it and on the next panels.
+fn points_round_the_room(tab: BrowserTab, width: Int, height: Int) -> List<(F64, F64)> {
+  room = tab.bounding_box(css(".stage"))
+  var points = List<(F64, F64)>()
+  for gap in [2.0, 24.0] {
+    for tenths in 0..=10 {
+      (x, y) = (room.x + room.width * F64(tenths) / 10.0, room.y + room.height * F64(tenths) / 10.0)
+      points.extend([(room.x - gap, y), (room.x + room.width + gap, y)])
+      points.extend([(x, room.y - gap), (x, room.y + room.height + gap)])
+    }
+  }
+
+  points.filter(((x, y)) => 0.0 < x < F64(width) and 0.0 < y < F64(height))
+}
+
+test "in any window, a piece has no square while it's held outside the room's panel" {
+  set_time_limit(120s)
+  (width, height) = each(windows)
+  tab = open_cleos_chapter(width, height)
+  tab.click("Forecast")
+  for handle in [".piece[data-kind=futon]", ".part[data-kind=futon][data-square=A1]"] {
+    lift(tab, handle)
+    hover_square(tab, "B2")
+    expect tab.count(css(".footprint[data-kind=futon]")) == 1
+    for (x, y) in points_round_the_room(tab, width, height) {
+      hover_point(tab, x, y)
+      expect (x, y, tab.count(css(".footprint[data-kind=futon]"))) == (x, y, 0)
+    }
+
+    tab.pointer_up()
+    expect status_of(tab, "futon") == "Still in the hall"
+    tab.click("Undo")
+  }
+}
+
+test "a piece isn't put down once the wheel has taken the room from under the pointer" {
+  tab = open_cleos_chapter(1000, 600)
+  lift(tab, each(".piece[data-kind=futon]", ".part[data-kind=futon]"))
+  hover_square(tab, "D4")
+  square = tab.bounding_box(css(".tile[data-square=D4]"))
+  tab.scroll_by(css(".tile[data-square=D4]"), 0.0, 300.0)
+  room = tab.bounding_box(css(".stage"))
+  expect room.y + room.height < square.y
+  tab.pointer_up()
+  expect status_of(tab, "futon") == "Still in the hall"
+}
+
+test "in any window, a press that never leaves the list only picks its piece, locked or not" {
+  set_time_limit(120s)
+  (width, height) = each(windows)
+  tab = open_cleos_chapter(width, height)
+  helpers.toggle_lock(tab, :kitchen)
+  saved = tab.stored(:local, "fold-away-apartment")
+  for kind in ["futon", "kitchen", "table"] {
+    card = css(".piece[data-kind={kind}]")
+    box = tab.bounding_box(card)
+    (right, bottom) = (box.width - 8.0, box.height - 8.0)
+    for (x, y) in [(8.0, 8.0), (right, 8.0), (right, bottom)] {
+      tab.press("escape")
+      tab.point_at(card, x, y)
+      tab.pointer_down()
+      tab.point_at(card, x + 3.0, y + 3.0)
+      tab.pointer_up()
+      expect tab.attribute(card, "aria-pressed") == "true" and tab.count(css(".complaint")) == 0
+      expect tab.stored(:local, "fold-away-apartment") == saved
+    }
+  }
+}
