@@ -22,6 +22,8 @@ data Drag {
   pointer: Int,
   start: (F64, F64),
   is_from_room: Bool,
+  // Until a press on a card leaves the list, it only picks the piece.
+  has_left_list: Bool = false,
   // The square of the Forecast mark that was pressed, if one was drawn over the piece.
   mark: Square?,
   spot: Spot = :unmoved,
@@ -69,10 +71,11 @@ pub fn follow(event: PointerEvent) {
 
   hand.select(held.kind)
   held.position = (event.client_x, event.client_y)
+  if not is_over(".tray", event) { held.has_left_list = true }
   if game.arrangement.is_locked(held.kind) {
     // The refusal waits for the drop, since a finger on a card may only be swiping the list along.
     held.spot = :locked
-  } else if square_near(anchor_at(held, event) else return) is some(square) {
+  } else if square_for(held, event) is some(square) {
     held.square = square
     if arranging.put_down(game.layout, held.kind, square) is some(piece) {
       held.spot = :at(forecast.faced(piece))
@@ -97,7 +100,7 @@ pub fn drop(event: PointerEvent) {
       hand.select(held.kind)
       hand.take_out()
     }
-    :locked => _ = hand.refuse_if_locked(held.kind)
+    :locked => if held.is_from_room or held.has_left_list { _ = hand.refuse_if_locked(held.kind) }
     :unmoved => if held.square is some(square) { hand.refuse(held.kind, square) }
   }
 }
@@ -110,6 +113,17 @@ task cancel_on_leaving {
     await Window.wait_for(["blur"])
     cancel()
   }
+}
+
+fn is_over(panel: Str, event: PointerEvent) -> Bool {
+  box = page.rect(panel) else return false
+  0.0 <= event.client_x - box.x < box.width and 0.0 <= event.client_y - box.y < box.height
+}
+
+// The margin round the floor can reach under the next panel, where it doesn't count.
+fn square_for(held: Drag, event: PointerEvent) -> Square? {
+  if not is_over(".stage", event) { return none }
+  square_near(try anchor_at(held, event))
 }
 
 // A piece in the room keeps its place under the pointer, though it may have been grabbed by its
