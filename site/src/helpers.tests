@@ -24,13 +24,24 @@ pub fn open_saved(chapter: Chapter, spots: [(Kind, Square, Facing)]) -> BrowserT
   tab
 }
 
-pub fn open_on_a_phone(width: Int) -> BrowserTab {
+pub fn open_on_a_phone(width: Int, height: Int = 740) -> BrowserTab {
   tab = test_tabs.open_blank_tab()
   tab.add_touch_screen()
-  tab.resize(width, 740)
+  tab.resize(width, height)
   tab.visit("/")
   tab
 }
+
+// Slides a finger from the middle of an element, and lifts it.
+pub fn swipe(tab: BrowserTab, selector: Str, right: F64, down: F64) {
+  box = tab.bounding_box(css(selector))
+  (x, y) = (box.width / 2.0, box.height / 2.0)
+  tab.finger_down(css(selector), x, y)
+  tab.finger_move(css(selector), x + right, y + down)
+  tab.finger_up()
+}
+
+pub fn clock(tab: BrowserTab) -> Text { tab.texts(css(".time")).join("") }
 
 pub fn diary_of(tab: BrowserTab) -> List<Text> {
   (headlines, details) = (tab.texts(css(".entry b")), tab.texts(css(".entry small")))

@@ -1,9 +1,7 @@
 import test_tabs { BrowserTab, css, open_tab, wait }
-import ./helpers { put }
+import ./helpers { clock, put }
 
 with test_tabs
-
-fn clock(tab: BrowserTab) -> Text { tab.texts(css(".time")).join("") }
 
 test "the day runs, pauses and carries on" {
   tab = open_tab("/")
