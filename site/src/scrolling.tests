@@ -1,6 +1,6 @@
 // A swipe that scrolls does nothing else.
 import test_tabs { BrowserTab, css, wait }
-import ./helpers { clock, open_on_a_phone, status_of, swipe }
+import ./helpers { clock, open_on_a_phone, put, status_of, swipe }
 
 with test_tabs
 
@@ -38,4 +38,64 @@ test "a tap on the lanes, or a drag along them, winds the day, even after a scro
   tab.finger_move(css(".lanes"), lanes.width / 2.0, 30.0)
   tab.finger_up()
   expect clock(tab) == "06:00"
+}
+
+const window_height = 600
+
+// There's either a running day to lose, or an offer and a picked piece.
+fn open_in_mid_game(width: Int, is_running: Bool) -> BrowserTab {
+  tab = open_on_a_phone(width, height: window_height)
+  put(tab, "Spring mattress", "A4")
+  put(tab, "Drop-leaf table", "B2")
+  if is_running {
+    tab.click("Run the day")
+  } else {
+    tab.click("Suggest")
+    wait(1s)
+    tab.click("Roll-up futon")
+  }
+
+  expect tab.is_visible(if is_running { "Pause" } else { "Do it" })
+  tab
+}
+
+// What's saved, the picked piece, the offer, the time, and whether the day is running.
+fn state_of(tab: BrowserTab) -> (Text?, List<Text>) {
+  (
+    tab.stored(:local, "fold-away-apartment"),
+    tab.texts(css(".piece[aria-pressed=true] b, .suggestion p, .time, .controls .primary")),
+  )
+}
+
+// Slow, quick and slanting swipes, as how far each goes along the way that scrolls, and across it.
+const swipes: List<(F64, F64)> = [(32.0, 0.0), (190.0, 0.0), (190.0, 160.0), (80.0, 80.0)]
+
+// It goes toward the middle of the window, so that the finger stays on the screen.
+fn swipe_inward(tab: BrowserTab, selector: Str, wide: F64, tall: F64) {
+  tab.hover(css(selector))
+  (box, main) = (tab.bounding_box(css(selector)), tab.bounding_box(css("main")))
+  is_on_the_left = box.x + box.width / 2.0 < main.width / 2.0
+  is_high_up = box.y + box.height / 2.0 < F64(window_height) / 2.0
+  swipe(
+    tab,
+    selector,
+    if is_on_the_left { wide } else { -wide },
+    if is_high_up { tall } else { -tall },
+  )
+}
+
+test "wherever a swipe scrolls the page from, it changes nothing else" {
+  set_time_limit(120s)
+  tab = open_in_mid_game(each(390, 768), each(false, true))
+  before = state_of(tab)
+  for start in [
+    "[role=tab]:nth-child(2)", ".forecast-switch", ".controls .primary", ".suggestion .primary",
+    ".legend", ".names select", ".lanes", ".diary li:first-child",
+  ] {
+    if tab.count(css(start)) == 0 { continue }
+    for (along, across) in swipes {
+      swipe_inward(tab, start, across, along)
+      expect (start, along, across, state_of(tab)) == (start, along, across, before)
+    }
+  }
 }
