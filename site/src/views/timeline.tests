@@ -85,3 +85,16 @@ test "until a square is chosen, the one that's followed is the one with the most
   // Only B4, which is square 16, is used by two pieces.
   expect tab.value("Square to follow") == "16"
 }
+
+test "the mouse winds the day from the moment that it's pressed, and the keys go on from there" {
+  tab = open_tab("/")
+  lanes = tab.bounding_box(css(".lanes"))
+  tab.point_at(css(".lanes"), lanes.width / 2.0, 30.0)
+  tab.pointer_down()
+  expect helpers.clock(tab) == "06:00"
+  tab.point_at(css(".lanes"), lanes.width + 5.0, -200.0)
+  tab.pointer_up()
+  expect helpers.clock(tab) == "18:00"
+  tab.press("left")
+  expect helpers.clock(tab) == "17:59"
+}
