@@ -32,10 +32,10 @@ pub fn open_on_a_phone(width: Int, height: Int = 740) -> BrowserTab {
   tab
 }
 
-// Slides a finger from the middle of an element, and lifts it.
-pub fn swipe(tab: BrowserTab, selector: Str, right: F64, down: F64) {
+// Slides a finger from a point of an element, or else from its middle, and lifts it.
+pub fn swipe(tab: BrowserTab, selector: Str, right: F64, down: F64, from: (F64, F64)? = none) {
   box = tab.bounding_box(css(selector))
-  (x, y) = (box.width / 2.0, box.height / 2.0)
+  (x, y) = from else (box.width / 2.0, box.height / 2.0)
   tab.finger_down(css(selector), x, y)
   tab.finger_move(css(selector), x + right, y + down)
   tab.finger_up()

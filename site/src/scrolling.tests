@@ -40,6 +40,52 @@ test "a tap on the lanes, or a drag along them, winds the day, even after a scro
   expect clock(tab) == "06:00"
 }
 
+const tables_card = ".piece[data-kind=table]"
+
+fn swipe_the_list_along(tab: BrowserTab) {
+  swipe(tab, tables_card, -160.0, 0.0, from: (200.0, 25.0))
+}
+
+fn has_list_scrolled(tab: BrowserTab) -> Bool { tab.bounding_box(css(tables_card)).x < 0.0 }
+
+test "swiping the list along keeps the piece that's picked" {
+  tab = open_on_a_phone(390, height: 800)
+  tab.tap(css(".part[data-kind=futon]"))
+  swipe_the_list_along(tab)
+  expect has_list_scrolled(tab)
+  tab.tap(css(".tile[data-square=A3]"))
+  expect status_of(tab, "futon") == "Stored on A3"
+    and status_of(tab, "table") == "Still in the hall"
+}
+
+test "the day runs on as the list, or a tablet's page, is scrolled from a card" {
+  is_tablet = each(false, true)
+  tab = if is_tablet {
+    open_on_a_phone(768, height: 1024)
+  } else {
+    open_on_a_phone(390, height: 800)
+  }
+
+  tab.set_frame_rate(10)
+  tab.tap("Run the day")
+  if is_tablet { swipe(tab, tables_card, 0.0, -100.0) } else { swipe_the_list_along(tab) }
+
+  wait(2s)
+  expect if is_tablet { has_page_scrolled(tab) } else { has_list_scrolled(tab) }
+  expect tab.is_visible("Pause") and "18:05" < clock(tab) < "18:30"
+}
+
+test "a finger drags a card's piece into the room, which puts the day away" {
+  tab = open_on_a_phone(each(390, 759, 760, 768), height: 1024)
+  tab.tap("Run the day")
+  (x, y) = helpers.middle_of(tab, "B2")
+  tab.finger_down(css(tables_card), 115.0, 25.0)
+  tab.finger_move(css("main"), x, y)
+  expect clock(tab) == "" and helpers.footprint_of(tab, "table").has("B2")
+  tab.finger_up()
+  expect status_of(tab, "table") == "Stored on B2"
+}
+
 const window_height = 600
 
 // There's either a running day to lose, or an offer and a picked piece.
