@@ -114,7 +114,7 @@ fn state_of(tab: BrowserTab) -> (Text?, List<Text>) {
 }
 
 // Slow, quick and slanting swipes, as how far each goes along the way that scrolls, and across it.
-const swipes: List<(F64, F64)> = [(32.0, 0.0), (190.0, 0.0), (190.0, 160.0), (80.0, 80.0)]
+const swipes: List<(F64, F64)> = [(32.0, 0.0), (190.0, 0.0), (190.0, 180.0), (80.0, 80.0)]
 
 // It goes toward the middle of the window, so that the finger stays on the screen.
 fn swipe_inward(tab: BrowserTab, selector: Str, wide: F64, tall: F64) {
@@ -144,4 +144,32 @@ test "wherever a swipe scrolls the page from, it changes nothing else" {
       expect (start, along, across, state_of(tab)) == (start, along, across, before)
     }
   }
+}
+
+// Each starts at the edge nearest the room, so a slanting one is over the room's panel at once.
+test "whichever way the list runs, a swipe that scrolls from a card changes nothing else" {
+  set_time_limit(120s)
+  width = each(390, 759, 760)
+  tab = open_in_mid_game(width, each(false, true))
+  before = state_of(tab)
+  for (along, across) in swipes {
+    if width < 760 {
+      swipe(tab, tables_card, -along, -across, from: (210.0, 1.0))
+      expect tab.bounding_box(css(tables_card)).x < 20.0
+      tab.scroll_by(css(".pieces"), -2000.0, 0.0)
+    } else {
+      swipe(tab, ".piece[data-kind=kitchen]", across, -along, from: (233.0, 25.0))
+      expect has_page_scrolled(tab)
+      tab.scroll_by(css(".tray"), 0.0, -2000.0)
+    }
+
+    expect (along, across, state_of(tab)) == (along, across, before)
+  }
+}
+
+test "a finger that slips on a card, and doesn't scroll, picks its piece" {
+  tab = open_on_a_phone(390, height: 800)
+  (right, down) = each((3.0, 3.0), (10.0, 0.0), (11.0, 12.0), (0.0, 30.0))
+  swipe(tab, tables_card, right, down)
+  expect helpers.guidance(tab) == "Choose a square for the table."
 }
