@@ -8,6 +8,7 @@ import ./rules/floor { Square }
 import ./rules/furniture { Kind, Piece }
 import ./scene/camera { Point }
 import ./story/arranging
+import ./swipes { Axis }
 
 // A press that wanders by fewer pixels than this is only a click.
 const slack = 6.0
@@ -26,6 +27,8 @@ data Drag {
   has_left_list: Bool = false,
   // The square of the Forecast mark that was pressed, if one was drawn over the piece.
   mark: Square?,
+  // The way that a finger on a card may be scrolling, until it's known not to be.
+  scrolling: Axis?,
   spot: Spot = :unmoved,
   // The last square that the piece was held over, whether or not it fitted.
   square: Square? = none,
@@ -53,7 +56,13 @@ pub live layout = match @drag {
   else => game.layout
 }
 
-pub fn begin(kind: Kind, event: PointerEvent, is_from_room: Bool = false, mark: Square? = none) {
+pub fn begin(
+  kind: Kind,
+  event: PointerEvent,
+  is_from_room: Bool = false,
+  mark: Square? = none,
+  scrolls: Axis? = none,
+) {
   if event.button != 0 or @is_dragging { return }
   @drag = Drag {
     kind,
@@ -61,6 +70,7 @@ pub fn begin(kind: Kind, event: PointerEvent, is_from_room: Bool = false, mark: 
     start: (event.client_x, event.client_y),
     is_from_room,
     mark,
+    scrolling: if swipes.can_scroll(event) { scrolls } else { none },
   }
 }
 
@@ -68,12 +78,14 @@ pub fn follow(event: PointerEvent) {
   var held = @drag else return
   distance = (event.client_x - held.start.0).abs() + (event.client_y - held.start.1).abs()
   if event.id != held.pointer or (held.position is none and distance < slack) { return }
+  if held.scrolling is some(axis) and not swipes.is_across(axis, held.start, event) { return }
 
   hand.select(held.kind)
+  held.scrolling = none
   held.position = (event.client_x, event.client_y)
   if not is_over(".tray", event) { held.has_left_list = true }
   if game.arrangement.is_locked(held.kind) {
-    // The refusal waits for the drop, since a finger on a card may only be swiping the list along.
+    // The refusal waits for the drop, since a press on a card may never leave the list.
     held.spot = :locked
   } else if square_for(held, event) is some(square) {
     held.square = square
@@ -92,6 +104,13 @@ pub fn follow(event: PointerEvent) {
 
 pub fn drop(event: PointerEvent) {
   if @drag?.pointer != event.id { return }
+
+  // A finger that's lifted wasn't scrolling, whichever way it went.
+  if edit @drag is some(lifted) and lifted.scrolling is not none {
+    lifted.scrolling = none
+    follow(event)
+  }
+
   held = replace(edit @drag, none) else return
   if held.position is none and held.mark is some(square) { return hand.put_on(square) }
   match held.spot {

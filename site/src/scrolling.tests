@@ -154,7 +154,8 @@ test "whichever way the list runs, a swipe that scrolls from a card changes noth
   before = state_of(tab)
   for (along, across) in swipes {
     if width < 760 {
-      swipe(tab, tables_card, -along, -across, from: (210.0, 1.0))
+      // Chromium takes an exact diagonal as vertical, so only a flatter one scrolls a row.
+      swipe(tab, tables_card, -along, -min(across, along - 1.0), from: (210.0, 1.0))
       expect tab.bounding_box(css(tables_card)).x < 20.0
       tab.scroll_by(css(".pieces"), -2000.0, 0.0)
     } else {
@@ -169,7 +170,7 @@ test "whichever way the list runs, a swipe that scrolls from a card changes noth
 
 test "a finger that slips on a card, and doesn't scroll, picks its piece" {
   tab = open_on_a_phone(390, height: 800)
-  (right, down) = each((3.0, 3.0), (10.0, 0.0), (11.0, 12.0), (0.0, 30.0))
+  (right, down) = each((3.0, 3.0), (10.0, 0.0), (11.0, 12.0), (0.0, 30.0), (-80.0, 80.0))
   swipe(tab, tables_card, right, down)
   expect helpers.guidance(tab) == "Choose a square for the table."
 }

@@ -8,6 +8,7 @@ import ../hand
 import ../rules/furniture { Kind }
 import ../scene/props
 import ../story/words
+import ../swipes { Axis }
 
 pub view Tray() {
   <section class="panel tray" aria-label="Furniture">
@@ -17,6 +18,11 @@ pub view Tray() {
     </ul>
     <Legend/>
   </section>
+}
+
+// The way that a finger on a card can scroll, which has to match `touch-action` in tray.css.
+fn scroll_axis() -> Axis {
+  if Window.matches_media("(width < 760px)") { :horizontal } else { :vertical }
 }
 
 view Card(kind: Kind) {
@@ -43,7 +49,7 @@ view Card(kind: Kind) {
     aria-description={if @is_locked { "{@status}, locked" } else { @status }}
     aria-pressed={hand.selected == kind}
     on.click={pick()}
-    on.pointerdown={dragging.begin(kind, event)}
+    on.pointerdown={dragging.begin(kind, event, scrolls: scroll_axis())}
     on.pointermove={}
   >
     <props.Thumbnail kind={kind}/>
