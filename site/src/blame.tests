@@ -1,6 +1,7 @@
-// Which piece the page names, where more than one is in the way.
-import test_tabs
+// Which piece the page names as being in the way, and what it says of it.
+import test_tabs { BrowserTab, css }
 import ./helpers { diary_of, open_saved, put, status_of }
+import ./day/errands
 import ./rules/floor { Square }
 import ./rules/furniture { Facing, Kind }
 
@@ -36,4 +37,37 @@ test "a piece's label doesn't change when another is taken out and put back" {
 
   tab.reload()
   expect status_of(tab, "table") == "Opens into the futon" and diary_of(tab) == diary
+}
+
+// Bo is at the mattress from 22:45, and it begins to unfold at 22:57, once Ada is out of the way.
+fn open_with_a_late_mattress() -> BrowserTab {
+  open_saved(:bo, [
+    (:futon, 10, :front), (:kitchen, 12, :front), (:tub, 3, :right), (:mattress, 8, :left),
+    (:table, 1, :front),
+  ])
+}
+
+test "the note by the room says that a piece is about to open, until it begins to" {
+  tab = open_with_a_late_mattress()
+  expect helpers.goals_of(tab) == ["5 of 5", "9 of 11", "5 h 6 min"]
+  for (hour, minute) in [(22, 47), (22, 55), (22, 56), (22, 57), (22, 58), (23, 30)] {
+    tab.type("Time of day", "{errands.at(hour, minute)}")
+    expect tab.texts(css(".guidance p")).last()
+      == if (hour, minute) < (22, 57) {
+        "Ada is waiting to sleep: Bo is about to open the mattress across the way."
+      } else {
+        "Ada is waiting to sleep: Bo has the mattress open across the way."
+      }
+  }
+}
+
+test "a line of the diary goes by its first minute, and isn't split when the piece opens" {
+  diary = diary_of(open_with_a_late_mattress())
+  expect diary.size == 12
+  expect diary.filter(line => line.contains("across the way")) == [
+    "18:30 Bo waits 25 min for Ada. Can't take a bath yet: Ada has the kitchen open across the way.",
+    "18:55 Bo goes to cook instead. Can't take a bath yet: Ada has the kitchen open across the way.",
+    "19:28 Bo waits 18 min for Ada. Can't take a bath yet: Ada is about to open the table across the way.",
+    "22:47 Ada waits 1 h 59 min for Bo. Can't sleep yet: Bo is about to open the mattress across the way.",
+  ]
 }
