@@ -3,6 +3,7 @@ import random
 import ../day/agenda { Holdup }
 import ../day/errands { Errand, day_length }
 import ../day/plans
+import ../scene/replay
 import ./chapters { Chapter }
 import ./samples { Sample }
 
@@ -175,5 +176,35 @@ test "what's said of someone who's waiting names whom they're waiting for" (samp
     expect words.status(day, wait.who, wait.from) == "waiting for {names[wait.holdup.other]}"
     expect words.wait_in_progress(day, wait)
       == "{names[wait.who]} is waiting to {errand.verb}: {reason_for(errand, wait.holdup)}."
+  }
+}
+
+// Reads a sentence as a player would, against the room that's drawn at the end of that minute.
+fn expect_true_of_the_room(sentence: Str, chapter: Chapter, day: Day, minute: Int) {
+  for index, prop in replay.tableau_at(day, chapter.residents(), F64(minute) + 0.999).props {
+    noun = prop.piece.kind().noun
+    if sentence.contains("has the {noun} open") { expect prop.motion.openness > 0.0 }
+    for who, name in names {
+      if sentence.contains("{name} is about to open the {noun}") {
+        expect prop.motion.openness == 0.0
+        expect day.stage_at(who, minute) is :heading(_, plan, _) and plan.item == index
+      }
+    }
+  }
+}
+
+test "what's called open is drawn open, and what's about to open is stowed with someone on the way" (
+  sample: Sample,
+) {
+  day = sample.play()
+  score = Score.of(day, 0)
+  for entry in entries(day, score) {
+    expect_true_of_the_room(entry.detail, sample.chapter, day, entry.minute)
+  }
+
+  for wait in score.waits {
+    for minute in wait.from..wait.to {
+      expect_true_of_the_room(words.wait_in_progress(day, wait), sample.chapter, day, minute)
+    }
   }
 }
