@@ -18,6 +18,7 @@ pub type Day {
   pub readonly agendas: List<Agenda>,
   pub readonly detours: List<Detour>,
 }
+  claim not @scenes.is_empty()
   claim @spans.size == @agendas.size
   // Each wait, detour and miss names errands and people that there are.
   claim every who, spans in @spans {

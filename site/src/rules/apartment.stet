@@ -2,7 +2,7 @@
 // claims on this type, and only the methods here can change one. So whatever the residents decide
 // to try, they can't break them.
 import ./floor { Square, are_neighbors, door }
-import ./furniture { Piece }
+import ./furniture { Kind, Piece }
 import ./layout { Layout, are_apart, overlap }
 import ./routes { has_route, reachable }
 
@@ -134,6 +134,10 @@ pub fn Apartment.is_in_use(self, index: Size) -> Bool {
   claim result == any seat: Square { @people.has(:seated(index, seat)) }
 
   @people.any(place => place is :seated(item, _) and item == index)
+}
+
+pub fn Apartment.is_stowed(self, kind: Kind) -> Bool {
+  @items.any(item => item.piece.kind() == kind and item.pose == :stowed)
 }
 
 // Comes in, takes one step, or gets up from a seat. Returns false if that isn't allowed.

@@ -48,7 +48,7 @@ fn of_wait(day: Day, wait: Wait) -> Entry {
     who: wait.who,
     trouble: :wait,
     headline: "{name_of(wait.who)} waits {words.duration(wait.minutes())} for {name_of(wait.holdup.other)}",
-    detail: "Can't {errand.verb} yet: {words.reason(errand, wait.holdup)}.",
+    detail: "Can't {errand.verb} yet: {words.reason(errand, wait.holdup, day.home_at(wait.from))}.",
   }
 }
 
@@ -60,7 +60,7 @@ fn of_detour(day: Day, detour: Detour) -> Entry {
     who: detour.who,
     trouble: :detour,
     headline: "{name_of(detour.who)} goes to {errands[detour.instead].verb} instead",
-    detail: "Can't {wanted.verb} yet: {words.reason(wanted, detour.holdup)}.",
+    detail: "Can't {wanted.verb} yet: {words.reason(wanted, detour.holdup, day.home_at(detour.minute))}.",
   }
 }
 

@@ -22,16 +22,20 @@ fn squares_in_words(squares: [Int]) -> Text {
   text
 }
 
-fn why(errand: Errand, holdup: Holdup) -> Text {
-  "Can't {errand.verb} yet: {reason_for(errand, holdup)}."
+fn why(errand: Errand, holdup: Holdup, day: Day, minute: Int) -> Text {
+  "Can't {errand.verb} yet: {reason_for(errand, holdup, day, minute)}."
 }
 
-fn reason_for(errand: Errand, holdup: Holdup) -> Text {
+fn reason_for(errand: Errand, holdup: Holdup, day: Day, minute: Int) -> Text {
   (other, wanted) = (names[holdup.other], errand.furniture?.noun else "")
   match holdup.cause {
     :taken(kind) => "{other} has the {kind.noun}"
     :floor_held(kind) => "{other} needs {squares_in_words(holdup.squares)} for the {kind.noun}"
-    :way_blocked(kind) => "{other} has the {kind.noun} open across the way"
+    :way_blocked(kind) => match day.home_at(minute).items
+        .first_where(item => item.piece.kind() == kind)?.pose {
+      some(:stowed) => "{other} is about to open the {kind.noun} across the way"
+      else => "{other} has the {kind.noun} open across the way"
+    }
     :would_trap(kind) => "the {wanted} would block {other}'s path from the {kind.noun} to the door"
     :in_the_way => "the {wanted} can't open until {other} is out of the way"
   }
@@ -49,7 +53,7 @@ fn waits_of(day: Day, who: Size) -> List<Entry> {
     }
 
     headline = "{names[who]} waits {words.duration(length)} for {names[holdup.other]}"
-    detail = why(day.agendas[who].errands[holdup.errand], holdup)
+    detail = why(day.agendas[who].errands[holdup.errand], holdup, day, minute)
     found.push(Entry { minute, who, trouble: :wait, headline, detail })
   }
 
@@ -63,7 +67,7 @@ fn detours_of(day: Day, who: Size) -> List<Entry> {
     who,
     trouble: :detour,
     headline: "{names[who]} goes to {schedule[detour.instead].verb} instead",
-    detail: why(schedule[detour.holdup.errand], detour.holdup),
+    detail: why(schedule[detour.holdup.errand], detour.holdup, day, detour.minute),
   })
 }
 
@@ -162,7 +166,7 @@ test "anyone can be named for anyone's trouble" {
 
         wait = of_wait(day, Wait { who, from: 10, to: 75, holdup })
         expect wait.headline == "{name} waits 1 h 5 min for {culprit}"
-        expect wait.detail == why(errand, holdup)
+        expect wait.detail == why(errand, holdup, day, 10)
         expect of_detour(day, Detour { minute: 10, who, holdup, instead: 0 }).detail == wait.detail
       }
     }
@@ -174,8 +178,11 @@ test "what's said of someone who's waiting names whom they're waiting for" (samp
   for wait in Score.of(day, 0).waits {
     errand = day.agendas[wait.who].errands[wait.holdup.errand]
     expect words.status(day, wait.who, wait.from) == "waiting for {names[wait.holdup.other]}"
-    expect words.wait_in_progress(day, wait)
-      == "{names[wait.who]} is waiting to {errand.verb}: {reason_for(errand, wait.holdup)}."
+    for minute in wait.from..wait.to {
+      reason = reason_for(errand, wait.holdup, day, minute)
+      expect words.wait_in_progress(day, wait, minute)
+        == "{names[wait.who]} is waiting to {errand.verb}: {reason}."
+    }
   }
 }
 
@@ -204,7 +211,8 @@ test "what's called open is drawn open, and what's about to open is stowed with 
 
   for wait in score.waits {
     for minute in wait.from..wait.to {
-      expect_true_of_the_room(words.wait_in_progress(day, wait), sample.chapter, day, minute)
+      note = words.wait_in_progress(day, wait, minute)
+      expect_true_of_the_room(note, sample.chapter, day, minute)
     }
   }
 }

@@ -7,6 +7,7 @@ import ./people { Person }
 import ./score { Miss, Score, Wait }
 import ./tally { Tally }
 import ../day/plans { Fault }
+import ../rules/apartment { Apartment }
 import ../rules/floor { Square }
 import ../rules/furniture { Kind, Piece }
 import ../rules/layout { Layout }
@@ -45,12 +46,15 @@ pub fn fault_sentence(kind: Kind, fault: Fault) -> Text {
 
 pub fn name_of(who: Size) -> Str { Person.all[who].label }
 
-pub fn reason(errand: Errand, holdup: Holdup) -> Text {
+// `home` is the room that it's said of. A piece's floor is spoken for before it begins to unfold.
+pub fn reason(errand: Errand, holdup: Holdup, home: Apartment) -> Text {
   wanted = errand.furniture else panic("nobody waits to go out")
   other = name_of(holdup.other)
   match holdup.cause {
     :taken(kind) => "{other} has the {kind.noun}"
     :floor_held(kind) => "{other} needs {square_names(holdup.squares)} for the {kind.noun}"
+    :way_blocked(kind) if home.is_stowed(kind) =>
+      "{other} is about to open the {kind.noun} across the way"
     :way_blocked(kind) => "{other} has the {kind.noun} open across the way"
     :would_trap(kind) =>
       "the {wanted.noun} would block {other}'s path from the {kind.noun} to the door"
@@ -67,9 +71,10 @@ fn listed(names: [Text]) -> Text {
   "{names[..names.size - 1].join(", ")} and {names[names.size - 1]}"
 }
 
-pub fn wait_in_progress(day: Day, wait: Wait) -> Text {
+pub fn wait_in_progress(day: Day, wait: Wait, minute: Int) -> Text {
   errand = day.agendas[wait.who].errands[wait.holdup.errand]
-  "{name_of(wait.who)} is waiting to {errand.verb}: {reason(errand, wait.holdup)}."
+  why = reason(errand, wait.holdup, day.home_at(minute))
+  "{name_of(wait.who)} is waiting to {errand.verb}: {why}."
 }
 
 // A few words on what someone is doing, to go beside their name.

@@ -9,7 +9,7 @@ pub view Commentary(minute: Int) {
   live waits = game.score.waits.filter(wait => wait.from <= minute < wait.to)
 
   <div class="guidance" hidden={@waits.is_empty()}>
-    for wait in @waits key wait.who { <p>{words.wait_in_progress(game.day, wait)}</p> }
+    for wait in @waits key wait.who { <p>{words.wait_in_progress(game.day, wait, minute)}</p> }
   </div>
 }
 
