@@ -2,7 +2,7 @@ import test_tabs { BrowserTab, css, open_tab, wait }
 import ./helpers {
   footprint_of, ghost_of, goals_of, open_chapter, open_saved, open_with_a_wait, put, status_of,
 }
-import ./story/suggestions { blocked_dev, crowded_elif }
+import ./story/suggestions { blocked_dev, crowded_elif, stuck_elif }
 
 with test_tabs
 
@@ -100,6 +100,20 @@ test "offers mend a piece that can't be used, and go on to three stars" {
     == "Move the futon to A1, facing right. Move the tub to A2, facing right."
   tab.click("Do it")
   expect goals_of(tab) == ["7 of 7", "20 of 20", "1 h 25 min"] and stars_of(tab) == 3
+}
+
+test "with a piece unusable and no offer, Suggest only denies the moves that it weighed" {
+  set_time_limit(120s)
+  tab = open_saved(:elif, stuck_elif)
+  try_hint = "Try Hint, which leads to a three-star layout."
+  expect goals_of(tab)[..2] == ["5 of 7", "17 of 23"]
+  expect ask_and_wait(tab)
+    == ["No move of one piece does better, and no move of two makes every piece usable.", try_hint]
+  helpers.toggle_lock(tab, :futon)
+  expect ask_and_wait(tab) == [
+    "No move of one unlocked piece does better, and no move of two unlocked pieces makes every piece usable.",
+    try_hint,
+  ]
 }
 
 type Interruption = no_thanks | escape | visit | undo | turn | lock | hint | other_tab | run | wind

@@ -13,6 +13,12 @@ pub const blocked_dev: List<(Kind, Square, Facing)> = [
   (:table, 10, :right), (:wall_bed, 9, :left), (:piano, 12, :right),
 ]
 
+// Two pieces can't be used. Moving the tub and the table would mend one, and nothing mends both.
+pub const stuck_elif: List<(Kind, Square, Facing)> = [
+  (:futon, 17, :back), (:kitchen, 19, :back), (:tub, 3, :right), (:mattress, 16, :right),
+  (:table, 10, :right), (:wall_bed, 6, :back), (:piano, 13, :right),
+]
+
 // Takes the next offer, and says what moved and the figures that it came to.
 fn follow(chapter: Chapter, edit layout: Layout, locked: [Kind] = []) -> Text {
   offer = best_move(chapter, Arrangement(layout, locked)) else return "none"
