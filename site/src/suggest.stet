@@ -5,9 +5,9 @@ import ./hand
 import ./playback
 import ./rules/arrangement { Arrangement }
 import ./story/chapters { Chapter }
-import ./story/suggestions { Offer }
+import ./story/suggestions { DeadEnd, Offer }
 
-pub type Reply = thinking | offer(Offer) | nothing_better
+pub type Reply = thinking | offer(Offer) | no_offer(DeadEnd)
 
 data Request { chapter: Chapter, arrangement: Arrangement, reply: Reply }
 
@@ -38,7 +38,11 @@ pub action ask() {
   @request = Request {
     chapter,
     arrangement,
-    reply: if found is some(offer) { :offer(offer) } else { :nothing_better },
+    reply: if found is some(offer) {
+      :offer(offer)
+    } else {
+      :no_offer(suggestions.dead_end(chapter, arrangement))
+    },
   }
 }
 

@@ -38,8 +38,13 @@ spec fn is_single_move(before: Layout, after: Layout) -> Bool {
   }
 }
 
+// Of the moves of two pieces, these are the ones that Suggest weighs.
 spec fn is_double_move(before: Layout, after: Layout) -> Bool {
-  leaves_all_usable(after) and any first: Piece {
+  leaves_all_usable(after) and is_move_of_two(before, after)
+}
+
+spec fn is_move_of_two(before: Layout, after: Layout) -> Bool {
+  any first: Piece {
     any second: Piece {
       Int(first.kind()) < Int(second.kind())
         and is_new_place(before, first)
@@ -65,7 +70,7 @@ spec fn leaves_all_usable(layout: Layout) -> Bool {
   every piece in layout.pieces { is_usable(layout.pieces, piece.kind()) }
 }
 
-// It's none if no move of unlocked pieces does better than the layout as it is.
+// It's none if no move that it weighs does better than the layout as it is.
 pub fn best_move(chapter: Chapter, now: Arrangement) -> Offer? {
   spec layout = now.layout
 
@@ -100,6 +105,36 @@ pub fn best_move(chapter: Chapter, now: Arrangement) -> Offer? {
 
   moves = single_moves(now.layout) + double_moves(now.layout)
   best_of(chapter, moves.filter(after => now.allows(after)), measure(chapter, now.layout))
+}
+
+// What Suggest can say when it has no offer.
+pub type DeadEnd = | nothing_better
+
+pub fn dead_end(chapter: Chapter, now: Arrangement) -> DeadEnd {
+  spec layout = now.layout
+
+  // What's said is true of every move of unlocked pieces, whether or not it was weighed.
+  claim if best_move(chapter, now) is none and is_furnished_by(chapter, layout) {
+    every after: Layout {
+      if now.allows(after) { is_true_of(result, chapter, layout, after) }
+    }
+  }
+
+  :nothing_better
+}
+
+spec fn is_furnished_by(chapter: Chapter, layout: Layout) -> Bool {
+  every piece in layout.pieces { chapter.furniture().has(piece.kind()) }
+}
+
+spec fn is_true_of(said: DeadEnd, chapter: Chapter, before: Layout, after: Layout) -> Bool {
+  tally = measure(chapter, after)
+  is_better = tally.beats(measure(chapter, before))
+  match said {
+    // No move of one or two pieces does better.
+    :nothing_better =>
+      not (is_better and (is_single_move(before, after) or is_move_of_two(before, after)))
+  }
 }
 
 // A tie goes to the earlier layout.

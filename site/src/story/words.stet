@@ -5,6 +5,7 @@ import ../day/day { Day }
 import ./forecasts { Prospect }
 import ./people { Person }
 import ./score { Miss, Score, Wait }
+import ./suggestions { DeadEnd }
 import ./tally { Tally }
 import ../day/plans { Fault }
 import ../rules/apartment { Apartment }
@@ -123,6 +124,11 @@ pub fn best_squares(kind: Kind, prospects: [Prospect]) -> Text {
   first = best.first() else return "No square is better for the {kind.noun}."
   squares = square_names(best.map(prospect => prospect.trial.square()))
   "Best on {squares}: {figures(first.trial.tally)}."
+}
+
+pub table no_offer(dead_end: DeadEnd, has_locks: Bool) -> Str {
+  :nothing_better | false => "No move of one or two pieces does better."
+  :nothing_better | true  => "No move of one or two unlocked pieces does better."
 }
 
 pub fn what_goes_where(before: Layout, moved: [Piece]) -> Text {

@@ -68,9 +68,8 @@ pub view Note(reply: suggest.Reply) {
           <span class="spinner"></span>"Thinking about every move of one or two pieces…"
         </p>
         :offer(offer) => <Terms offer={offer}/>
-        :nothing_better => {
-          pieces = if game.arrangement.locked.is_empty() { "pieces" } else { "unlocked pieces" }
-          <p><b>"No move of one or two {pieces} does better."</b></p>
+        :no_offer(dead_end) => {
+          <p><b>{words.no_offer(dead_end, not game.arrangement.locked.is_empty())}</b></p>
           <p>"Try Hint, which leads to a three-star layout."</p>
         }
       }
@@ -88,7 +87,7 @@ pub view Note(reply: suggest.Reply) {
         </button>
       }
       <button on.click={close()}>
-        if reply is :nothing_better { "OK" } else { "No thanks" }
+        if reply is :no_offer(_) { "OK" } else { "No thanks" }
       </button>
     </footer>
   </section>
