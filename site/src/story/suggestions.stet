@@ -108,7 +108,7 @@ pub fn best_move(chapter: Chapter, now: Arrangement) -> Offer? {
 }
 
 // What Suggest can say when it has no offer.
-pub type DeadEnd = | nothing_better
+pub type DeadEnd = nothing_better | nothing_mends
 
 pub fn dead_end(chapter: Chapter, now: Arrangement) -> DeadEnd {
   spec layout = now.layout
@@ -120,7 +120,24 @@ pub fn dead_end(chapter: Chapter, now: Arrangement) -> DeadEnd {
     }
   }
 
-  :nothing_better
+  claim (result == :nothing_better)
+    == every kind in chapter.furniture() { is_usable(layout.pieces, kind) }
+
+  prove every after: Layout {
+    if is_furnished_by(chapter, layout) and is_move_of_two(layout, after) {
+      is_furnished_by(chapter, after)
+    }
+  }
+
+  // A move of two that was skipped leaves some piece unusable.
+  prove every after: Layout {
+    if is_furnished_by(chapter, after) and not leaves_all_usable(after) {
+      any kind in chapter.furniture() { not is_usable(after.pieces, kind) }
+    }
+  }
+
+  tally = measure(chapter, now.layout)
+  if tally.usable == tally.pieces { :nothing_better } else { :nothing_mends }
 }
 
 spec fn is_furnished_by(chapter: Chapter, layout: Layout) -> Bool {
@@ -134,6 +151,9 @@ spec fn is_true_of(said: DeadEnd, chapter: Chapter, before: Layout, after: Layou
     // No move of one or two pieces does better.
     :nothing_better =>
       not (is_better and (is_single_move(before, after) or is_move_of_two(before, after)))
+    // No move of one does better, and no move of two makes every piece usable.
+    :nothing_mends => not (is_better and is_single_move(before, after))
+      and not (tally.usable == tally.pieces and is_move_of_two(before, after))
   }
 }
 

@@ -60,6 +60,15 @@ test "a locked piece is left out of a swap" {
   expect follow(:elif, edit layout, locked: Kind.all) == "none"
 }
 
+test "a move of two that mends only one of two pieces isn't offered, and isn't denied" {
+  stuck = laid_out(stuck_elif)
+  others = stuck_elif.filter(spot => spot.0 is not :tub | :table)
+  better = measure(:elif, laid_out(others + [(:tub, 15, :back), (:table, 8, :right)]))
+  expect (better.usable, better.done) == (6, 20) and better.beats(measure(:elif, stuck))
+  expect best_move(:elif, Arrangement(stuck)) is none
+  expect dead_end(:elif, Arrangement(stuck)) == :nothing_mends
+}
+
 // The ticket's words, done the slow way: build every layout afresh, and sort by the whole order.
 fn plain_best_move(chapter: Chapter, layout: Layout, locked: [Kind]) -> Layout? {
   var elsewhere = List<Placement>()

@@ -1,5 +1,6 @@
 // A layout's three figures, which the goals show, and what makes one layout better than another.
 import ../day/plans
+import ../day/usable { is_usable }
 import ../rules/layout { Layout }
 import ./chapters { Chapter }
 import ./score { Score }
@@ -24,6 +25,9 @@ pub fn measure(chapter: Chapter, layout: Layout) -> Tally {
   // Forecast and Suggest try layouts that nobody has played before.
   claim never panics
   claim terminates
+  claim result.pieces == chapter.furniture().size and result.usable <= result.pieces
+  claim (result.usable == result.pieces)
+    == every kind in chapter.furniture() { is_usable(layout.pieces, kind) }
 
   Tally.of(chapter, layout, Score.of(chapter.play(layout), chapter.par))
 }

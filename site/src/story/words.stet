@@ -129,6 +129,8 @@ pub fn best_squares(kind: Kind, prospects: [Prospect]) -> Text {
 pub table no_offer(dead_end: DeadEnd, has_locks: Bool) -> Str {
   :nothing_better | false => "No move of one or two pieces does better."
   :nothing_better | true  => "No move of one or two unlocked pieces does better."
+  :nothing_mends  | false => "No move of one piece does better, and no move of two makes every piece usable."
+  :nothing_mends  | true  => "No move of one unlocked piece does better, and no move of two unlocked pieces makes every piece usable."
 }
 
 pub fn what_goes_where(before: Layout, moved: [Piece]) -> Text {

@@ -69,6 +69,7 @@ pub view Help(on.close) {
       <li>
         <b>"Suggest"</b>
         " finds the best move of one or two pieces, once they're all in the room. "
+        "It only moves two if that leaves every piece usable. "
         "Nothing moves until you press “Do it”. “No thanks” or Escape drops the offer."
       </li>
     </ul>
