@@ -57,6 +57,26 @@ test "a bad day ends by going back to the furniture" {
   expect tab.count(css("dialog")) == 0 and tab.is_visible("Hint")
 }
 
+test "a day with furniture still in the hall ends with no star" {
+  tab = open_tab("/")
+  run_to_the_end(tab)
+  expect tab.is_visible("Some furniture never came out") and tab.count(css("dialog .earned")) == 0
+  expect tab.texts(css("dialog button")) == ["Back to the furniture"]
+}
+
+test "the last chapter ends the story, with nobody to let in" {
+  tab = open_tab("/")
+  open_chapter(tab, 4)
+  while not tab.is_disabled("Hint") { tab.click("Hint") }
+  expect helpers.goals_of(tab) == ["7 of 7", "23 of 23", "1 h 25 min"]
+  run_to_the_end(tab)
+  expect tab.is_visible("Like clockwork") and tab.count(css("dialog .earned")) == 3
+  expect tab.is_visible(
+    "Five people live on twenty squares, and nobody else is coming. Well folded!"
+  )
+  expect tab.texts(css("dialog button")) == ["Back to the furniture"]
+}
+
 test "the verdict can be dismissed, and winding to the end by hand doesn't bring it up" {
   tab = open_tab("/")
   run_to_the_end(tab)
@@ -108,6 +128,22 @@ test "a chapter that's only been looked at, and has no star, still follows the o
   expect status_of(tab, "table") == "Stored on C3"
 }
 
+test "a chapter stops following at its first change, even one that's undone" {
+  was_changed = each(false, true)
+  tab = open_tab("/")
+  open_chapter(tab, 2)
+  if was_changed {
+    helpers.toggle_lock(tab, :futon)
+    tab.click("Undo")
+  }
+
+  open_chapter(tab, 1)
+  helpers.put(tab, "Spring mattress", "A4")
+  open_chapter(tab, 2)
+  expect status_of(tab, "mattress")
+    == if was_changed { "Still in the hall" } else { "Stored on A4" }
+}
+
 type Step = open(Chapter) | hint | take_out | undo | reload
 
 test "a chapter only loses stars by a change that's made in it" {
@@ -155,6 +191,18 @@ test "a saved layout that breaks the rules loses only the pieces at fault" {
   tab.store(:local, "fold-away-apartment", `{"layouts":[["bo",[` + pieces.join(",") + "]]]}")
   tab.reload()
   expect tab.count(css(".part")) == 1 and status_of(tab, "futon") == "Stored on A1"
+}
+
+test "a save that can't be read starts a fresh game, which is then saved as usual" {
+  tab = open_tab("/")
+  tab.store(:local, "fold-away-apartment", "not a save")
+  tab.reload()
+  expect tab.is_visible("Bo is moving in")
+  expect ["futon", "kitchen", "tub"].map(kind => status_of(tab, kind))
+    == ["Stored on A1", "Stored on D1", "Stored on E4"]
+  helpers.put(tab, "Spring mattress", "A4")
+  tab.reload()
+  expect status_of(tab, "mattress") == "Stored on A4"
 }
 
 test "the instructions open and close" {

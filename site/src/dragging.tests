@@ -57,6 +57,57 @@ test "a piece that strays outside, and is dropped on the doormat, stays where it
   expect guidance(tab) == "The doormat has to stay clear."
 }
 
+fn open_on_a_laptop() -> BrowserTab {
+  tab = open_tab("/")
+  tab.resize(1280, 800)
+  tab
+}
+
+test "a piece that's dropped on another is refused, unless it had a square on the way" {
+  tab = open_on_a_laptop()
+  lift(tab, ".piece[data-kind=table]")
+  hover_square(tab, "E4")
+  tab.pointer_up()
+  expect guidance(tab) == "The tub is already stored there."
+  expect status_of(tab, "table") == "Still in the hall" and tab.is_disabled("Undo")
+
+  lift(tab, ".piece[data-kind=table]")
+  for square in ["B2", "E4"] { hover_square(tab, square) }
+  tab.pointer_up()
+  expect status_of(tab, "table") == "Stored on B2"
+}
+
+test "a card's piece that's dragged away without crossing the room is only picked" {
+  tab = open_on_a_laptop()
+  lift(tab, ".piece[data-kind=futon]")
+  tab.hover(css("h1"))
+  tab.pointer_up()
+  expect tab.attribute("Roll-up futon", "aria-pressed") == "true"
+  expect status_of(tab, "futon") == "Stored on A1" and tab.is_disabled("Undo")
+}
+
+test "a locked piece's drag is refused at the drop, even back on its card" {
+  tab = open_on_a_laptop()
+  helpers.toggle_lock(tab, :futon)
+  lift(tab, ".piece[data-kind=futon]")
+  hover_square(tab, "B3")
+  expect guidance(tab) != "The futon is locked."
+  tab.hover(css(".piece[data-kind=futon]"))
+  tab.pointer_up()
+  expect guidance(tab) == "The futon is locked." and status_of(tab, "futon") == "Stored on A1"
+}
+
+test "a drop changes nothing if another tab has just taken its square" {
+  tab = open_tab("/")
+  lift(tab, ".piece[data-kind=table]")
+  hover_square(tab, "B2")
+  put(open_tab("/"), "Roll-up futon", "B2")
+  expect tab.count(css(".part[data-kind=table]")) == 0
+  tab.pointer_up()
+  expect guidance(tab) == "Choose a square for the table." and tab.is_disabled("Undo")
+  expect status_of(tab, "futon") == "Stored on B2"
+}
+
 type Stop = free_square | doormat | outside
 
 test "only a drop outside the room takes a piece out, whichever way it came" {

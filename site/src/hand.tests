@@ -32,6 +32,15 @@ test "each square that won't do says why, and nothing moves" {
   expect status_of(tab, "mattress") == "Still in the hall" and tab.is_disabled("Undo")
 }
 
+test "a piece that only fits one way says so when it's turned, and that isn't a step" {
+  tab = open_tab("/")
+  put(tab, "Spring mattress", "A2")
+  tab.click("Turn")
+  expect guidance(tab) == "That's the only way the mattress fits here."
+  tab.click("Undo")
+  expect status_of(tab, "mattress") == "Still in the hall" and tab.is_disabled("Undo")
+}
+
 test "a piece that nobody could get to is marked" {
   tab = open_tab("/")
   put(tab, "Drop-leaf table", "B2")

@@ -19,3 +19,13 @@ test "a piece can be brought in, moved, turned and taken out by the keyboard alo
   tab.press("ctrl+z")
   expect status_of(tab, "table") == "Stored on C3"
 }
+
+test "an arrow key that can't move a piece says so, and Backspace takes it out" {
+  tab = open_tab("/")
+  tab.click("Roll-up futon")
+  tab.press("left")
+  expect helpers.guidance(tab) == "There's no room for the futon that way."
+  expect tab.is_disabled("Undo")
+  tab.press("backspace")
+  expect status_of(tab, "futon") == "Still in the hall"
+}

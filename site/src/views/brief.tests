@@ -70,3 +70,16 @@ test "someone who picks another task is in the diary, and marked on the timeline
   // Dev's lane starts 102 pixels down, and his arrows point up to Cleo's, at 74.
   expect tab.count(css(`.arrow path[d^="M 0 106 V 91 "]`)) == 2
 }
+
+test "the third goal gives each chapter's limit on waiting" {
+  tab = open_tab("/")
+  for index, limit in [
+    "Nobody has to wait",
+    "Waiting is 15 min at most",
+    "Waiting is 1 h 30 min at most",
+    "Waiting is 2 h at most",
+  ] {
+    helpers.open_chapter(tab, index + 1)
+    expect tab.texts(css(".goals .aim"))[2] == limit
+  }
+}
