@@ -1,126 +1,107 @@
 // Dragging a piece, from the list or about the room. The layout only changes at the drop, so a drag
 // is one step to undo, and one that's interrupted leaves nothing behind.
-import page
 import ./forecast
 import ./game
 import ./hand
+import ./pointer
+import ./presses { Press }
 import ./rules/floor { Square }
 import ./rules/furniture { Kind, Piece }
 import ./scene/camera { Point }
 import ./story/arranging
-import ./swipes { Axis }
-
-// A press that wanders by fewer pixels than this is only a click.
-const slack = 6.0
 
 // A piece that's dragged this many squares past a wall has left the room.
 const margin = 0.9
 
-type Spot = unmoved | at(Piece) | outside | locked
+// What was pressed: the piece's card in the list, the piece in the room, or a square's Forecast
+// mark that's drawn over it.
+pub type Handle = card | piece | mark(Square)
 
-data Drag {
-  kind: Kind,
-  pointer: Int,
-  start: (F64, F64),
-  is_from_room: Bool,
-  // Until a press on a card leaves the list, it only picks the piece.
-  has_left_list: Bool = false,
-  // The square of the Forecast mark that was pressed, if one was drawn over the piece.
-  mark: Square?,
-  // The way that a finger on a card may be scrolling, until it's known not to be.
-  scrolling: Axis?,
-  spot: Spot = :unmoved,
-  // The last square that the piece was held over, whether or not it fitted.
-  square: Square? = none,
-  // Where the pointer is in the window, once it has moved.
-  position: (F64, F64)? = none,
-}
+// What a drop would come to.
+type Outcome =
+  // A card's piece has had nowhere to land, and is off the floor, so it's only picked.
+  | only_picked
+  | lands(Piece)
+  | does_not_fit(Square)
+  | goes_to_the_hall
+  | stays_locked
+
+// `position` is where the pointer is in the window.
+data Carry { position: (F64, F64), outcome: Outcome, has_left_list: Bool }
+
+// While it's only pressed, it may yet turn out to be a click or a scroll, so nothing has changed.
+type Phase = pressed | carried(Carry)
+
+data Drag { kind: Kind, handle: Handle, press: Press, phase: Phase = :pressed }
 
 var drag: Drag? = none
 
-pub live is_dragging = @drag is some(held) and held.position is not none
+pub live is_dragging = @drag?.phase is some(:carried(_))
 
 // The piece and the pointer's position, while the piece has nowhere to land.
-pub live in_the_air: (Kind, (F64, F64))? = match @drag {
-  some(Drag { kind, position: some(position), spot: :unmoved | :outside, .. }) => (kind, position)
-  else => none
+pub live in_the_air: (Kind, (F64, F64))? = if @drag
+      is some(Drag { kind, phase: :carried(carry), .. })
+    and carry.outcome is :only_picked | :does_not_fit(_) | :goes_to_the_hall {
+  (kind, carry.position)
+} else {
+  none
 }
 
 // The piece as it would land if it were dropped now.
-pub live landing: Piece? = if @drag is some(Drag { spot: :at(piece), .. }) { piece } else { none }
+pub live landing: Piece? = if @drag?.outcome() is some(:lands(piece)) { piece } else { none }
 
 // The layout as it would be if the piece were dropped now.
-pub live layout = match @drag {
-  some(Drag { spot: :at(piece), .. }) => hand.with_piece(piece)
-  some(Drag { spot: :outside, kind, .. }) => game.layout.without(kind)
+pub live layout = match (@drag?.kind, @drag?.outcome()) {
+  (_, some(:lands(piece))) => hand.with_piece(piece)
+  (some(kind), some(:goes_to_the_hall)) => game.layout.without(kind)
   else => game.layout
 }
 
-pub fn begin(
-  kind: Kind,
-  event: PointerEvent,
-  is_from_room: Bool = false,
-  mark: Square? = none,
-  scrolls: Axis? = none,
-) {
+pub fn begin(kind: Kind, handle: Handle, event: PointerEvent, scrolls: presses.Axis? = none) {
   if event.button != 0 or @is_dragging { return }
-  @drag = Drag {
-    kind,
-    pointer: event.id,
-    start: (event.client_x, event.client_y),
-    is_from_room,
-    mark,
-    scrolling: if swipes.can_scroll(event) { scrolls } else { none },
-  }
+  @drag = Drag { kind, handle, press: Press(event, scrolls: scrolls) }
 }
 
 pub fn follow(event: PointerEvent) {
-  var held = @drag else return
-  distance = (event.client_x - held.start.0).abs() + (event.client_y - held.start.1).abs()
-  if event.id != held.pointer or (held.position is none and distance < slack) { return }
-  if held.scrolling is some(axis) and not swipes.is_across(axis, held.start, event) { return }
+  held = @drag else return
+  if not held.press.owns(event) { return }
+  if held.phase == :pressed and not held.press.has_set_off(event) { return }
 
   hand.select(held.kind)
-  held.scrolling = none
-  held.position = (event.client_x, event.client_y)
-  if not is_over(".tray", event) { held.has_left_list = true }
-  if game.arrangement.is_locked(held.kind) {
-    // The refusal waits for the drop, since a press on a card may never leave the list.
-    held.spot = :locked
-  } else if square_for(held, event) is some(square) {
-    held.square = square
-    if arranging.put_down(game.layout, held.kind, square) is some(piece) {
-      held.spot = :at(forecast.faced(piece))
-    } else if held.spot == :outside {
-      held.spot = :unmoved
-    }
-  } else {
-    held.square = none
-    if held.is_from_room or held.spot != :unmoved { held.spot = :outside }
-  }
-
-  @drag = held
+  @drag = Drag { ..held, phase: :carried(held.carry_to(event)) }
 }
 
 pub fn drop(event: PointerEvent) {
-  if @drag?.pointer != event.id { return }
+  held = @drag else return
+  if not held.press.owns(event) { return }
 
-  // A finger that's lifted wasn't scrolling, whichever way it went.
-  if edit @drag is some(lifted) and lifted.scrolling is not none {
-    lifted.scrolling = none
-    follow(event)
-  }
+  @drag = none
+  match held.phase {
+    :carried(carry) => put_down(held.kind, carry)
 
-  held = replace(edit @drag, none) else return
-  if held.position is none and held.mark is some(square) { return hand.put_on(square) }
-  match held.spot {
-    :at(piece) => hand.settle(piece)
-    :outside => {
+    // A finger that's lifted wasn't scrolling, whichever way it went.
+    :pressed if held.press.may_scroll() and held.press.has_moved(event) => {
       hand.select(held.kind)
+      put_down(held.kind, held.carry_to(event))
+    }
+
+    // It was a click. A card or a piece answers its own, but a mark had to wait and see.
+    :pressed => if held.handle is :mark(square) { hand.put_on(square) }
+  }
+}
+
+fn put_down(kind: Kind, carry: Carry) {
+  match carry.outcome {
+    :only_picked => {}
+    :lands(piece) => hand.settle(piece)
+    :does_not_fit(square) => hand.refuse(kind, square)
+    :goes_to_the_hall => {
+      hand.select(kind)
       hand.take_out()
     }
-    :locked => if held.is_from_room or held.has_left_list { _ = hand.refuse_if_locked(held.kind) }
-    :unmoved => if held.square is some(square) { hand.refuse(held.kind, square) }
+
+    // A press on a card that never left the list wasn't an attempt to move its piece.
+    :stays_locked => if carry.has_left_list { _ = hand.refuse_if_locked(kind) }
   }
 }
 
@@ -134,41 +115,51 @@ task cancel_on_leaving {
   }
 }
 
-fn is_over(panel: Str, event: PointerEvent) -> Bool {
-  box = page.rect(panel) else return false
-  0.0 <= event.client_x - box.x < box.width and 0.0 <= event.client_y - box.y < box.height
+fn Drag.outcome(self) -> Outcome? {
+  if @phase is :carried(carry) { carry.outcome } else { none }
+}
+
+// How things stand once the pointer has come this far.
+fn Drag.carry_to(self, event: PointerEvent) -> Carry {
+  had_left_list = @handle != :card or (@phase is :carried(carry) and carry.has_left_list)
+  Carry {
+    position: (event.client_x, event.client_y),
+    outcome: @outcome_at(event),
+    has_left_list: had_left_list or not pointer.is_over(".tray", event),
+  }
+}
+
+fn Drag.outcome_at(self, event: PointerEvent) -> Outcome {
+  if game.arrangement.is_locked(@kind) { return :stays_locked }
+
+  before = @outcome() else :only_picked
+  square = @square_at(event) else {
+    has_no_landing = before is :only_picked | :does_not_fit(_)
+    return if @handle == :card and has_no_landing { :only_picked } else { :goes_to_the_hall }
+  }
+
+  if arranging.put_down(game.layout, @kind, square) is some(piece) {
+    return :lands(forecast.faced(piece))
+  }
+
+  // Over a square where it doesn't fit, a piece stays where it was last shown.
+  if before is :lands(_) | :stays_locked { before } else { :does_not_fit(square) }
 }
 
 // The margin round the floor can reach under the next panel, where it doesn't count.
-fn square_for(held: Drag, event: PointerEvent) -> Square? {
-  if not is_over(".stage", event) { return none }
-  square_near(try anchor_at(held, event))
+fn Drag.square_at(self, event: PointerEvent) -> Square? {
+  if not pointer.is_over(".stage", event) { return none }
+  square_near(try @anchor_at(event))
 }
 
 // A piece in the room keeps its place under the pointer, though it may have been grabbed by its
 // top.
-fn anchor_at(held: Drag, event: PointerEvent) -> Point? {
-  now = try floor_at(event.client_x, event.client_y)
-  piece = game.layout.find(held.kind) else return now
-  if not held.is_from_room { return now }
-  moved = now.minus(try floor_at(held.start.0, held.start.1))
+fn Drag.anchor_at(self, event: PointerEvent) -> Point? {
+  now = try pointer.floor_at(event.client_x, event.client_y)
+  piece = game.layout.find(@kind) else return now
+  if @handle == :card { return now }
+  moved = now.minus(try pointer.floor_at(@press.start.0, @press.start.1))
   camera.center_of(piece.placement.anchor).plus(moved)
-}
-
-// The square of floor under the pointer, whatever furniture stands in front of it.
-pub fn square_under(event: PointerEvent) -> Square? {
-  spot = try floor_at(event.client_x, event.client_y)
-  floor.square_at(try spot.x.floor().to_int(), try spot.y.floor().to_int())
-}
-
-// The picture is centered in its element, and as large as will fit.
-pub fn floor_at(client_x: F64, client_y: F64) -> Point? {
-  box = try page.rect("#room")
-  scale = min(box.width / camera.width, box.height / camera.height)
-  camera.floor_under(
-    camera.left + camera.width / 2.0 + (client_x - box.x - box.width / 2.0) / scale,
-    camera.top + camera.height / 2.0 + (client_y - box.y - box.height / 2.0) / scale,
-  )
 }
 
 fn square_near(spot: Point) -> Square? {

@@ -9,6 +9,7 @@ import ../dragging
 import ../forecast
 import ../game
 import ../hand
+import ../pointer
 import ../scene/camera
 import ../scene/daylight
 import ../scene/room { Room }
@@ -54,7 +55,7 @@ view Miniature() {
   // Over furniture, only the release can tell a click on the mark from a drag of what's under it.
   fn press_mark(square: Square, event: PointerEvent) {
     if piece_under(@scene, event) is some(kind) {
-      dragging.begin(kind, event, is_from_room: true, mark: square)
+      dragging.begin(kind, :mark(square), event)
     } else {
       hand.put_on(square)
       @pressed = hand.selected
@@ -73,10 +74,10 @@ view Miniature() {
       aria-label="A floor of five squares by four, with the door at C1"
       class.dragging={dragging.is_dragging}
       on.pointerdown={
-        if @pressed is some(kind) { dragging.begin(kind, event, is_from_room: true) }
+        if @pressed is some(kind) { dragging.begin(kind, :piece, event) }
         @pressed = none
       }
-      on.pointermove={if forecast.is_on { forecast.point_at(dragging.square_under(event)) }}
+      on.pointermove={if forecast.is_on { forecast.point_at(pointer.square_under(event)) }}
       on.pointerleave={forecast.point_at(none)}
     >
       <Room
@@ -122,8 +123,8 @@ view Miniature() {
 }
 
 fn piece_under(scene: tableau.Tableau, event: PointerEvent) -> Kind? {
-  spot = try dragging.floor_at(event.client_x, event.client_y)
-  room.piece_over(scene, spot) else hand.stored_on(try dragging.square_under(event))
+  spot = try pointer.floor_at(event.client_x, event.client_y)
+  room.piece_over(scene, spot) else hand.stored_on(try pointer.square_under(event))
 }
 
 view Tools() {

@@ -6,13 +6,13 @@ import ../day/tenancy
 import ../game
 import ../hand
 import ../playback
+import ../presses { Press }
 import ../rules/floor { Square }
 import ../rules/furniture { Kind }
 import ../scene/figures { Portrait }
 import ../story/people { Person }
 import ../story/score { Wait }
 import ../story/words
-import ../swipes
 
 // These are in pixels. Times are in percent, so that the lanes stretch and their text doesn't.
 const ruler_height = 18
@@ -238,35 +238,32 @@ view Playhead() {
   }
 }
 
-// A finger that may be scrolling the page, and the minute that it has moved the slider to.
-data Touch { pointer: Int, start: (F64, F64), minute: Int? = none }
-
 // An unseen slider lies over the lanes, so that the pointer, a finger and the keys all wind the
 // day.
 view Scrubber() {
   // The slider moves as soon as it's touched, but the day only follows once the finger is lifted or
-  // goes sideways.
-  var touch: Touch? = none
+  // goes sideways. Until then, this has the finger, and the minute that it has moved the slider to.
+  var undecided: (Press, Int?)? = none
 
   live minute = playback.minute else 0
-  live position = @touch?.minute else @minute
+  live position = @undecided?.1 else @minute
 
-  fn press(event: PointerEvent) {
-    start = (event.client_x, event.client_y)
-    @touch = if swipes.can_scroll(event) { Touch { pointer: event.id, start } } else { none }
+  fn begin(event: PointerEvent) {
+    press = Press(event, scrolls: :vertical)
+    @undecided = if press.may_scroll() { (press, none) } else { none }
   }
 
   fn slide_to(wanted: Int) {
-    if edit @touch is some(touch) { touch.minute = wanted } else { show(wanted) }
+    if @undecided is some((press, _)) { @undecided = (press, wanted) } else { show(wanted) }
   }
 
   fn follow(event: PointerEvent) {
-    held = @touch else return
-    if event.id == held.pointer and swipes.is_across(:vertical, held.start, event) { catch_up() }
+    (press, _) = @undecided else return
+    if press.owns(event) and press.has_set_off(event) { catch_up() }
   }
 
   fn catch_up() {
-    if @touch.take()?.minute is some(wanted) { show(wanted) }
+    if @undecided.take() is some((_, some(wanted))) { show(wanted) }
   }
 
   <input
@@ -277,12 +274,12 @@ view Scrubber() {
     max={day_length}
     value={@position}
     on.input={slide_to(value)}
-    on.pointerdown={press(event)}
+    on.pointerdown={begin(event)}
     on.pointermove={follow(event)}
     on.pointerup={catch_up()}
     // A slanting swipe can go on moving the slider after its pointer is canceled.
-    on.touchend={@touch = none}
-    on.touchcancel={@touch = none}
+    on.touchend={@undecided = none}
+    on.touchcancel={@undecided = none}
     on.click={show(@minute)}
     on.focus={hand.let_go()}
   />

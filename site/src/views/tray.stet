@@ -5,10 +5,10 @@ import ../day/errands { day_length }
 import ../day/plans
 import ../game
 import ../hand
+import ../presses { Axis }
 import ../rules/furniture { Kind }
 import ../scene/props
 import ../story/words
-import ../swipes { Axis }
 
 pub view Tray() {
   <section class="panel tray" aria-label="Furniture">
@@ -49,7 +49,7 @@ view Card(kind: Kind) {
     aria-description={if @is_locked { "{@status}, locked" } else { @status }}
     aria-pressed={hand.selected == kind}
     on.click={pick()}
-    on.pointerdown={dragging.begin(kind, event, scrolls: scroll_axis())}
+    on.pointerdown={dragging.begin(kind, :card, event, scrolls: scroll_axis())}
     on.pointermove={}
   >
     <props.Thumbnail kind={kind}/>
