@@ -55,13 +55,13 @@ pub view Room(
   scene: Tableau,
   children: view(),
   overlay: view() = view() {},
-  on.press_square: Square,
-  on.press_piece: Kind,
+  on.press_square: (Square, PointerEvent),
+  on.press_piece: (Kind, PointerEvent),
 ) {
   <shell.Shell minute={scene.minute} door_swing={scene.door_swing}/>
   <g transform={shell.floor_plane}>
     for square in 0..floor.square_count {
-      <Tile square={Square(square)} on.press={on.press_square(Square(square))}/>
+      <Tile square={Square(square)} on.press={on.press_square((Square(square), value))}/>
     }
     <g class="marks">children()</g>
   </g>
@@ -72,7 +72,7 @@ pub view Room(
         class.unfolded={not prop.piece.stored.has(square)}
         data-kind={prop.piece.kind().name}
         data-square={floor.name_of(square)}
-        on.pointerdown={if event.button == 0 { on.press_piece(prop.piece.kind()) }}
+        on.pointerdown={if event.button == 0 { on.press_piece((prop.piece.kind(), event)) }}
       >
         <props.Part prop={prop} square={square}/>
       </g>
@@ -102,13 +102,13 @@ pub fn corner_of(square: Square) -> Text {
   "translate({column_of(square) * 100} {row_of(square) * 100})"
 }
 
-view Tile(square: Square, on.press) {
+view Tile(square: Square, on.press: PointerEvent) {
   <g
     class="tile"
     class.odd={square % 2 == 1}
     data-square={floor.name_of(square)}
     transform={corner_of(square)}
-    on.pointerdown={if event.button == 0 { on.press() }}
+    on.pointerdown={if event.button == 0 { on.press(event) }}
   >
     <rect class="boards" width="100" height="100"/>
     <path

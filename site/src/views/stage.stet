@@ -37,19 +37,17 @@ view Miniature() {
 
   live sky = daylight.sky(@scene.minute)
 
-  // The piece under a press. The press then bubbles to the picture, which follows the pointer,
-  // since the piece's own elements come and go as it moves.
-  var pressed: Kind? = none
-
-  fn press_piece(kind: Kind) {
+  fn press_piece(kind: Kind, event: PointerEvent) {
     hand.pick(kind)
-    @pressed = kind
+    dragging.begin(kind, :piece, event)
   }
 
-  fn press_square(square: Square) {
+  fn press_square(square: Square, event: PointerEvent) {
     if playback.is_watching { return playback.inspect(square) }
     hand.press_square(square)
-    if hand.selected_piece is some(piece) and piece.stored.has(square) { @pressed = piece.kind() }
+    if hand.selected_piece is some(piece) and piece.stored.has(square) {
+      dragging.begin(piece.kind(), :piece, event)
+    }
   }
 
   // Over furniture, only the release can tell a click on the mark from a drag of what's under it.
@@ -58,7 +56,7 @@ view Miniature() {
       dragging.begin(kind, :mark(square), event)
     } else {
       hand.put_on(square)
-      @pressed = hand.selected
+      if hand.selected is some(kind) { dragging.begin(kind, :piece, event) }
     }
   }
 
@@ -73,17 +71,16 @@ view Miniature() {
       role={if forecast.prospects is none { "img" } else { "group" }}
       aria-label="A floor of five squares by four, with the door at C1"
       class.dragging={dragging.is_dragging}
-      on.pointerdown={
-        if @pressed is some(kind) { dragging.begin(kind, :piece, event) }
-        @pressed = none
-      }
+      // With both of these handlers, it's the picture that follows a pressed pointer. A piece's own
+      // elements can't, since they come and go as it moves.
+      on.pointerdown={}
       on.pointermove={if forecast.is_on { forecast.point_at(pointer.square_under(event)) }}
       on.pointerleave={forecast.point_at(none)}
     >
       <Room
         scene={@scene}
-        on.press_square={press_square(value)}
-        on.press_piece={press_piece(value)}
+        on.press_square={press_square(value.0, value.1)}
+        on.press_piece={press_piece(value.0, value.1)}
       >
         if playback.minute is some(minute) {
           if playback.inspected is some(square) { <marks.Inspected square={square}/> }
