@@ -52,7 +52,7 @@ pub live landing: Piece? = if @drag?.outcome() is some(:lands(piece)) { piece } 
 
 // The layout as it would be if the piece were dropped now.
 pub live layout = match (@drag?.kind, @drag?.outcome()) {
-  (_, some(:lands(piece))) => hand.with_piece(piece)
+  (_, some(:lands(piece))) => hand.layout_with(piece)
   (some(kind), some(:goes_to_the_hall)) => game.layout.without(kind)
   else => game.layout
 }
@@ -93,8 +93,8 @@ pub fn drop(event: PointerEvent) {
 fn put_down(kind: Kind, carry: Carry) {
   match carry.outcome {
     :only_picked => {}
-    :lands(piece) => hand.settle(piece)
-    :does_not_fit(square) => hand.refuse(kind, square)
+    :lands(piece) => hand.land(piece)
+    :does_not_fit(square) => hand.refuse_square(kind, square)
     :goes_to_the_hall => {
       hand.select(kind)
       hand.take_out()

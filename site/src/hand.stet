@@ -1,13 +1,15 @@
-// The piece that the player has hold of, and all that they can do with it.
+// The piece that the player has hold of, and the actions that move it, pick another or let it go.
+// The buttons, the keys and a drag all act through these.
 import ./playback
 import ./forecast
 import ./game
 import ./rules/floor { Square }
-import ./rules/furniture { Facing, Kind, Piece }
+import ./rules/furniture { Facing, Kind, Piece, Placement }
 import ./rules/layout { Layout }
 import ./scene/models { Motion }
 import ./scene/tableau { Demonstration }
 import ./story/arranging
+import ./story/chapters { Chapter }
 import ./story/words
 
 var picked: Kind? = none
@@ -73,30 +75,6 @@ fn swing(kind: Kind, is_opening: Bool = false) {
   }
 }
 
-pub fn with_piece(piece: Piece) -> Layout { game.layout.with_piece(piece) else game.layout }
-
-// Returns true if the piece is locked, having said so.
-pub fn refuse_if_locked(kind: Kind) -> Bool {
-  is_locked = game.arrangement.is_locked(kind)
-  if is_locked { @complaint = words.locked(kind) }
-  is_locked
-}
-
-pub fn settle(piece: Piece) {
-  // Another tab may have locked it during a drag.
-  if refuse_if_locked(piece.kind()) { return }
-  game.rearrange(with_piece(piece))
-  pick(piece.kind())
-}
-
-fn settle_or_complain(piece: Piece?, reason: Str) {
-  if piece is some(found) { settle(found) } else { @complaint = reason }
-}
-
-pub fn refuse(kind: Kind, square: Square) {
-  @complaint = words.why_not_here(game.layout, kind, square)
-}
-
 // Picks what's stored on a square, or else puts the selected piece there.
 pub fn press_square(square: Square) {
   if stored_on(square) is some(kind) { pick(kind) } else { put_on(square) }
@@ -107,48 +85,78 @@ pub fn stored_on(square: Square) -> Kind? {
 }
 
 pub fn put_on(square: Square) {
-  kind = @selected else {
-    @complaint = "Pick a piece first, and then a square for it."
-    return
-  }
-
-  if refuse_if_locked(kind) { return }
-  if arranging.put_down(game.layout, kind, square) is some(piece) {
-    settle(forecast.faced(piece))
-  } else {
-    refuse(kind, square)
-  }
+  kind = @selected else return complain(words.pick_a_piece_first)
+  attempt(kind, :put_on(square))
 }
 
+// Puts a piece down just as a drag has shown it.
+pub fn land(piece: Piece) { attempt(piece.kind(), :land(piece)) }
+
 pub fn turn() {
-  piece = @selected_piece else return
-  if refuse_if_locked(piece.kind()) { return }
-  settle_or_complain(
-    arranging.turn(game.layout, piece.placement),
-    "That's the only way the {piece.kind().noun} fits here.",
-  )
+  if @selected_piece is some(piece) { attempt(piece.kind(), :turn(piece.placement)) }
 }
 
 pub fn slide(way: Facing) {
-  kind = @selected else return
-  if refuse_if_locked(kind) { return }
-  moved = if @selected_piece is some(piece) {
-    arranging.slide(game.layout, piece.placement, way)
-  } else {
-    arranging.anywhere(game.layout, kind)
-  }
-
-  settle_or_complain(
-    moved.map(piece => forecast.faced(piece)),
-    "There's no room for the {kind.noun} that way.",
-  )
+  if @selected is some(kind) { attempt(kind, :slide(way)) }
 }
 
 pub fn take_out() {
-  kind = @selected else return
+  if @selected is some(kind) { attempt(kind, :take_out) }
+}
+
+// The ways in which the player can move, turn or remove a piece.
+type Attempt = put_on(Square) | land(Piece) | turn(from: Placement) | slide(Facing) | take_out
+
+fn attempt(kind: Kind, wanted: Attempt) {
   if refuse_if_locked(kind) { return }
-  game.rearrange(game.layout.without(kind))
-  select(none)
+
+  match wanted {
+    :put_on(square) => {
+      piece = arranging.put_down(game.layout, kind, square) else return refuse_square(kind, square)
+      settle(forecast.faced(piece))
+    }
+    :land(piece) => settle(piece)
+    :turn(from) => {
+      piece = arranging.turn(game.layout, from) else return complain(words.only_fits_one_way(kind))
+      settle(piece)
+    }
+    :slide(way) => {
+      piece = slid(kind, way) else return complain(words.no_room_that_way(kind))
+      settle(forecast.faced(piece))
+    }
+    :take_out => {
+      game.rearrange(game.layout.without(kind))
+      select(none)
+    }
+  }
+}
+
+// A piece that's in the hall comes in, whichever the way.
+fn slid(kind: Kind, way: Facing) -> Piece? {
+  piece = game.layout.find(kind) else return arranging.anywhere(game.layout, kind)
+  arranging.slide(game.layout, piece.placement, way)
+}
+
+fn settle(piece: Piece) {
+  game.rearrange(layout_with(piece))
+  pick(piece.kind())
+}
+
+// The piece's squares were clear when they were chosen, but another tab can store something there
+// in the middle of a drag. The piece then stays where it was, in the preview and at the drop.
+pub fn layout_with(piece: Piece) -> Layout { game.layout.with_piece(piece) else game.layout }
+
+fn complain(reason: Str) { @complaint = reason }
+
+// Returns true if the piece is locked, having said so.
+pub fn refuse_if_locked(kind: Kind) -> Bool {
+  is_locked = game.arrangement.is_locked(kind)
+  if is_locked { complain(words.locked(kind)) }
+  is_locked
+}
+
+pub fn refuse_square(kind: Kind, square: Square) {
+  complain(words.why_not_here(game.layout, kind, square))
 }
 
 pub fn toggle_lock() {
@@ -164,7 +172,7 @@ pub fn take_hint() {
     pick(hint.kind)
   } else {
     // Hint is disabled at three stars, so only locks can leave it nothing to do.
-    @complaint = words.unlock_for_a_hint(arranging.locked_against(game.arrangement, hints))
+    complain(words.unlock_for_a_hint(arranging.locked_against(game.arrangement, hints)))
   }
 }
 
@@ -176,4 +184,19 @@ pub fn undo() {
 pub fn redo() {
   select(none)
   game.redo_change()
+}
+
+pub fn open_chapter(chapter: Chapter) {
+  select(none)
+  game.open(chapter)
+}
+
+pub fn run_or_pause() {
+  let_go()
+  playback.run_or_pause()
+}
+
+pub fn wind_to(minute: Int) {
+  let_go()
+  playback.go_to(minute)
 }

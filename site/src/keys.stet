@@ -1,6 +1,5 @@
 // The keyboard's shortcuts.
 import widgets/shortcuts { Command }
-import ./views/controls
 import ./dragging
 import ./game
 import ./hand
@@ -68,6 +67,6 @@ pub fn press(event: KeyEvent) {
     :drop_offer => suggest.drop()
     :undo => hand.undo()
     :redo => hand.redo()
-    :run_or_pause => controls.run_or_pause()
+    :run_or_pause => hand.run_or_pause()
   }
 }

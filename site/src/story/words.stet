@@ -13,6 +13,8 @@ import ../rules/floor { Square }
 import ../rules/furniture { Kind, Piece }
 import ../rules/layout { Layout }
 
+pub const pick_a_piece_first = "Pick a piece first, and then a square for it."
+
 pub fn why_not_here(layout: Layout, kind: Kind, square: Square) -> Text {
   if square == floor.door { return "The doormat has to stay clear." }
   if layout.in_the_way(kind, [square]) is some(other) {
@@ -21,6 +23,10 @@ pub fn why_not_here(layout: Layout, kind: Kind, square: Square) -> Text {
 
   "The {kind.noun} doesn't fit on {floor.name_of(square)}, whichever way it faces."
 }
+
+pub fn only_fits_one_way(kind: Kind) -> Text { "That's the only way the {kind.noun} fits here." }
+
+pub fn no_room_that_way(kind: Kind) -> Text { "There's no room for the {kind.noun} that way." }
 
 pub fn locked(kind: Kind) -> Text { "The {kind.noun} is locked." }
 

@@ -2,11 +2,11 @@
 import icons { Icon }
 import ../day/errands
 import ../game
+import ../hand
 import ../playback
 import ../scene/figures { Portrait }
 import ../story/diary { Entry }
 import ../story/words
-import ./timeline
 
 pub view Brief() {
   <section class="panel brief" aria-label="This chapter">
@@ -64,7 +64,7 @@ view Line(entry: Entry) {
   <button
     class="plain entry {entry.trouble.name}"
     aria-current={playback.minute == entry.minute}
-    on.click={timeline.show(entry.minute)}
+    on.click={hand.wind_to(entry.minute)}
   >
     <time>{errands.clock_text(entry.minute)}</time>
     <b>{entry.headline}</b>

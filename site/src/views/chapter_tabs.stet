@@ -8,11 +8,6 @@ import ../scene/figures { Portrait }
 import ../story/chapters { Chapter }
 import ../story/score { Score }
 
-pub fn open(chapter: Chapter) {
-  hand.select(none)
-  game.open(chapter)
-}
-
 pub view ChapterTabs() {
   <tabs.Tabs
     id="chapter"
@@ -20,7 +15,7 @@ pub view ChapterTabs() {
     aria-label="Chapters"
     items={Chapter.all}
     selected={game.chapter}
-    on.select={open(value)}
+    on.select={hand.open_chapter(value)}
   >
     view label(chapter) {
       <Portrait person={chapter.newcomer}/>

@@ -4,11 +4,6 @@ import ../day/errands
 import ../hand
 import ../playback
 
-pub fn run_or_pause() {
-  hand.let_go()
-  playback.run_or_pause()
-}
-
 pub view Controls() {
   live label = if playback.is_running {
     "Pause"
@@ -30,7 +25,7 @@ pub view Controls() {
         <Icon name={icons.fast_forward}/>
       </button>
     }
-    <button class="primary" data-tip-keys="P" on.click={run_or_pause()}>
+    <button class="primary" data-tip-keys="P" on.click={hand.run_or_pause()}>
       if playback.is_running { <Icon name={icons.pause}/> } else { <Icon name={icons.play}/> }
       {@label}
     </button>

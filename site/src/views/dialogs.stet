@@ -2,6 +2,7 @@
 import widgets/dialog
 import widgets/shortcuts
 import ../game
+import ../hand
 import ../keys
 import ../playback
 import ../story/words
@@ -25,7 +26,7 @@ pub view Verdict() {
     <footer>
       <button autofocus={@stars < 2} on.click={playback.put_away()}>"Back to the furniture"</button>
       if @stars >= 2 and game.chapter.next() is some(next) {
-        <button class="primary" autofocus on.click={chapter_tabs.open(next)}>
+        <button class="primary" autofocus on.click={hand.open_chapter(next)}>
           "Let {next.newcomer.label} in"
         </button>
       }

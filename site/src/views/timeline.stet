@@ -22,11 +22,6 @@ fn percent(minutes: Int) -> Text { "{(F64(minutes) * 100.0 / F64(day_length)).to
 
 fn lane_top(lane: Int) -> Int { ruler_height + lane * lane_height }
 
-pub fn show(minute: Int) {
-  hand.let_go()
-  playback.go_to(minute)
-}
-
 pub view Timeline() {
   live busiest = tenancy.busiest_square(game.day)
   live square = playback.inspected else @busiest
@@ -254,7 +249,7 @@ view Scrubber() {
   }
 
   fn slide_to(wanted: Int) {
-    if @undecided is some((press, _)) { @undecided = (press, wanted) } else { show(wanted) }
+    if @undecided is some((press, _)) { @undecided = (press, wanted) } else { hand.wind_to(wanted) }
   }
 
   fn follow(event: PointerEvent) {
@@ -263,7 +258,7 @@ view Scrubber() {
   }
 
   fn catch_up() {
-    if @undecided.take() is some((_, some(wanted))) { show(wanted) }
+    if @undecided.take() is some((_, some(wanted))) { hand.wind_to(wanted) }
   }
 
   <input
@@ -280,7 +275,7 @@ view Scrubber() {
     // A slanting swipe can go on moving the slider after its pointer is canceled.
     on.touchend={@undecided = none}
     on.touchcancel={@undecided = none}
-    on.click={show(@minute)}
+    on.click={hand.wind_to(@minute)}
     on.focus={hand.let_go()}
   />
 }
