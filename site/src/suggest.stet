@@ -5,7 +5,8 @@ import ./hand
 import ./playback
 import ./rules/arrangement { Arrangement }
 import ./story/chapters { Chapter }
-import ./story/suggestions { DeadEnd, Offer }
+import ./story/dead_ends { DeadEnd }
+import ./story/suggestions { Offer }
 
 pub type Reply = thinking | offer(Offer) | no_offer(DeadEnd)
 
@@ -41,7 +42,7 @@ pub action ask() {
     reply: if found is some(offer) {
       :offer(offer)
     } else {
-      :no_offer(suggestions.dead_end(chapter, arrangement))
+      :no_offer(dead_ends.dead_end(chapter, arrangement))
     },
   }
 }

@@ -1,6 +1,8 @@
+import ../day/plans
 import ../rules/floor { Square }
-import ../rules/furniture { Kind }
+import ../rules/furniture { Facing, Kind, Placement }
 import ./chapters { laid_out }
+import ./dead_ends
 import ./samples { Sample }
 
 pub const crowded_elif: List<(Kind, Square, Facing)> = [
@@ -66,7 +68,7 @@ test "a move of two that mends only one of two pieces isn't offered, and isn't d
   better = measure(:elif, laid_out(others + [(:tub, 15, :back), (:table, 8, :right)]))
   expect (better.usable, better.done) == (6, 20) and better.beats(measure(:elif, stuck))
   expect best_move(:elif, Arrangement(stuck)) is none
-  expect dead_end(:elif, Arrangement(stuck)) == :nothing_mends
+  expect dead_ends.dead_end(:elif, Arrangement(stuck)) == :no_better_single_and_no_usable_pair
 }
 
 // The ticket's words, done the slow way: build every layout afresh, and sort by the whole order.

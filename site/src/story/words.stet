@@ -2,10 +2,10 @@
 import ../day/errands { Errand, clock_text }
 import ../day/agenda { Holdup }
 import ../day/day { Day }
+import ./dead_ends { DeadEnd }
 import ./forecasts { Prospect }
 import ./people { Person }
 import ./score { Miss, Score, Wait }
-import ./suggestions { DeadEnd }
 import ./tally { Tally }
 import ../day/plans { Fault }
 import ../rules/apartment { Apartment }
@@ -133,10 +133,10 @@ pub fn best_squares(kind: Kind, prospects: [Prospect]) -> Text {
 }
 
 pub table no_offer(dead_end: DeadEnd, has_locks: Bool) -> Str {
-  :nothing_better | false => "No move of one or two pieces does better."
-  :nothing_better | true  => "No move of one or two unlocked pieces does better."
-  :nothing_mends  | false => "No move of one piece does better, and no move of two makes every piece usable."
-  :nothing_mends  | true  => "No move of one unlocked piece does better, and no move of two unlocked pieces makes every piece usable."
+  :no_move_is_better                   | false => "No move of one or two pieces does better."
+  :no_move_is_better                   | true  => "No move of one or two unlocked pieces does better."
+  :no_better_single_and_no_usable_pair | false => "No move of one piece does better, and no move of two makes every piece usable."
+  :no_better_single_and_no_usable_pair | true  => "No move of one unlocked piece does better, and no move of two unlocked pieces makes every piece usable."
 }
 
 pub fn what_goes_where(before: Layout, moved: [Piece]) -> Text {
