@@ -1,15 +1,16 @@
 // A whole day, played out ahead of time so that it can be wound forward and back.
 import ../rules/apartment { Apartment }
 import ../rules/layout { Layout }
+import ./activity { Activity }
 import ./agenda { Agenda, Holdup }
 import ./errands { Errand, Minute, day_length }
-import ./household { Detour, Household, Stage }
+import ./household { Detour, Household }
 
 // How the apartment is from `minute` until the next scene.
 pub data Scene { minute: Int, home: Apartment }
 
 // A stretch of one resident's day, up to but not including `to`.
-pub data Span { from: Minute, to: Minute, stage: Stage }
+pub data Span { from: Minute, to: Minute, activity: Activity }
 
 pub type Day {
   pub readonly scenes: List<Scene>,
@@ -22,7 +23,7 @@ pub type Day {
   claim @spans.size == @agendas.size
   // Each wait, detour and miss names errands and people that there are.
   claim every who, spans in @spans {
-    every span in spans { span.stage.fits(@agendas[who].errands, @agendas.size) }
+    every span in spans { span.activity.fits(@agendas[who].errands, @agendas.size) }
   }
   claim every detour in @detours {
     detour.who < @agendas.size and detour.fits(@agendas[detour.who].errands, @agendas.size)
@@ -48,7 +49,7 @@ pub fn play(layout: Layout, schedules: [List<Errand>]) -> Day {
       scenes.push(Scene { minute, home: life.home })
     }
 
-    for who, resident in life.residents { extend(edit spans[who], resident.stage, minute, next) }
+    for who, resident in life.residents { extend(edit spans[who], resident.activity, minute, next) }
     minute = next
   }
 
@@ -57,11 +58,11 @@ pub fn play(layout: Layout, schedules: [List<Errand>]) -> Day {
   Day { scenes, spans, agendas, detours: life.detours }
 }
 
-fn extend(edit spans: List<Span>, stage: Stage, from: Minute, to: Minute) {
-  if not spans.is_empty() and spans[spans.size - 1].stage == stage {
+fn extend(edit spans: List<Span>, activity: Activity, from: Minute, to: Minute) {
+  if not spans.is_empty() and spans[spans.size - 1].activity == activity {
     spans[spans.size - 1].to = to
   } else {
-    spans.push(Span { from, to, stage })
+    spans.push(Span { from, to, activity })
   }
 }
 
@@ -71,7 +72,7 @@ pub fn Day.scene_index(self, minute: Int) -> Size {
 
 pub fn Day.home_at(self, minute: Int) -> read Apartment { @scenes[@scene_index(minute)].home }
 
-pub fn Day.stage_at(self, who: Size, minute: Int) -> read Stage {
+pub fn Day.activity_at(self, who: Size, minute: Int) -> read Activity {
   spans = @spans[who]
-  spans[min(spans.partition_point(span => span.to <= minute), spans.size - 1)].stage
+  spans[min(spans.partition_point(span => span.to <= minute), spans.size - 1)].activity
 }

@@ -20,7 +20,7 @@ fn errand(kind: Kind, earliest: Int, latest: Int, minutes: Int) -> Errand {
 }
 
 fn waits(day: Day, who: Size) -> List<(Int, Int, Holdup)> {
-  day.spans[who].filter_map(span => if span.stage is :waiting(holdup) {
+  day.spans[who].filter_map(span => if span.activity is :waiting(holdup) {
     some((span.from, span.to, holdup))
   } else {
     none
@@ -69,7 +69,7 @@ test "two share the table, and the last to leave folds it" {
   layout = laid_out([(:table, 17, :back)])
   day = play(layout, [[errand(:table, 0, 0, 20)], [errand(:table, 0, 0, 60)]])
   expect day.home_at(20).people.all(place => place is :seated(_, _))
-  expect day.home_at(50).items[0].pose == :open and day.stage_at(0, 50) == :idle
+  expect day.home_at(50).items[0].pose == :open and day.activity_at(0, 50) == :idle
   expect day.home_at(90).items[0].pose == :stowed
 }
 

@@ -3,32 +3,15 @@ import ../rules/apartment { Apartment }
 import ../rules/floor { Square, door }
 import ../rules/furniture { Piece }
 import ../rules/layout { Layout }
+import ./activity { Activity }
 import ./agenda { Agenda, Holdup }
 import ./errands { Errand, Minute, day_length }
 import ./plans { Obstacle, Plan }
 import ./usable { is_available, is_out, is_real, is_usable }
 import ./walking { Wish }
 
-// What a resident is doing. Once they've set off on an errand, they see it through.
-pub type Stage =
-  | idle
-  | waiting(Holdup)
-  // There's a holdup while they're at the piece, and somebody else keeps it from opening.
-  | heading(errand: Size, plan: Plan, holdup: Holdup?)
-  | using(errand: Size, item: Size, until: Int)
-  | stowing(errand: Size, item: Size)
-  | leaving(errand: Size)
-  | away(errand: Size, until: Int)
-
-pub fn Stage.is_free(self) -> Bool { self is :idle | :waiting(_) }
-
-// What they're waiting for, whether to set off or to open the piece.
-pub fn Stage.holdup(self) -> Holdup? {
-  if self is :waiting(holdup) | :heading(_, _, some(holdup)) { holdup } else { none }
-}
-
 // `spot` is where they keep out of the way while they're free.
-pub data Resident { agenda: Agenda, stage: Stage = :idle, spot: Square? = none }
+pub data Resident { agenda: Agenda, activity: Activity = :idle, spot: Square? = none }
 
 // Someone couldn't start one errand, and picked another instead of waiting.
 pub data Detour { minute: Int, who: Size, holdup: Holdup, instead: Size }
@@ -44,12 +27,12 @@ pub type Household {
   claim every who, resident in @residents { is_about_their_errand(resident, who, @home.pieces()) }
   // Nobody waits for, sets off for or sits at a meal that they haven't cooked.
   claim every resident in @residents {
-    if resident.stage.errand() is some(errand) { resident.agenda.is_cooked_if_meal(errand) }
+    if resident.activity.errand() is some(errand) { resident.agenda.is_cooked_if_meal(errand) }
   }
   // All that's recorded about a wait names errands and people that there are.
   claim every resident in @residents {
     resident.agenda.blames_only(@residents.size)
-      and resident.stage.fits(resident.agenda.errands, @residents.size)
+      and resident.activity.fits(resident.agenda.errands, @residents.size)
   }
   claim every detour in @detours {
     detour.who < @residents.size
@@ -57,30 +40,19 @@ pub type Household {
   }
   // Whoever is in a seat is using that piece.
   claim every who, place in @home.people {
-    if place is :seated(item, _) { @residents[who].stage is :using(_, used, _) and used == item }
+    if place is :seated(item, _) {
+      @residents[who].activity is :using(_, used, _) and used == item
+    }
   }
   // Nothing is left open: until a piece is stowed, there's somebody who has it.
   claim every index, item in @home.items {
-    item.pose == :stowed or any resident in @residents { resident.stage.item() == index }
+    item.pose == :stowed or any resident in @residents { resident.activity.item() == index }
   }
   claim every method {
     @residents.size == old @residents.size and every who, resident in @residents {
       resident.agenda.errands == (old @residents)[who].agenda.errands
     }
   }
-
-spec fn Stage.errand(self) -> Size? {
-  match self {
-    :idle => none
-    :waiting(holdup) => holdup.errand
-    :heading(errand, _, _) | :using(errand, _, _) | :stowing(errand, _) => errand
-    :leaving(errand) | :away(errand, _) => errand
-  }
-}
-
-pub spec fn Stage.fits(self, errands: [Errand], headcount: Int) -> Bool {
-  if @holdup() is some(holdup) { holdup.fits(errands, headcount) } else { true }
-}
 
 pub spec fn Detour.fits(self, errands: [Errand], headcount: Int) -> Bool {
   @holdup.fits(errands, headcount) and @instead < errands.size
@@ -97,7 +69,7 @@ spec fn wants_only_usable(agenda: Agenda, pieces: [Piece]) -> Bool {
 // They only busy themselves with the piece that their errand calls for.
 spec fn is_about_their_errand(resident: Resident, who: Size, pieces: [Piece]) -> Bool {
   errands = resident.agenda.errands
-  match resident.stage {
+  match resident.activity {
     :idle | :waiting(_) => true
     :heading(errand, plan, _) => plan.who == who and calls_for(errands, errand, pieces, plan.item)
     :using(errand, item, _) | :stowing(errand, item) => calls_for(errands, errand, pieces, item)
@@ -126,13 +98,13 @@ pub fn Household.live_through(edit self, minute: Minute) {
   for index in 0..@home.items.size { @home.turn_hinge(index) }
   for who in 0..@residents.size { @catch_up(who, minute) }
   for who in 0..@residents.size {
-    if @residents[who].stage.is_free() { @choose(who, minute) }
+    if @residents[who].activity.is_free() { @choose(who, minute) }
   }
 
   var wishes = List.filled(@residents.size, Wish.stay)
   for who in 0..@residents.size { wishes[who] = @act(who, minute) }
   for who in 0..@residents.size {
-    if @residents[who].stage.is_free() { wishes[who] = @make_room(who, wishes) }
+    if @residents[who].activity.is_free() { wishes[who] = @make_room(who, wishes) }
   }
 
   walking.take_steps(edit @home, wishes)
@@ -145,7 +117,7 @@ pub fn Household.next_alarm(self, minute: Minute) -> Minute {
   var alarms = List<Int>()
   for resident in @residents {
     for errand in resident.agenda.errands { alarms.extend([errand.earliest, errand.latest + 1]) }
-    if resident.stage is :using(_, _, until) | :away(_, until) { alarms.push(until) }
+    if resident.activity is :using(_, _, until) | :away(_, until) { alarms.push(until) }
   }
 
   min(alarms.filter(alarm => alarm > minute).min() else day_length, day_length)
@@ -153,23 +125,23 @@ pub fn Household.next_alarm(self, minute: Minute) -> Minute {
 
 fn Household.plans(self) -> List<Plan> {
   claim every resident in @residents {
-    if resident.stage is :heading(_, plan, _) { result.has(plan) }
+    if resident.activity is :heading(_, plan, _) { result.has(plan) }
   }
 
   claim every plan in result {
     plan.who < @residents.size
-      and @residents[plan.who].stage is :heading(_, theirs, _)
+      and @residents[plan.who].activity is :heading(_, theirs, _)
       and theirs == plan
   }
 
-  @residents.filter_map(it => if it.stage is :heading(_, plan, _) { some(plan) } else { none })
+  @residents.filter_map(it => if it.activity is :heading(_, plan, _) { some(plan) } else { none })
 }
 
-// Ends a stage that's over.
+// Ends an activity that's over.
 fn Household.catch_up(edit self, who: Size, minute: Minute) {
   require who < @residents.size
 
-  @residents[who].stage = match @residents[who].stage {
+  @residents[who].activity = match @residents[who].activity {
     :using(errand, item, _) if @home.people[who] is :standing(_) => :stowing(errand, item)
     :stowing(_, item) if @home.items[item].pose == :stowed => :idle
     :away(_, until) if minute >= until => :idle
@@ -180,11 +152,11 @@ fn Household.catch_up(edit self, who: Size, minute: Minute) {
 // Starts on the first errand that's possible, or else waits for the first that's due.
 fn Household.choose(edit self, who: Size, minute: Minute) {
   require who < @residents.size
-  proved require @residents[who].stage.is_free()
+  proved require @residents[who].activity.is_free()
   claim never panics
 
   // They only start what's due, and only stay put if they can't start anything that is.
-  claim match @residents[who].stage {
+  claim match @residents[who].activity {
     :heading(errand, _, _) | :leaving(errand) => @residents[who].agenda.is_due(errand, minute)
     :waiting(holdup) => @residents[who].agenda.is_due(holdup.errand, minute)
       and every errand: Size {
@@ -210,8 +182,8 @@ fn Household.choose(edit self, who: Size, minute: Minute) {
       at == 0
     }
 
-    stage = @set_about(who, errand)
-    if stage is :waiting(holdup) {
+    activity = @set_about(who, errand)
+    if activity is :waiting(holdup) {
       @residents[who].agenda.note(holdup)
       if first_holdup is none { first_holdup = holdup }
       continue
@@ -221,12 +193,12 @@ fn Household.choose(edit self, who: Size, minute: Minute) {
       @detours.push(Detour { minute, who, holdup, instead: errand })
     }
 
-    @residents[who].stage = stage
+    @residents[who].activity = activity
     @residents[who].spot = none
     return
   }
 
-  @residents[who].stage = if first_holdup is some(holdup) { :waiting(holdup) } else { :idle }
+  @residents[who].activity = if first_holdup is some(holdup) { :waiting(holdup) } else { :idle }
 }
 
 // The errand calls for a piece that nobody could set off for now.
@@ -239,11 +211,11 @@ spec fn Household.is_held_up(self, who: Size, errand: Size) -> Bool {
     and not is_available(@home, @plans(), index)
 }
 
-fn Household.set_about(self, who: Size, errand: Size) -> Stage {
+fn Household.set_about(self, who: Size, errand: Size) -> Activity {
   proved require who < @residents.size and errand < @residents[who].agenda.errands.size
   proved require @residents[who].agenda.outcomes[errand] is :pending(_)
   claim never panics
-  claim is_about_their_errand(Resident { ..@residents[who], stage: result }, who, @home.pieces())
+  claim is_about_their_errand(Resident { ..@residents[who], activity: result }, who, @home.pieces())
   claim (result is :waiting(_)) == @is_held_up(who, errand)
   claim match result {
     :waiting(holdup) =>
@@ -270,7 +242,7 @@ fn Household.blame(self, errand: Size, index: Size, obstacle: Obstacle) -> Holdu
 
   // Whoever is blamed has the piece that's named.
   claim result.other < @residents.size
-    and @residents[result.other].stage.item() is some(held)
+    and @residents[result.other].activity.item() is some(held)
     and @home.items[held].piece.kind() == result.cause.kind()
 
   (other, squares): (Size, List<Square>) = match obstacle {
@@ -281,7 +253,7 @@ fn Household.blame(self, errand: Size, index: Size, obstacle: Obstacle) -> Holdu
     :stand_held(who, square) | :would_trap(who, square) => (who, [square])
   }
 
-  item = @residents[other].stage.item() else panic("they have a seat, or a plan for one")
+  item = @residents[other].activity.item() else panic("they have a seat, or a plan for one")
   kind = @home.items[item].piece.kind()
   cause: agenda.Cause = match obstacle {
     :taken | :walled_in => :taken(kind)
@@ -298,27 +270,19 @@ fn Household.blame(self, errand: Size, index: Size, obstacle: Obstacle) -> Holdu
 fn Household.keeper_of(self, item: Size) -> Size {
   proved require is_out(@home, @plans(), item)
   claim never panics
-  claim result < @residents.size and @residents[result].stage.item() == item
+  claim result < @residents.size and @residents[result].activity.item() == item
 
-  user = @residents.find_where(it => it.stage.item() == item and it.stage is not :stowing(_, _))
+  user =
+    @residents.find_where(it => it.activity.item() == item and it.activity is not :stowing(_, _))
   if user is some(who) { return who }
-  @residents.find_where(it => it.stage.item() == item) else panic("nothing is left open")
-}
-
-// The item that someone is busy with.
-pub fn Stage.item(self) -> Size? {
-  match self {
-    :heading(_, plan, _) => plan.item
-    :using(_, item, _) | :stowing(_, item) => item
-    else => none
-  }
+  @residents.find_where(it => it.activity.item() == item) else panic("nothing is left open")
 }
 
 fn Household.act(edit self, who: Size, minute: Minute) -> Wish {
   require who < @residents.size
   claim never panics
 
-  match copy @residents[who].stage {
+  match copy @residents[who].activity {
     :heading(errand, plan, _) => @carry_out(plan, errand, minute)
     :using(_, _, until) if minute >= until and @home.people[who] is :seated(_, seat) =>
       walking.off_seat(@home, @plans(), seat)
@@ -330,20 +294,23 @@ fn Household.act(edit self, who: Size, minute: Minute) -> Wish {
 
 fn Household.carry_out(edit self, plan: Plan, errand: Size, minute: Minute) -> Wish {
   proved require plan.who < @residents.size
-    and @residents[plan.who].stage is :heading(started, theirs, _)
+    and @residents[plan.who].activity is :heading(started, theirs, _)
     and (started, theirs) == (errand, plan)
   claim never panics
 
   // It's done once they're in the seat, and not before. Its length is counted from then.
   claim if @home.people[plan.who] == :seated(plan.item, plan.seat) {
     @residents[plan.who].agenda.outcomes[errand] == :done
-      and @residents[plan.who].stage
+      and @residents[plan.who].activity
         == :using(errand, plan.item, @residents[plan.who].agenda.errands[errand].ends(minute))
   } else {
     every who, resident in old @residents {
       @residents[who]
         == if who == plan.who {
-          Resident { ..resident, stage: :heading(errand, plan, @residents[who].stage.holdup()) }
+          Resident {
+            ..resident,
+            activity: :heading(errand, plan, @residents[who].activity.holdup()),
+          }
         } else {
           resident
         }
@@ -351,15 +318,15 @@ fn Household.carry_out(edit self, plan: Plan, errand: Size, minute: Minute) -> W
   }
 
   // They're waiting just when they're at the piece, and a person is all that keeps it shut.
-  claim (@residents[plan.who].stage.holdup() is not none)
+  claim (@residents[plan.who].activity.holdup() is not none)
     == ((old @home).people[plan.who] == :standing(plan.stand)
       and @home.items[plan.item].pose == :stowed
       and (old @home).is_clear_of_furniture(plan.item))
-  claim if @residents[plan.who].stage.holdup() is some(holdup) {
+  claim if @residents[plan.who].activity.holdup() is some(holdup) {
     holdup.errand == errand and (old @home).is_in_the_way(holdup.other, plan.item)
   }
 
-  @residents[plan.who].stage = :heading(errand, plan, none)
+  @residents[plan.who].activity = :heading(errand, plan, none)
   if @home.people[plan.who] != :standing(plan.stand) {
     return walking.toward(@home, plan.who, plan.stand)
   }
@@ -367,7 +334,7 @@ fn Household.carry_out(edit self, plan: Plan, errand: Size, minute: Minute) -> W
   if @home.sit(plan.who, plan.item, plan.seat) {
     edit resident = @residents[plan.who]
     resident.agenda.finish(errand)
-    resident.stage = :using(errand, plan.item, resident.agenda.errands[errand].ends(minute))
+    resident.activity = :using(errand, plan.item, resident.agenda.errands[errand].ends(minute))
     return :stay
   }
 
@@ -375,7 +342,7 @@ fn Household.carry_out(edit self, plan: Plan, errand: Size, minute: Minute) -> W
   if @home.unfold(plan.item) is some(:person_there(other) | :cuts_off(other)) {
     // It names no squares, or each step that they took would start a new wait.
     holdup = Holdup { errand, other, cause: :in_the_way, squares: [] }
-    @residents[plan.who].stage = :heading(errand, plan, holdup)
+    @residents[plan.who].activity = :heading(errand, plan, holdup)
   }
 
   if @home.items[plan.item].pose == :stowed { :stay } else { :hands_full }
@@ -384,12 +351,12 @@ fn Household.carry_out(edit self, plan: Plan, errand: Size, minute: Minute) -> W
 // The last one to leave a piece folds it away.
 fn Household.stow(edit self, who: Size, item: Size) -> Wish {
   proved require who < @residents.size
-    and @residents[who].stage is :stowing(_, theirs)
+    and @residents[who].activity is :stowing(_, theirs)
     and theirs == item
   claim never panics
 
   if @home.is_in_use(item) or @plans().any(plan => plan.item == item) {
-    @residents[who].stage = :idle
+    @residents[who].activity = :idle
     return :stay
   }
 
@@ -398,7 +365,7 @@ fn Household.stow(edit self, who: Size, item: Size) -> Wish {
 }
 
 fn Household.leave(edit self, who: Size, errand: Size, minute: Minute) -> Wish {
-  proved require who < @residents.size and @residents[who].stage == :leaving(errand)
+  proved require who < @residents.size and @residents[who].activity == :leaving(errand)
   claim never panics
 
   if @home.people[who] != :hall and not @home.go_out(who) {
@@ -407,7 +374,7 @@ fn Household.leave(edit self, who: Size, errand: Size, minute: Minute) -> Wish {
 
   edit resident = @residents[who]
   resident.agenda.finish(errand)
-  resident.stage = :away(errand, resident.agenda.errands[errand].ends(minute))
+  resident.activity = :away(errand, resident.agenda.errands[errand].ends(minute))
   :stay
 }
 
@@ -419,7 +386,7 @@ fn Household.make_room(edit self, who: Size, wishes: [Wish]) -> Wish {
   var needed = List<Square>()
   for other, resident in @residents {
     if other != who and resident.spot is some(spot) { needed.push(spot) }
-    if resident.stage is :using(_, _, _) and wishes[other] is :step(exit) { needed.push(exit) }
+    if resident.activity is :using(_, _, _) and wishes[other] is :step(exit) { needed.push(exit) }
   }
 
   from = @residents[who].spot else @home.people[who].square() else door

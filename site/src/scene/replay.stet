@@ -39,7 +39,7 @@ pub fn tableau_at(day: Day, residents: [Person], time: F64) -> Tableau {
     if from == :hall and to == :hall { continue }
     if from == :hall or to == :hall { scene.door_swing = min(2.0 * (share * pi).sin(), 1.0) }
     var figure = figure_of(person, before, now, who, share)
-    if day.stage_at(who, minute).holdup() is some(holdup) {
+    if day.activity_at(who, minute).holdup() is some(holdup) {
       figure.waiting_for = residents[holdup.other]
     }
 

@@ -44,7 +44,7 @@ test "any day can be shown, with everyone who's home and whom they're waiting fo
     expect shown.props.map(prop => prop.squares) == scene.home.items.map(item => item.held().list())
     for who, person in residents {
       if scene.home.people[who] == :hall { continue }
-      waiting_for = if day.stage_at(who, scene.minute) is :waiting(holdup)
+      waiting_for = if day.activity_at(who, scene.minute) is :waiting(holdup)
           | :heading(_, _, some(holdup)) {
         some(Person.all[holdup.other])
       } else {

@@ -36,9 +36,9 @@ fn expect_a_tidy_day(day: Day, patience: Int = 30) {
     for i, span in spans {
       // A wait at the piece splits the way there into several spans, which count as one.
       is_same_trip =
-        i > 0 and (spans[i - 1].stage, span.stage) is (:heading(_, _, _), :heading(_, _, _))
+        i > 0 and (spans[i - 1].activity, span.activity) is (:heading(_, _, _), :heading(_, _, _))
       if not is_same_trip { since = span.from }
-      if span.stage is :heading(_, _, _) | :stowing(_, _) | :leaving(_) {
+      if span.activity is :heading(_, _, _) | :stowing(_, _) | :leaving(_) {
         expect span.to - since <= patience
       }
     }
@@ -72,7 +72,7 @@ test "whoever is shown using a piece is in it, while it's open" (sample: Sample)
   day = sample.play()
   for who, spans in day.spans {
     for span in spans {
-      :using(errand, index, _) = span.stage else continue
+      :using(errand, index, _) = span.activity else continue
 
       // The span's last minute is the one in which they step off.
       for minute in span.from..span.to - 1 {
@@ -90,14 +90,15 @@ test "whoever is waited for is busy with the piece that's named" (sample: Sample
   day = sample.chapter.play(layout)
   for who, spans in day.spans {
     for span in spans {
-      :waiting(holdup) = span.stage else continue
+      :waiting(holdup) = span.activity else continue
       :taken(kind) | :floor_held(kind) | :way_blocked(kind) | :would_trap(kind) =
         holdup.cause else panic("they haven't set off yet")
       expect holdup.other != who and not holdup.squares.is_empty()
 
       // They may have let go of it in the very minute that the wait began.
-      items =
-        [span.from - 1, span.from].filter_map(minute => day.stage_at(holdup.other, minute).item())
+      items = [span.from - 1, span.from].filter_map(
+        minute => day.activity_at(holdup.other, minute).item()
+      )
       expect items.any(item => layout.pieces[item].kind() == kind)
     }
   }
@@ -111,6 +112,6 @@ test "skipping the quiet minutes changes nothing" (sample: Sample) {
   for minute in 0..day_length {
     life.live_through(minute)
     expect day.home_at(minute) == life.home
-    for who, resident in life.residents { expect day.stage_at(who, minute) == resident.stage }
+    for who, resident in life.residents { expect day.activity_at(who, minute) == resident.activity }
   }
 }

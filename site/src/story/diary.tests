@@ -44,11 +44,11 @@ fn reason_for(errand: Errand, holdup: Holdup, day: Day, minute: Int) -> Text {
 fn waits_of(day: Day, who: Size) -> List<Entry> {
   var found = List<Entry>()
   for minute in 0..day_length {
-    stage = day.stage_at(who, minute)
-    :waiting(holdup) | :heading(_, _, some(holdup)) = stage else continue
-    if minute > 0 and day.stage_at(who, minute - 1) == stage { continue }
+    activity = day.activity_at(who, minute)
+    :waiting(holdup) | :heading(_, _, some(holdup)) = activity else continue
+    if minute > 0 and day.activity_at(who, minute - 1) == activity { continue }
     var length = 1
-    while minute + length < day_length and day.stage_at(who, minute + length) == stage {
+    while minute + length < day_length and day.activity_at(who, minute + length) == activity {
       length += 1
     }
 
@@ -194,7 +194,7 @@ fn expect_true_of_the_room(sentence: Str, chapter: Chapter, day: Day, minute: In
     for who, name in names {
       if sentence.contains("{name} is about to open the {noun}") {
         expect prop.motion.openness == 0.0
-        expect day.stage_at(who, minute) is :heading(_, plan, _) and plan.item == index
+        expect day.activity_at(who, minute) is :heading(_, plan, _) and plan.item == index
       }
     }
   }

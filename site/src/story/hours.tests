@@ -1,16 +1,16 @@
 // These hold a day against the roommates' schedules. They believe where people are in the
 // apartment, and not what the day says that they're doing.
+import ../day/activity { Activity }
 import ../day/day { Day }
 import ../day/errands { Errand, day_length }
-import ../day/household { Stage }
 import ../rules/apartment { Apartment }
 import ../rules/floor { are_neighbors }
 import ./people { Person }
 import ./samples { Sample }
 
 // The errand that someone has set about. Waiting for one doesn't count.
-pub fn errand_of(stage: Stage) -> Size? {
-  match stage {
+pub fn errand_of(activity: Activity) -> Size? {
+  match activity {
     :idle | :waiting(_) => none
     :heading(errand, _, _) | :using(errand, _, _) | :stowing(errand, _) => errand
     :leaving(errand) | :away(errand, _) => errand
@@ -19,7 +19,7 @@ pub fn errand_of(stage: Stage) -> Size? {
 
 // From when someone set about an errand until they were through with it, or none if they never did.
 fn extent(day: Day, who: Size, errand: Size) -> (Int, Int)? {
-  spans = day.spans[who].filter(span => errand_of(span.stage) == errand)
+  spans = day.spans[who].filter(span => errand_of(span.activity) == errand)
   for i in 1..spans.size { expect spans[i].from == spans[i - 1].to }
   ((try spans.first()).from, (try spans.last()).to)
 }
@@ -112,9 +112,9 @@ test "nobody waits for a meal or sets about it until they've cooked it" (sample:
     schedule = person.schedule()
     cooking = schedule.find_where(errand => errand.verb == "cook") else continue
     at_stove =
-      sittings(day, who).first_where(it => errand_of(day.stage_at(who, it.from)) == cooking)
+      sittings(day, who).first_where(it => errand_of(day.activity_at(who, it.from)) == cooking)
     for span in day.spans[who] {
-      index = errand_of(span.stage) else span.stage.holdup()?.errand else continue
+      index = errand_of(span.activity) else span.activity.holdup()?.errand else continue
       if schedule[index].verb == "eat" { expect at_stove is some(it) and it.to <= span.from }
     }
   }

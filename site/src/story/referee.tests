@@ -53,7 +53,7 @@ fn a_minute_on(pose: Pose) -> Pose {
 
 fn carried_over(day: Day, seen: Outlook, who: Size, place: Place, minute: Int) -> Interest? {
   if place is :seated(item, seat) { return Interest { who, item, seat } }
-  match day.stage_at(who, minute - 1) {
+  match day.activity_at(who, minute - 1) {
     :heading(_, plan, _) => Interest { who, item: plan.item, seat: plan.seat, stand: plan.stand }
     :using(_, item, _) => Interest { who, item }
     :stowing(_, item) if seen.poses[item] != :stowed => Interest { who, item }
@@ -67,7 +67,7 @@ fn newly_chosen(day: Day, who: Size, minute: Int) -> Interest? {
     return Interest { who, item, seat, stand: day.home_at(minute - 1).people[who].square() }
   }
 
-  :heading(_, plan, _) = day.stage_at(who, minute) else return none
+  :heading(_, plan, _) = day.activity_at(who, minute) else return none
   Interest { who, item: plan.item, seat: plan.seat, stand: plan.stand }
 }
 

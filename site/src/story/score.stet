@@ -19,7 +19,7 @@ pub fn Score.of(day: Day, par: Int) -> Score {
   // Every wait and every missed task is counted, and none is made up.
   claim every who, spans in day.spans {
     every span in spans {
-      if span.stage is :waiting(holdup) | :heading(_, _, some(holdup)) {
+      if span.activity is :waiting(holdup) | :heading(_, _, some(holdup)) {
         result.waits.has(Wait { who, from: span.from, to: span.to, holdup })
       }
     }
@@ -29,7 +29,7 @@ pub fn Score.of(day: Day, par: Int) -> Score {
     wait.who < day.spans.size and any span in day.spans[wait.who] {
       span.from == wait.from
         and span.to == wait.to
-        and span.stage is :waiting(holdup) | :heading(_, _, some(holdup))
+        and span.activity is :waiting(holdup) | :heading(_, _, some(holdup))
         and holdup == wait.holdup
     }
   }
@@ -47,7 +47,7 @@ pub fn Score.of(day: Day, par: Int) -> Score {
   var score = Score { waits: [], misses: [], errand_count: 0, par }
   for who, spans in day.spans {
     for span in spans {
-      if span.stage.holdup() is some(holdup) {
+      if span.activity.holdup() is some(holdup) {
         score.waits.push(Wait { who, from: span.from, to: span.to, holdup })
       }
     }

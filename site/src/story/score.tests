@@ -57,11 +57,11 @@ test "the stars and the goals' figures follow from the layout and the day" (samp
   var waited = 0, tasks = 0, done = 0
   for who, person in chapter.residents() {
     for minute in 0..errands.day_length {
-      if day.stage_at(who, minute) is :waiting(_) | :heading(_, _, some(_)) { waited += 1 }
+      if day.activity_at(who, minute) is :waiting(_) | :heading(_, _, some(_)) { waited += 1 }
     }
 
     tasks += person.schedule().count(errand => errand.furniture is not none)
-    done += day.spans[who].count(span => span.stage is :using(_, _, _))
+    done += day.spans[who].count(span => span.activity is :using(_, _, _))
   }
 
   score = Score.of(day, chapter.par)

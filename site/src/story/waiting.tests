@@ -12,7 +12,7 @@ import ./score { Score }
 // Whether someone comes to this minute with nothing in hand.
 fn is_free(day: Day, who: Size, minute: Int) -> Bool {
   if minute == 0 { return true }
-  match day.stage_at(who, minute - 1) {
+  match day.activity_at(who, minute - 1) {
     :idle | :waiting(_) => true
     :away(_, until) => until <= minute
     :stowing(_, item) => day.home_at(minute - 1).items[item].pose is :closing(4) | :stowed
@@ -46,10 +46,10 @@ fn expect_fair_choices(day: Day, layout: Layout, who: Size, schedule: [Errand]) 
   var refused_at = Map<Size, Int>()
   for minute in 0..day_length {
     if not is_free(day, who, minute) { continue }
-    stage = day.stage_at(who, minute)
+    activity = day.activity_at(who, minute)
     options = due(schedule, left, started, minute)
     if options.is_empty() {
-      expect stage == :idle
+      expect activity == :idle
       continue
     }
 
@@ -62,12 +62,12 @@ fn expect_fair_choices(day: Day, layout: Layout, who: Size, schedule: [Errand]) 
     }
 
     if chosen is some(index) {
-      expect hours.errand_of(stage) == index
+      expect hours.errand_of(activity) == index
       left.retain(it => it != index)
       started.push(index)
       if index != options[0] { detours.push((minute, options[0], index)) }
     } else {
-      :waiting(holdup) = stage else panic("{who} isn't waiting at {minute}")
+      :waiting(holdup) = activity else panic("{who} isn't waiting at {minute}")
       expect holdup.errand == options[0]
       expect_fair_blame(day, who, minute, holdup)
     }
@@ -123,7 +123,7 @@ fn expect_waits_at_shut_pieces(day: Day) {
   waits = Score.of(day, 0).waits
   for who, spans in day.spans {
     for span in spans {
-      :heading(errand, plan, _) = span.stage else continue
+      :heading(errand, plan, _) = span.activity else continue
       for minute in span.from..span.to {
         (before, after) = (day.home_at(minute - 1), day.home_at(minute))
         item = after.items[plan.item]
@@ -169,8 +169,8 @@ test "someone who has handed a piece on isn't blamed for it" {
     (:table, 1, :front), (:wall_bed, 13, :front), (:piano, 11, :back),
   ])
   day = Chapter.dev.play(layout)
-  expect day.stage_at(3, 154) is :waiting(Holdup { other: 0, .. })
-  expect day.stage_at(3, 155) is :waiting(Holdup { other: 1, .. })
+  expect day.activity_at(3, 154) is :waiting(Holdup { other: 0, .. })
+  expect day.activity_at(3, 155) is :waiting(Holdup { other: 1, .. })
   expect_a_fair_day(:dev, layout)
 }
 
@@ -180,7 +180,7 @@ test "a piece isn't handed on for a meal that wasn't cooked" {
     (:futon, 0, :front), (:piano, 12, :front), (:kitchen, 13, :right), (:table, 3, :front),
     (:wall_bed, 15, :right), (:mattress, 4, :front), (:tub, 1, :front),
   ])
-  expect Chapter.elif.play(layout).stage_at(3, 172) is :waiting(Holdup { other: 0, .. })
+  expect Chapter.elif.play(layout).activity_at(3, 172) is :waiting(Holdup { other: 0, .. })
   expect_a_fair_day(:elif, layout)
 }
 
@@ -191,7 +191,7 @@ test "a square to stand on is put down to whoever is going to stand there" {
     (:futon, 4, :left), (:mattress, 10, :right), (:piano, 16, :back),
   ])
   holdup = Holdup { errand: 1, other: 1, cause: :floor_held(:table), squares: [11] }
-  expect Chapter.dev.play(layout).stage_at(3, 157) == :waiting(holdup)
+  expect Chapter.dev.play(layout).activity_at(3, 157) == :waiting(holdup)
   expect_a_fair_day(:dev, layout)
 }
 

@@ -87,7 +87,7 @@ pub fn wait_in_progress(day: Day, wait: Wait, minute: Int) -> Text {
 // A few words on what someone is doing, to go beside their name.
 pub fn status(day: Day, who: Size, minute: Int) -> Text {
   (home, errands) = (day.home_at(minute), day.agendas[who].errands)
-  match day.stage_at(who, minute) {
+  match day.activity_at(who, minute) {
     :idle => if home.people[who] == :hall { "making room, in the hall" } else { "at a loose end" }
     :waiting(holdup) | :heading(_, _, some(holdup)) => "waiting for {name_of(holdup.other)}"
     :heading(errand, plan, none) => match home.items[plan.item].pose {

@@ -120,7 +120,7 @@ view Feet(is_cut_off: Bool) {
 // The floor that each person who's waiting would like to unfold over.
 pub view Wanted(day: Day, minute: Int) {
   for who, agenda in day.agendas key who {
-    holdup = day.stage_at(who, minute).holdup() else continue
+    holdup = day.activity_at(who, minute).holdup() else continue
     kind = agenda.errands[holdup.errand].furniture else continue
     item = day.home_at(minute).items.first_where(item => item.piece.kind() == kind) else continue
     for square in item.piece.sweep {
@@ -140,7 +140,7 @@ pub view Wanted(day: Day, minute: Int) {
 
 pub view Disputes(day: Day, minute: Int) {
   for who in 0..day.spans.size {
-    holdup = day.stage_at(who, minute).holdup() else continue
+    holdup = day.activity_at(who, minute).holdup() else continue
     for square in holdup.squares { <Dispute square={square}/> }
   }
 }

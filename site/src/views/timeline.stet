@@ -140,7 +140,7 @@ view Stretch(who: Size, span: Span) {
   (x, width) = (percent(span.from), percent(span.to - span.from))
   errands = game.day.agendas[who].errands
 
-  match span.stage {
+  match span.activity {
     :using(errand, _, _) => if errands[errand].furniture is some(kind) {
       <Block from={span.from} to={span.to} kind={kind} label={errands[errand].doing}/>
     }
