@@ -45,7 +45,7 @@ fn trials_for(asked: Question) -> List<Trial>? {
 // The squares to mark. It's none while there's no piece to mark them for, or no answer yet.
 pub live prospects: List<Prospect>? = if @question is some(asked)
     and trials_for(asked) is some(trials) {
-  forecasts.prospects(trials, present_facing(asked.kind), game.figures)
+  forecasts.prospects(trials, present_facing(asked.kind), game.tally)
 } else {
   none
 }

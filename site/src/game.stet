@@ -28,8 +28,8 @@ pub live arrangement = @store.value.arrangement_for(@chapter)
 pub live layout = @arrangement.layout
 pub live residents = @chapter.residents()
 pub live day = @chapter.play(@layout)
-pub live score = Score.of(@day, @chapter.par)
-pub live figures = Tally.of(@chapter, @layout, @score)
+pub live score = Score.of_day(@chapter, @day)
+pub live tally = Tally.of_score(@chapter, @layout, @score)
 pub live can_undo = @histories.get(@chapter) is some(history) and history.can_undo()
 pub live can_redo = @histories.get(@chapter) is some(history) and history.can_redo()
 

@@ -24,7 +24,7 @@ pub live reply: Reply? = if @request is some(asked)
   none
 }
 
-pub live can_ask = game.layout.pieces.size == game.figures.pieces and game.score.stars() < 3
+pub live can_ask = game.layout.pieces.size == game.tally.pieces and game.score.stars() < 3
 
 pub action ask() {
   skip if running

@@ -5,7 +5,7 @@ import ../rules/layout { Layout }
 import ./chapters { Chapter }
 import ./moves { is_move_of_one, is_move_of_two, leaves_all_usable }
 import ./suggestions { best_move }
-import ./tally { measure }
+import ./tally { Tally }
 
 // Suggest skips a move of two that leaves some piece unusable. It can only be sure that no such
 // move is better when every piece is usable already.
@@ -41,7 +41,7 @@ pub fn dead_end(chapter: Chapter, now: Arrangement) -> DeadEnd {
     }
   }
 
-  tally = measure(chapter, now.layout)
+  tally = Tally.of_layout(chapter, now.layout)
   if tally.usable == tally.pieces {
     :no_move_is_better
   } else {
@@ -54,8 +54,8 @@ spec fn is_furnished_by(chapter: Chapter, layout: Layout) -> Bool {
 }
 
 spec fn is_true_of(said: DeadEnd, chapter: Chapter, before: Layout, after: Layout) -> Bool {
-  tally = measure(chapter, after)
-  is_better = tally.beats(measure(chapter, before))
+  tally = Tally.of_layout(chapter, after)
+  is_better = tally.beats(Tally.of_layout(chapter, before))
   match said {
     :no_move_is_better =>
       not (is_better and (is_move_of_one(before, after) or is_move_of_two(before, after)))

@@ -25,7 +25,7 @@ pub fn tell_any_day(chapter: Chapter, layout: Layout) {
   claim never panics
 
   day = chapter.play(layout)
-  score = Score.of(day, chapter.par)
+  score = Score.of_day(chapter, day)
   prove every wait in score.waits {
     wait.who < day.agendas.size
       and wait.holdup.fits(day.agendas[wait.who].errands, day.agendas.size)

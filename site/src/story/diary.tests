@@ -106,7 +106,7 @@ test "the diary tells of each wait, detour and miss once, in order and with the 
   sample: Sample,
 ) {
   day = sample.play()
-  told = entries(day, Score.of(day, sample.chapter.par))
+  told = entries(day, Score.of_day(sample.chapter, day))
   for i in 1..told.size { expect told[i - 1].minute <= told[i].minute }
   for i, entry in told {
     if entry.detail != "There's nothing cooked." { continue }
@@ -144,7 +144,7 @@ test "a floor gives the same day and words, however its pieces came to be there"
   }
 
   (one, other) = (chapter.play(first), chapter.play(second))
-  expect entries(one, Score.of(one, chapter.par)) == entries(other, Score.of(other, chapter.par))
+  expect entries(one, Score.of_day(chapter, one)) == entries(other, Score.of_day(chapter, other))
   expect one == other
 }
 
@@ -175,7 +175,7 @@ test "anyone can be named for anyone's trouble" {
 
 test "what's said of someone who's waiting names whom they're waiting for" (sample: Sample) {
   day = sample.play()
-  for wait in Score.of(day, 0).waits {
+  for wait in Score.of_day(sample.chapter, day).waits {
     errand = day.agendas[wait.who].errands[wait.holdup.errand]
     expect words.status(day, wait.who, wait.from) == "waiting for {names[wait.holdup.other]}"
     for minute in wait.from..wait.to {
@@ -204,7 +204,7 @@ test "what's called open is drawn open, and what's about to open is stowed with 
   sample: Sample,
 ) {
   day = sample.play()
-  score = Score.of(day, 0)
+  score = Score.of_day(sample.chapter, day)
   for entry in entries(day, score) {
     expect_true_of_the_room(entry.detail, sample.chapter, day, entry.minute)
   }

@@ -3,7 +3,7 @@ import ../rules/floor { Square }
 import ../rules/furniture { Facing, Kind, Piece, Placement }
 import ../rules/layout { Layout }
 import ./chapters { Chapter }
-import ./tally { Tally, measure }
+import ./tally { Tally }
 
 // Where could this piece go, among the others? Moving the piece doesn't change the question, so one
 // answer lasts for as long as it's held.
@@ -13,18 +13,18 @@ pub fn Question.new(chapter: Chapter, layout: Layout, kind: Kind) -> Question {
   Question { chapter, others: layout.without(kind), kind }
 }
 
-// The figures with the piece in one place.
+// The tally with the piece in one place.
 pub data Trial { piece: Piece, tally: Tally }
 
 pub fn Trial.square(self) -> Square { @piece.placement.anchor }
 pub fn Trial.facing(self) -> Facing { @piece.placement.facing }
 
-// The piece can be put there, and these are the figures that the layout would then have.
+// The piece can be put there, and this is the tally that the layout would then have.
 spec fn Question.is_answered_by(self, trial: Trial) -> Bool {
   trial.piece.kind() == @kind
     and Piece.at(trial.piece.placement) == trial.piece
     and @others.with_piece(trial.piece) is some(changed)
-    and trial.tally == measure(@chapter, changed)
+    and trial.tally == Tally.of_layout(@chapter, changed)
 }
 
 // Lifting a piece and putting it down is the same as moving it, which is what the page does.
@@ -42,7 +42,7 @@ pub fn Question.trials_on(self, anchor: Square) -> List<Trial> {
   for facing in Facing.all {
     piece = Piece.at(Placement { kind: @kind, anchor, facing }) else continue
     changed = @others.with_piece(piece) else continue
-    trials.push(Trial { piece, tally: measure(@chapter, changed) })
+    trials.push(Trial { piece, tally: Tally.of_layout(@chapter, changed) })
   }
 
   trials

@@ -4,7 +4,7 @@ import ./samples { Sample }
 
 fn forecast(chapter: Chapter, layout: Layout, kind: Kind) -> List<Prospect> {
   present = layout.find(kind).map(piece => piece.placement.facing)
-  prospects(Question(chapter, layout, kind).trials(), present, measure(chapter, layout))
+  prospects(Question(chapter, layout, kind).trials(), present, Tally.of_layout(chapter, layout))
 }
 
 fn marked(found: [Prospect], mark: Mark) -> Text {
@@ -63,7 +63,7 @@ test "a forecast matches putting the piece on each square, each way round" (
       piece = try Piece.at(Placement { kind, anchor, facing })
       var changed = copy layout
       if changed.put(piece) {
-        some(Trial { piece, tally: measure(chapter, changed) })
+        some(Trial { piece, tally: Tally.of_layout(chapter, changed) })
       } else {
         none
       }
@@ -76,7 +76,7 @@ test "a forecast matches putting the piece on each square, each way round" (
 
   found = forecast(chapter, layout, kind)
   expect found.map(it => it.trial) == expected
-  (now, top) = (rank(measure(chapter, layout)), expected.map(it => rank(it.tally)).min())
+  (now, top) = (rank(Tally.of_layout(chapter, layout)), expected.map(it => rank(it.tally)).min())
   for prospect in found {
     theirs = rank(prospect.trial.tally)
     expect (prospect.mark == :worse) == (theirs > now)

@@ -2,6 +2,8 @@
 import ../day/agenda { Holdup, Outcome }
 import ../day/day { Day }
 import ../day/errands { Errand, Minute }
+import ../rules/layout { Layout }
+import ./chapters { Chapter }
 
 pub data Wait { who: Size, from: Minute, to: Minute, holdup: Holdup }
 pub data Miss { who: Size, errand: Errand, outcome: Outcome }
@@ -13,8 +15,13 @@ pub fn Miss.minute(self) -> Int { @outcome.time_missed(@errand) }
 // Both lists are in order of time.
 pub data Score { waits: List<Wait>, misses: List<Miss>, errand_count: Int, par: Int }
 
-pub fn Score.of(day: Day, par: Int) -> Score {
-  claim result.par == par
+// Plays the layout's whole day, which takes a millisecond or two.
+pub fn Score.of_layout(chapter: Chapter, layout: Layout) -> Score {
+  Score.of_day(chapter, chapter.play(layout))
+}
+
+pub fn Score.of_day(chapter: Chapter, day: Day) -> Score {
+  claim result.par == chapter.par
 
   // Every wait and every missed task is counted, and none is made up.
   claim every who, spans in day.spans {
@@ -44,15 +51,7 @@ pub fn Score.of(day: Day, par: Int) -> Score {
 
   claim every miss in result.misses { is_missed(day, miss) }
 
-  var score = Score { waits: [], misses: [], errand_count: 0, par }
-  for who, spans in day.spans {
-    for span in spans {
-      if span.activity.holdup() is some(holdup) {
-        score.waits.push(Wait { who, from: span.from, to: span.to, holdup })
-      }
-    }
-  }
-
+  var score = Score { waits: waits_in(day), misses: [], errand_count: 0, par: chapter.par }
   for who, agenda in day.agendas {
     for index, errand in agenda.errands {
       // Going out is always possible, so it doesn't count.
@@ -63,9 +62,23 @@ pub fn Score.of(day: Day, par: Int) -> Score {
     }
   }
 
-  score.waits.sort_by(wait => wait.from)
   score.misses.sort_by(miss => miss.minute())
   score
+}
+
+// In order of time.
+pub fn waits_in(day: Day) -> List<Wait> {
+  var waits = List<Wait>()
+  for who, spans in day.spans {
+    for span in spans {
+      if span.activity.holdup() is some(holdup) {
+        waits.push(Wait { who, from: span.from, to: span.to, holdup })
+      }
+    }
+  }
+
+  waits.sort_by(wait => wait.from)
+  waits
 }
 
 spec fn is_missed(day: Day, miss: Miss) -> Bool {

@@ -1,26 +1,20 @@
 import ../day/errands
-import ../rules/layout
-import ./chapters { Chapter }
 import ./people
 import ./referee
 import ./samples { Sample }
 
-fn score_of(chapter: Chapter, layout: layout.Layout) -> Score {
-  Score.of(chapter.play(layout), chapter.par)
-}
-
 test "every chapter can be won with three stars" (chapter: Chapter) {
   expect chapter.solution().pieces.size == chapter.furniture().size
-  expect score_of(chapter, chapter.solution()).stars() == 3
+  expect Score.of_layout(chapter, chapter.solution()).stars() == 3
 }
 
 test "no chapter is won by keeping the last one's solution" (chapter: Chapter) {
   next = chapter.next() else return
-  expect score_of(next, chapter.solution()).stars() < 2
+  expect Score.of_layout(next, chapter.solution()).stars() < 2
 }
 
 test "furniture that's left in the hall earns no stars, though nobody waits" {
-  score = score_of(:bo, layout.Layout())
+  score = Score.of_layout(:bo, Layout())
   expect score.minutes_waited() == 0 and score.stars() == 0
   expect score.misses.size == 11 and score.errand_count == 11
 }
@@ -64,7 +58,7 @@ test "the stars and the goals' figures follow from the layout and the day" (samp
     done += day.spans[who].count(span => span.activity is :using(_, _, _))
   }
 
-  score = Score.of(day, chapter.par)
+  score = Score.of_day(chapter, day)
   expect score.minutes_waited() == waited
   expect score.errand_count == tasks and score.misses.size == tasks - done
 
@@ -81,8 +75,8 @@ test "a meal that's missed with its cooking costs no star of its own" (sample: S
   (chapter, furnished) = (sample.chapter, sample.layout())
   eating_anyway = chapter.residents()
     .map(person => person.schedule().map(errand => Errand { ..errand, is_meal: false }))
-  expect score_of(chapter, furnished).stars()
-    == Score.of(day.play(furnished, eating_anyway), chapter.par).stars()
+  expect Score.of_layout(chapter, furnished).stars()
+    == Score.of_day(chapter, day.play(furnished, eating_anyway)).stars()
 }
 
 expect Chapter.all.map(chapter => chapter.par) == [0, 15, 90, 120]

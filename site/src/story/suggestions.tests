@@ -65,8 +65,8 @@ test "a locked piece is left out of a swap" {
 test "a move of two that mends only one of two pieces isn't offered, and isn't denied" {
   stuck = laid_out(stuck_elif)
   others = stuck_elif.filter(spot => spot.0 is not :tub | :table)
-  better = measure(:elif, laid_out(others + [(:tub, 15, :back), (:table, 8, :right)]))
-  expect (better.usable, better.done) == (6, 20) and better.beats(measure(:elif, stuck))
+  better = Tally.of_layout(:elif, laid_out(others + [(:tub, 15, :back), (:table, 8, :right)]))
+  expect (better.usable, better.done) == (6, 20) and better.beats(Tally.of_layout(:elif, stuck))
   expect best_move(:elif, Arrangement(stuck)) is none
   expect dead_ends.dead_end(:elif, Arrangement(stuck)) == :no_better_single_and_no_usable_pair
 }
@@ -107,11 +107,11 @@ fn plain_best_move(chapter: Chapter, layout: Layout, locked: [Kind]) -> Layout? 
       (Int(it.kind), Int(it.anchor), is_turned, Int(it.facing))
     })
 
-    some((changed, (rank(measure(chapter, changed)), move.size, order)))
+    some((changed, (rank(Tally.of_layout(chapter, changed)), move.size, order)))
   })
 
   (best, key) = try weighed.min_by(it => it.1)
-  if key.0 < rank(measure(chapter, layout)) { best } else { none }
+  if key.0 < rank(Tally.of_layout(chapter, layout)) { best } else { none }
 }
 
 fn rank(tally: Tally) -> (Int, Int, Int) { (-tally.usable, -tally.done, tally.waited) }
@@ -125,7 +125,7 @@ test "the offer is the one that the plain search finds, ties and all" {
   offer = best_move(chapter, Arrangement(layout))
   expect offer?.layout == plain_best_move(chapter, layout, [])
   if offer is some(found) {
-    expect found.tally == measure(chapter, found.layout)
+    expect found.tally == Tally.of_layout(chapter, found.layout)
 
     // The player refuses, and locks a piece that it would have moved.
     locked = [found.moved_from(layout)[0].kind()]

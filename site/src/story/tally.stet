@@ -1,4 +1,5 @@
-// A layout's three figures, which the goals show, and what makes one layout better than another.
+// A layout's tally, which is the three numbers that the goals show, and what makes one layout
+// better than another.
 import ../day/plans
 import ../day/usable { is_usable }
 import ../rules/layout { Layout }
@@ -9,7 +10,7 @@ import ./score { Score }
 pub data Tally { usable: Int, pieces: Int, done: Int, tasks: Int, waited: Int }
 
 // The score is that of the layout's own day.
-pub fn Tally.of(chapter: Chapter, layout: Layout, score: Score) -> Tally {
+pub fn Tally.of_score(chapter: Chapter, layout: Layout, score: Score) -> Tally {
   furniture = chapter.furniture()
   Tally {
     usable: furniture.count(kind => plans.fault_of(layout, kind) is none),
@@ -20,8 +21,8 @@ pub fn Tally.of(chapter: Chapter, layout: Layout, score: Score) -> Tally {
   }
 }
 
-// Plays the layout's whole day, which takes a millisecond or two.
-pub fn measure(chapter: Chapter, layout: Layout) -> Tally {
+// Plays the layout's whole day.
+pub fn Tally.of_layout(chapter: Chapter, layout: Layout) -> Tally {
   // Forecast and Suggest try layouts that nobody has played before.
   claim never panics
   claim terminates
@@ -29,7 +30,7 @@ pub fn measure(chapter: Chapter, layout: Layout) -> Tally {
   claim (result.usable == result.pieces)
     == every kind in chapter.furniture() { is_usable(layout.pieces, kind) }
 
-  Tally.of(chapter, layout, Score.of(chapter.play(layout), chapter.par))
+  Tally.of_score(chapter, layout, Score.of_layout(chapter, layout))
 }
 
 pub fn Tally.beats(self, other: Tally) -> Bool {

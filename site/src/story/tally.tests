@@ -12,6 +12,6 @@ test "usable pieces count first, then tasks done, and then less waiting" {
 }
 
 test "pieces in the hall count against a layout, as do the tasks that need them" {
-  expect measure(:bo, chapters.first_layout()) == tally(3, 7, 0)
-  expect measure(:bo, Chapter.bo.solution()) == tally(5, 11, 0)
+  expect Tally.of_layout(:bo, chapters.first_layout()) == tally(3, 7, 0)
+  expect Tally.of_layout(:bo, Chapter.bo.solution()) == tally(5, 11, 0)
 }

@@ -120,7 +120,7 @@ test "the choices are as fair in a rush" (seed: u64) {
 
 // Goes by where people are and what stays shut. Someone who's free is judged above.
 fn expect_waits_at_shut_pieces(day: Day) {
-  waits = Score.of(day, 0).waits
+  waits = score.waits_in(day)
   for who, spans in day.spans {
     for span in spans {
       :heading(errand, plan, _) = span.activity else continue
@@ -202,6 +202,6 @@ test "someone who's at a piece and mustn't open it yet is waiting" {
     (:futon, 12, :left), (:kitchen, 8, :left), (:tub, 3, :right), (:mattress, 15, :right),
     (:table, 6, :left),
   ])
-  waits = Score.of(Chapter.bo.play(layout), 0).waits
+  waits = Score.of_layout(:bo, layout).waits
   expect waits.any(it => (it.who, it.from, it.to, it.holdup.other) == (0, 77, 91, 1))
 }

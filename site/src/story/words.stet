@@ -116,20 +116,20 @@ pub table verdict(stars: Int) -> Str {
   else => "Some furniture never came out"
 }
 
-pub fn figures(tally: Tally) -> Text {
+pub fn tally_text(tally: Tally) -> Text {
   "{tally.usable} of {tally.pieces} pieces, {tally.done} of {tally.tasks} tasks, {duration(tally.waited)} of waiting"
 }
 
 pub fn reading(prospect: Prospect) -> Text {
   trial = prospect.trial
-  "{floor.name_of(trial.square())}, facing {trial.facing().name}, is {prospect.mark.label}: {figures(trial.tally)}."
+  "{floor.name_of(trial.square())}, facing {trial.facing().name}, is {prospect.mark.label}: {tally_text(trial.tally)}."
 }
 
 pub fn best_squares(kind: Kind, prospects: [Prospect]) -> Text {
   best = prospects.filter(prospect => prospect.mark == :best)
   first = best.first() else return "No square is better for the {kind.noun}."
   squares = square_names(best.map(prospect => prospect.trial.square()))
-  "Best on {squares}: {figures(first.trial.tally)}."
+  "Best on {squares}: {tally_text(first.trial.tally)}."
 }
 
 pub table no_offer(dead_end: DeadEnd, has_locks: Bool) -> Str {

@@ -1,7 +1,5 @@
 import ./chapters { Chapter, laid_out }
 
-fn score_of(chapter: Chapter, layout: Layout) -> Score { Score.of(chapter.play(layout), 0) }
-
 test "a move says what goes where, and a turn on the spot says that it's one" {
   before = laid_out([(:futon, 0, :front), (:wall_bed, 9, :left)])
   after = laid_out([(:futon, 0, :right), (:wall_bed, 17, :back)])
@@ -13,7 +11,7 @@ test "a move says what goes where, and a turn on the spot says that it's one" {
 test "each task that's saved or lost is named, with whose it is" {
   whole = Chapter.dev.solution()
   [all, no_piano, no_kitchen] = [whole, whole.without(:piano), whole.without(:kitchen)].map(
-    layout => score_of(:dev, layout)
+    layout => Score.of_layout(:dev, layout)
   ) else panic("there are three")
   practice = "Dev's practice at 20:30 and Dev's practice at 14:45"
   food = "Ada's cooking, Ada's meal, Bo's cooking, Bo's meal, Bo's coffee, Ada's coffee, "
@@ -27,8 +25,9 @@ test "each task that's saved or lost is named, with whose it is" {
 // The meals go from having nothing cooked to having no table.
 test "a task that's still missed, for another reason, is neither saved nor lost" {
   no_kitchen = Chapter.bo.solution().without(:kitchen)
-  expect tasks_saved_and_lost(score_of(:bo, no_kitchen), score_of(:bo, no_kitchen.without(:table)))
-    == "It loses Ada's drawing."
+  before = Score.of_layout(:bo, no_kitchen)
+  after = Score.of_layout(:bo, no_kitchen.without(:table))
+  expect tasks_saved_and_lost(before, after) == "It loses Ada's drawing."
 }
 
 test unlock_for_a_hint {

@@ -22,7 +22,6 @@ pub view Brief() {
 }
 
 pub view Goals() {
-  live tally = game.figures
   live limit = if game.score.par == 0 {
     "Nobody has to wait"
   } else {
@@ -30,9 +29,11 @@ pub view Goals() {
   }
 
   <ol class="goals">
-    <Goal star={1} figure="{@tally.usable} of {@tally.pieces}">"Every piece can be used"</Goal>
-    <Goal star={2} figure="{@tally.done} of {@tally.tasks}">"Every task gets done"</Goal>
-    <Goal star={3} figure={words.duration(@tally.waited)}>{@limit}</Goal>
+    <Goal star={1} figure="{game.tally.usable} of {game.tally.pieces}">
+      "Every piece can be used"
+    </Goal>
+    <Goal star={2} figure="{game.tally.done} of {game.tally.tasks}">"Every task gets done"</Goal>
+    <Goal star={3} figure={words.duration(game.tally.waited)}>{@limit}</Goal>
   </ol>
 }
 

@@ -30,11 +30,7 @@ pub view ChapterTabs() {
 }
 
 view EarnedStars(chapter: Chapter, layout: Layout?) {
-  live count = if layout is some(saved) {
-    Score.of(chapter.play(saved), chapter.par).stars()
-  } else {
-    0
-  }
+  live count = if layout is some(saved) { Score.of_layout(chapter, saved).stars() } else { 0 }
 
   <Stars count={@count}/>
 }

@@ -94,10 +94,10 @@ pub view Note(reply: suggest.Reply) {
 }
 
 view Terms(offer: Offer) {
-  live after = Score.of(game.chapter.play(offer.layout), game.chapter.par)
+  live after = Score.of_layout(game.chapter, offer.layout)
 
   <p><b>{words.what_goes_where(game.layout, offer.moved_from(game.layout))}</b></p>
-  <p>"Now: {words.figures(game.figures)}."</p>
-  <p>"After: {words.figures(offer.tally)}."</p>
+  <p>"Now: {words.tally_text(game.tally)}."</p>
+  <p>"After: {words.tally_text(offer.tally)}."</p>
   <p>{words.tasks_saved_and_lost(game.score, @after)}</p>
 }
