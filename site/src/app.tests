@@ -1,7 +1,8 @@
 import test_tabs { BrowserTab, becomes_true, css, open_tab, wait }
 import ./helpers { arrange_badly, arrange_well, open_chapter, status_of, store_layout }
+import ./rules/layout { laid_out }
 import ./story/chapters { Chapter }
-import ./story/suggestions
+import ./story/examples { crowded_elif }
 
 with test_tabs
 
@@ -239,7 +240,7 @@ test "Forecast and Suggest fit a phone, and work by touch" {
   tab.add_touch_screen()
   tab.resize(360, 740)
   tab.visit("/")
-  store_layout(tab, :elif, chapters.laid_out(suggestions.crowded_elif).placements())
+  store_layout(tab, :elif, laid_out(crowded_elif).placements())
   tab.tap("Suggest")
   wait(1s)
   tab.tap("Forecast")

@@ -2,18 +2,13 @@
 import test_tabs { BrowserTab, css }
 import ./helpers { diary_of, open_saved, put, status_of }
 import ./day/errands
-import ./rules/floor { Square }
-import ./rules/furniture { Facing, Kind }
+import ./story/examples { crowded_elif }
 
 with test_tabs
 
 // At 09:00 Dev is on the futon and Cleo is in the wall bed, and the table needs a square of each.
 test "the futon is named before the wall bed, whichever was brought in first" {
-  spots: List<(Kind, Square, Facing)> = [
-    (:futon, 19, :back), (:kitchen, 10, :right), (:tub, 3, :front), (:mattress, 6, :right),
-    (:table, 18, :back), (:wall_bed, 17, :back), (:piano, 0, :right),
-  ]
-  diary = diary_of(open_saved(:elif, each(spots, spots.reversed())))
+  diary = diary_of(open_saved(:elif, each(crowded_elif, crowded_elif.reversed())))
   expect diary.has(
     "09:00 Ada waits 1 h 31 min for Dev. Can't draw yet: Dev needs E3 for the futon."
   )

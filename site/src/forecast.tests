@@ -4,9 +4,10 @@ import ./helpers {
 }
 import ./rules/floor { Square }
 import ./rules/furniture { Kind }
+import ./rules/layout { laid_out }
 import ./story/chapters { Chapter }
+import ./story/examples { crowded_elif }
 import ./story/forecasts { Mark }
-import ./story/suggestions
 
 with test_tabs
 
@@ -213,7 +214,7 @@ test "a piece that's dragged in from the hall gets its marks on the way" {
 fn mark_on(name: Str) -> Text { ".forecast-mark[data-square={name}]" }
 
 fn pick_the_piano(tab: BrowserTab) {
-  helpers.store_layout(tab, :elif, chapters.laid_out(suggestions.crowded_elif).placements())
+  helpers.store_layout(tab, :elif, laid_out(crowded_elif).placements())
   tab.click("Forecast")
   tab.click("Folding piano")
   wait(1s)

@@ -1,7 +1,7 @@
 import json
 import test_tabs { BrowserTab, css }
 import ./rules/floor { Square }
-import ./rules/furniture { Facing, Kind, Placement }
+import ./rules/furniture { Facing, Kind, Placement, placed }
 import ./story/chapters { Chapter }
 
 pub fn store_layout(tab: BrowserTab, chapter: Chapter, placements: List<Placement>) {
@@ -13,12 +13,7 @@ pub fn store_layout(tab: BrowserTab, chapter: Chapter, placements: List<Placemen
 // Opens the page on a layout that was saved with its pieces in just this order.
 pub fn open_saved(chapter: Chapter, spots: [(Kind, Square, Facing)]) -> BrowserTab {
   tab = test_tabs.open_tab("/")
-  store_layout(tab, chapter, spots.map(((kind, anchor, facing)) => Placement {
-    kind,
-    anchor,
-    facing,
-  }))
-
+  store_layout(tab, chapter, placed(spots))
   tab.reload()
   expect tab.count(css(".footprint")) == spots.size
   tab

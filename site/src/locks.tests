@@ -7,7 +7,7 @@ import ./helpers {
 import ./rules/floor
 import ./rules/furniture { Kind }
 import ./story/chapters { Chapter }
-import ./story/suggestions
+import ./story/examples { crowded_elif }
 
 with test_tabs
 
@@ -198,7 +198,7 @@ test "each lock makes Suggest look elsewhere, until nothing that's unlocked does
 
 test "taking an offer leaves the locks as they were" {
   set_time_limit(120s)
-  tab = helpers.open_saved(:elif, suggestions.crowded_elif)
+  tab = helpers.open_saved(:elif, crowded_elif)
   expect goals_of(tab) == ["7 of 7", "19 of 23", "6 h 21 min"]
   toggle_lock(tab, :mattress)
   expect offer_of(tab) == [

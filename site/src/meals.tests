@@ -1,6 +1,7 @@
 // What the page shows of a meal whose cooking was missed.
 import test_tabs { BrowserTab, css }
 import ./helpers { diary_of, open_saved }
+import ./story/examples { crowded_elif }
 
 with test_tabs
 
@@ -58,10 +59,7 @@ test "with the table in the hall too, a meal is put down to the table, and count
 }
 
 test "a meal that wasn't cooked doesn't keep anyone else from their task" {
-  tab = open_saved(:elif, [
-    (:futon, 19, :back), (:kitchen, 10, :right), (:tub, 3, :front), (:mattress, 6, :right),
-    (:table, 18, :back), (:wall_bed, 17, :back), (:piano, 0, :right),
-  ])
+  tab = open_saved(:elif, crowded_elif)
   diary = diary_of(tab)
   expect not diary.any(line => line.contains("Dev doesn't get to make coffee"))
   expect blocks(tab, "dev", "kitchen") == 1 and blocks(tab, "cleo", "table") == 0

@@ -2,7 +2,7 @@ import test_tabs { BrowserTab, css, open_tab, wait }
 import ./helpers {
   footprint_of, ghost_of, goals_of, open_chapter, open_saved, open_with_a_wait, put, status_of,
 }
-import ./story/suggestions { blocked_dev, crowded_elif, stuck_elif }
+import ./story/examples { blocked_dev, crowded_elif, stuck_elif }
 
 with test_tabs
 

@@ -1,21 +1,7 @@
-import ../rules/furniture { Placement }
+import ../rules/layout { laid_out }
+import ./errands { errand }
 
-fn errand(kind: Kind, earliest: Int, latest: Int, is_in_turn: Bool = false) -> Errand {
-  Errand {
-    verb: "",
-    doing: "",
-    noun: "",
-    furniture: kind,
-    earliest,
-    latest,
-    length: :lasting(5),
-    is_in_turn,
-  }
-}
-
-fn with_a_tub() -> Layout {
-  Layout.of([Placement { kind: :tub, anchor: 0, facing: :front }])
-}
+fn with_a_tub() -> Layout { laid_out([(:tub, 0, :front)]) }
 
 test "an errand is due from its earliest minute to its latest" {
   agenda = Agenda([errand(:tub, 10, 20), errand(:tub, 20, 30)], with_a_tub())

@@ -1,23 +1,5 @@
-import ../rules/floor { Square }
-import ../rules/furniture { Facing, Kind, Placement }
-
-fn laid_out(spots: [(Kind, Square, Facing)]) -> Layout {
-  layout = Layout.of(spots.map(((kind, anchor, facing)) => Placement { kind, anchor, facing }))
-  expect layout.pieces.size == spots.size
-  layout
-}
-
-fn errand(kind: Kind, earliest: Int, latest: Int, minutes: Int) -> Errand {
-  Errand {
-    verb: "",
-    doing: "",
-    noun: "",
-    furniture: kind,
-    earliest,
-    latest,
-    length: :lasting(minutes),
-  }
-}
+import ../rules/layout { laid_out }
+import ./errands { errand }
 
 fn waits(day: Day, who: Size) -> List<(Int, Int, Holdup)> {
   day.spans[who].filter_map(span => if span.activity is :waiting(holdup) {
@@ -28,7 +10,7 @@ fn waits(day: Day, who: Size) -> List<(Int, Int, Holdup)> {
 }
 
 test "a resident walks in, opens a piece, uses it and stows it" {
-  day = play(laid_out([(:tub, 0, :front)]), [[errand(:tub, 0, 0, 10)]])
+  day = play(laid_out([(:tub, 0, :front)]), [[errand(:tub, 0, 0, minutes: 10)]])
 
   // She's at the door in minute 0 and beside the seat in minute 2, and opening takes four more.
   expect day.home_at(0).people == [:standing(2)]
@@ -42,7 +24,7 @@ test "a resident walks in, opens a piece, uses it and stows it" {
 
 test "someone waits for floor until the other piece is fully stowed" {
   layout = laid_out([(:tub, 0, :front), (:futon, 10, :back)])
-  day = play(layout, [[errand(:tub, 0, 0, 10)], [errand(:futon, 1, 60, 10)]])
+  day = play(layout, [[errand(:tub, 0, 0, minutes: 10)], [errand(:futon, 1, 60, minutes: 10)]])
   holdup = Holdup { errand: 0, other: 0, cause: :floor_held(:tub), squares: [5] }
   expect waits(day, 0) == [] and waits(day, 1) == [(1, 22, holdup)]
   expect day.agendas[1].outcomes == [:done]
@@ -50,8 +32,8 @@ test "someone waits for floor until the other piece is fully stowed" {
 
 test "someone who can't start one errand picks another" {
   layout = laid_out([(:tub, 0, :front), (:futon, 10, :back), (:piano, 14, :front)])
-  second = [errand(:futon, 1, 90, 10), errand(:piano, 1, 90, 30)]
-  day = play(layout, [[errand(:tub, 0, 0, 10)], second])
+  second = [errand(:futon, 1, 90, minutes: 10), errand(:piano, 1, 90, minutes: 30)]
+  day = play(layout, [[errand(:tub, 0, 0, minutes: 10)], second])
   expect waits(day, 1) == []
   expect day.detours.map(it => (it.minute, it.who, it.holdup.errand, it.instead)) == [(1, 1, 0, 1)]
   expect day.agendas[1].outcomes == [:done, :done]
@@ -59,7 +41,10 @@ test "someone who can't start one errand picks another" {
 
 test "a bed isn't opened while it would shut a sleeper in, even if that takes all night" {
   layout = laid_out([(:futon, 0, :front), (:mattress, 1, :front)])
-  day = play(layout, [[errand(:futon, 0, 0, 400)], [errand(:mattress, 20, 120, 400)]])
+  day = play(layout, [
+    [errand(:futon, 0, 0, minutes: 400)],
+    [errand(:mattress, 20, 120, minutes: 400)],
+  ])
   holdup = Holdup { errand: 0, other: 0, cause: :would_trap(:futon), squares: [5] }
   expect waits(day, 1) == [(20, 121, holdup)]
   expect day.agendas[1].outcomes == [:crowded_out(holdup)]
@@ -67,39 +52,42 @@ test "a bed isn't opened while it would shut a sleeper in, even if that takes al
 
 test "two share the table, and the last to leave folds it" {
   layout = laid_out([(:table, 17, :back)])
-  day = play(layout, [[errand(:table, 0, 0, 20)], [errand(:table, 0, 0, 60)]])
+  day = play(layout, [[errand(:table, 0, 0, minutes: 20)], [errand(:table, 0, 0, minutes: 60)]])
   expect day.home_at(20).people.all(place => place is :seated(_, _))
   expect day.home_at(50).items[0].pose == :open and day.activity_at(0, 50) == :idle
   expect day.home_at(90).items[0].pose == :stowed
 }
 
 test "a piece is left open for someone who's waiting for it" {
-  day = play(laid_out([(:tub, 0, :front)]), [[errand(:tub, 0, 0, 10)], [errand(:tub, 0, 60, 10)]])
+  day = play(laid_out([(:tub, 0, :front)]), [
+    [errand(:tub, 0, 0, minutes: 10)],
+    [errand(:tub, 0, 60, minutes: 10)],
+  ])
   expect waits(day, 1).map(((from, to, why)) => (from, to, why.cause)) == [(0, 18, :taken(:tub))]
   expect day.scenes.count(scene => scene.home.items[0].pose == :opening(1)) == 1
 }
 
 test "someone who's idle moves off the floor that another needs" {
-  day = play(laid_out([(:futon, 0, :right)]), [[], [errand(:futon, 10, 10, 10)]])
+  day = play(laid_out([(:futon, 0, :right)]), [[], [errand(:futon, 10, 10, minutes: 10)]])
   expect day.home_at(9).people[0] == :standing(1)
   expect day.home_at(20).people[1] == :seated(0, 1)
 }
 
 test "the mattress's spring square is waited for as it opens, and not as it's put away" {
   layout = laid_out([(:tub, 19, :left), (:mattress, 15, :right)])
-  sleeper = [errand(:mattress, 0, 0, 10)]
+  sleeper = [errand(:mattress, 0, 0, minutes: 10)]
   alone = play(layout, [sleeper])
   expect [7, 8, 19, 22].map(minute => alone.home_at(minute).items[1].pose)
     == [:opening(4), :open, :closing(1), :closing(4)]
 
   holdup = Holdup { errand: 0, other: 0, cause: :floor_held(:mattress), squares: [18] }
-  expect waits(play(layout, [sleeper, [errand(:tub, 1, 60, 10)]]), 1) == [(1, 8, holdup)]
-  expect waits(play(layout, [sleeper, [errand(:tub, 20, 60, 10)]]), 1) == []
+  expect waits(play(layout, [sleeper, [errand(:tub, 1, 60, minutes: 10)]]), 1) == [(1, 8, holdup)]
+  expect waits(play(layout, [sleeper, [errand(:tub, 20, 60, minutes: 10)]]), 1) == []
 }
 
 test "if two want the same floor in the same minute, whoever moved in first gets it" {
   layout = laid_out([(:tub, 0, :front), (:futon, 10, :back)])
-  (bath, nap) = (errand(:tub, 5, 60, 10), errand(:futon, 5, 60, 10))
+  (bath, nap) = (errand(:tub, 5, 60, minutes: 10), errand(:futon, 5, 60, minutes: 10))
   for day in [play(layout, [[bath], [nap]]), play(layout, [[nap], [bath]])] {
     expect waits(day, 0) == []
       and waits(day, 1).map(((from, _, why)) => (from, why.other)) == [(5, 0)]

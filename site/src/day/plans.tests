@@ -1,10 +1,4 @@
-import ../rules/furniture { Facing, Placement }
-
-fn laid_out(spots: [(Kind, Square, Facing)]) -> Layout {
-  layout = Layout.of(spots.map(((kind, anchor, facing)) => Placement { kind, anchor, facing }))
-  expect layout.pieces.size == spots.size
-  layout
-}
+import ../rules/layout { laid_out }
 
 test "a plan stands beside the seat, as near to the door as it can" {
   home = Apartment(laid_out([(:futon, 0, :front)]), 1)

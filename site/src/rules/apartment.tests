@@ -1,10 +1,4 @@
-import ./furniture { Facing, Kind, Placement }
-
-fn furnished(spots: [(Kind, Square, Facing)]) -> Apartment {
-  layout = Layout.of(spots.map(((kind, anchor, facing)) => Placement { kind, anchor, facing }))
-  expect layout.pieces.size == spots.size
-  Apartment(layout, 2)
-}
+import ./layout { laid_out }
 
 fn walk_along(edit home: Apartment, who: Size, squares: [Square]) {
   for square in squares { expect home.walk(who, square) }
@@ -15,7 +9,7 @@ fn finish_moving(edit home: Apartment, index: Size) {
 }
 
 test "the mattress holds the square that it springs over, until it has settled" {
-  var home = furnished([(:futon, 16, :left), (:mattress, 0, :front)])
+  var home = Apartment(laid_out([(:futon, 16, :left), (:mattress, 0, :front)]), 2)
   expect home.unfold(1) is none
   expect home.unfold(0) == :furniture_there(1)
   finish_moving(edit home, 1)
@@ -23,7 +17,7 @@ test "the mattress holds the square that it springs over, until it has settled" 
 }
 
 test "a piece holds its floor until it's fully closed" {
-  var home = furnished([(:futon, 0, :front), (:tub, 10, :back)])
+  var home = Apartment(laid_out([(:futon, 0, :front), (:tub, 10, :back)]), 2)
   expect home.unfold(0) is none
   finish_moving(edit home, 0)
   expect home.fold(0)
@@ -33,7 +27,7 @@ test "a piece holds its floor until it's fully closed" {
 }
 
 test "nothing opens onto a person, or shuts one in" {
-  var home = furnished([(:futon, 9, :left), (:mattress, 1, :front)])
+  var home = Apartment(laid_out([(:futon, 9, :left), (:mattress, 1, :front)]), 2)
   walk_along(edit home, 0, [2, 7, 6])
   expect home.unfold(1) == :person_there(0)
   walk_along(edit home, 0, [5])
@@ -43,7 +37,7 @@ test "nothing opens onto a person, or shuts one in" {
 }
 
 test "nobody is shut into bed, and a bed that's slept in stays open" {
-  var home = furnished([(:futon, 0, :front), (:mattress, 1, :front)])
+  var home = Apartment(laid_out([(:futon, 0, :front), (:mattress, 1, :front)]), 2)
   expect home.unfold(0) is none
   walk_along(edit home, 0, [2, 7, 6])
   expect not home.sit(0, 0, 5)
@@ -56,7 +50,7 @@ test "nobody is shut into bed, and a bed that's slept in stays open" {
 }
 
 test "nobody gets out of bed on a side that has no way out" {
-  var home = furnished([(:futon, 1, :front), (:tub, 10, :front)])
+  var home = Apartment(laid_out([(:futon, 1, :front), (:tub, 10, :front)]), 2)
   expect home.unfold(0) is none
   finish_moving(edit home, 0)
   walk_along(edit home, 0, [2, 7])
@@ -65,7 +59,7 @@ test "nobody gets out of bed on a side that has no way out" {
 }
 
 test "people come in one at a time, take single steps, and can squeeze past each other" {
-  var home = furnished([(:futon, 1, :front)])
+  var home = Apartment(laid_out([(:futon, 1, :front)]), 2)
   expect not home.walk(0, 7)
   walk_along(edit home, 0, [door])
   expect not home.walk(1, door) and not home.walk(0, 1) and not home.walk(0, 8)

@@ -1,11 +1,9 @@
 import ./floor { Square }
-import ./furniture { Facing, Placement }
+import ./furniture { Facing }
+import ./layout { laid_out }
 
 fn with_tub(futon: (Square, Facing), tub: Square) -> Layout {
-  Layout.of([
-    Placement { kind: :futon, anchor: futon.0, facing: futon.1 },
-    Placement { kind: :tub, anchor: tub, facing: :back },
-  ])
+  laid_out([(:futon, futon.0, futon.1), (:tub, tub, :back)])
 }
 
 test "a locked piece can't be moved, turned or taken out, but the others can" {

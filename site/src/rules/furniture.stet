@@ -48,6 +48,11 @@ pub fn Facing.turned(self, turns: Int) -> Facing { Facing.all[(Int(self) + turns
 pub data Placement { kind: Kind, anchor: Square, facing: Facing }
 Placement is Json
 
+// A short way to write placements out.
+pub fn placed(spots: [(Kind, Square, Facing)]) -> List<Placement> {
+  spots.map(((kind, anchor, facing)) => Placement { kind, anchor, facing })
+}
+
 // A piece of furniture that has room to unfold within the walls, and off the doormat.
 pub type Piece {
   pub readonly placement: Placement,

@@ -1,4 +1,11 @@
-import ./furniture { Facing }
+import ./furniture { Facing, placed }
+
+// `Layout.of` leaves out a piece that doesn't fit, which would quietly change what a test is about.
+pub fn laid_out(spots: [(Kind, Square, Facing)]) -> Layout {
+  layout = Layout.of(placed(spots))
+  expect layout.pieces.size == spots.size
+  layout
+}
 
 fn at(kind: Kind, anchor: Square, facing: Facing) -> Placement {
   Placement { kind, anchor, facing }

@@ -1,4 +1,5 @@
-import ./chapters { Chapter, laid_out }
+import ../rules/layout { laid_out }
+import ./chapters { Chapter }
 
 fn spot(piece: Piece?) -> (Square, Facing)? {
   piece.map(it => (it.placement.anchor, it.placement.facing))

@@ -1,7 +1,6 @@
 // The story, in which one more roommate moves in each time.
 import ../day/day { Day }
-import ../rules/floor { Square }
-import ../rules/furniture { Facing, Kind, Placement }
+import ../rules/furniture { Kind, Placement, placed }
 import ../rules/layout { Layout }
 import ./people { Person }
 
@@ -36,15 +35,9 @@ pub fn Chapter.play(self, layout: Layout) -> Day {
   day.play(layout, @residents().map(person => person.schedule()))
 }
 
-fn placed(spots: [(Kind, Square, Facing)]) -> List<Placement> {
-  spots.map(((kind, anchor, facing)) => Placement { kind, anchor, facing })
-}
-
-pub fn laid_out(spots: [(Kind, Square, Facing)]) -> Layout { Layout.of(placed(spots)) }
-
 // How Ada had things before anyone else came.
 pub fn first_layout() -> Layout {
-  laid_out([(:futon, 0, :front), (:kitchen, 3, :front), (:tub, 19, :back)])
+  Layout.of(placed([(:futon, 0, :front), (:kitchen, 3, :front), (:tub, 19, :back)]))
 }
 
 // One of the layouts that earn three stars.

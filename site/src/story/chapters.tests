@@ -3,6 +3,7 @@ import ../day/errands { day_length }
 import ../day/household { Household }
 import ../rules/apartment { Apartment }
 import ../rules/floor { are_neighbors, door }
+import ../rules/layout { laid_out }
 import ./samples { Sample }
 
 // Nobody moves by more than a square, and only someone beside a seat sets a piece moving.

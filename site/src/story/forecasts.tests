@@ -1,6 +1,8 @@
+import ../rules/layout { laid_out }
 import ./arranging
-import ./chapters { laid_out }
+import ./examples { waiting_bo }
 import ./samples { Sample }
+import ./tally { rank }
 
 fn forecast(chapter: Chapter, layout: Layout, kind: Kind) -> List<Prospect> {
   present = layout.find(kind).map(piece => piece.placement.facing)
@@ -17,10 +19,7 @@ fn reading(found: [Prospect], name: Str) -> (Facing, Int, Int, Int)? {
 }
 
 test "the table on B2 has two better squares, and no waiting doesn't make up for a piece" {
-  layout = laid_out([
-    (:futon, 0, :front), (:kitchen, 3, :front), (:tub, 19, :back), (:mattress, 15, :right),
-    (:table, 6, :front),
-  ])
+  layout = laid_out(waiting_bo)
   found = forecast(:bo, layout, :table)
   expect Mark.all.map(mark => marked(found, mark))
     == ["A3 C3", "", "B2", "B1 A2 C2 D2 E2 B3 D3 E3 B4 C4 D4"]
@@ -45,9 +44,6 @@ test "a tie keeps the present facing, or else goes to front, left, back and righ
   expect ["C3", "C4", "A4"].map(name => reading(from_hall, name)?.0) == [:front, :left, :back]
   expect reading(forecast(:bo, laid_out([(:futon, 11, :right)]), :futon), "E4")?.0 == :left
 }
-
-// The ticket's order, as a key that's least for the best.
-fn rank(tally: Tally) -> (Int, Int, Int) { (-tally.usable, -tally.done, tally.waited) }
 
 test "a forecast matches putting the piece on each square, each way round" (
   sample: Sample,

@@ -2,7 +2,7 @@
 // may come up.
 import random { Rng }
 import ../day/day { Day }
-import ../day/errands { Errand, day_length, outing }
+import ../day/errands { Errand, day_length, errand, outing }
 import ../day/plans
 import ../rules/floor
 import ../rules/furniture { Facing, Kind, Piece, Placement }
@@ -81,16 +81,9 @@ pub fn rush_hour(seed: u64) -> (Layout, List<List<Errand>>) {
     var schedule = List<Errand>()
     for round in 0..12 {
       earliest = round * 30 + rng.below(30)
-      schedule.push(Errand {
-        verb: "",
-        doing: "",
-        noun: "",
-        furniture: Kind.all[rng.below(Kind.all.size)],
-        earliest,
-        latest: earliest + rng.below(60),
-        length: :lasting(1 + rng.below(20)),
-        is_in_turn: rng.chance(0.3),
-      })
+      kind = Kind.all[rng.below(Kind.all.size)]
+      (latest, minutes) = (earliest + rng.below(60), 1 + rng.below(20))
+      schedule.push(errand(kind, earliest, latest, minutes: minutes, is_in_turn: rng.chance(0.3)))
     }
 
     schedule.push(outing("", 360, day_length))

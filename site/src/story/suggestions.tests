@@ -1,25 +1,11 @@
 import ../day/plans
-import ../rules/floor { Square }
 import ../rules/furniture { Facing, Kind, Placement }
-import ./chapters { laid_out }
+import ../rules/layout { laid_out }
 import ./dead_ends
+import ./examples { blocked_dev, crowded_elif, stuck_elif, waiting_bo }
 import ./samples { Sample }
-
-pub const crowded_elif: List<(Kind, Square, Facing)> = [
-  (:futon, 19, :back), (:kitchen, 10, :right), (:tub, 3, :front), (:mattress, 6, :right),
-  (:table, 18, :back), (:wall_bed, 17, :back), (:piano, 0, :right),
-]
-
-pub const blocked_dev: List<(Kind, Square, Facing)> = [
-  (:futon, 5, :right), (:kitchen, 3, :front), (:tub, 0, :right), (:mattress, 18, :left),
-  (:table, 10, :right), (:wall_bed, 9, :left), (:piano, 12, :right),
-]
-
-// Two pieces can't be used. Moving the tub and the table would mend one, and nothing mends both.
-pub const stuck_elif: List<(Kind, Square, Facing)> = [
-  (:futon, 17, :back), (:kitchen, 19, :back), (:tub, 3, :right), (:mattress, 16, :right),
-  (:table, 10, :right), (:wall_bed, 6, :back), (:piano, 13, :right),
-]
+import ./tally { rank }
+import ../rules/floor
 
 // Takes the next offer, and says what moved and the figures that it came to.
 fn follow(chapter: Chapter, edit layout: Layout, locked: [Kind] = []) -> Text {
@@ -33,10 +19,7 @@ fn follow(chapter: Chapter, edit layout: Layout, locked: [Kind] = []) -> Text {
 }
 
 test "of many moves that are as good, the first piece's first is offered" {
-  var layout = laid_out([
-    (:futon, 0, :front), (:kitchen, 3, :front), (:tub, 19, :back), (:mattress, 15, :right),
-    (:table, 6, :front),
-  ])
+  var layout = laid_out(waiting_bo)
   expect follow(:bo, edit layout) == "futon E2 front: 5 11 0"
   expect follow(:bo, edit layout) == "none"
 }
@@ -71,7 +54,8 @@ test "a move of two that mends only one of two pieces isn't offered, and isn't d
   expect dead_ends.dead_end(:elif, Arrangement(stuck)) == :no_better_single_and_no_usable_pair
 }
 
-// The ticket's words, done the slow way: build every layout afresh, and sort by the whole order.
+// README.md's rule for Suggest, done the slow way: build every layout afresh, and sort by the whole
+// order.
 fn plain_best_move(chapter: Chapter, layout: Layout, locked: [Kind]) -> Layout? {
   var elsewhere = List<Placement>()
   for piece in layout.pieces {
@@ -113,8 +97,6 @@ fn plain_best_move(chapter: Chapter, layout: Layout, locked: [Kind]) -> Layout? 
   (best, key) = try weighed.min_by(it => it.1)
   if key.0 < rank(Tally.of_layout(chapter, layout)) { best } else { none }
 }
-
-fn rank(tally: Tally) -> (Int, Int, Int) { (-tally.usable, -tally.done, tally.waited) }
 
 // Each search plays up to a few thousand days, so these are a fixed few and not generated.
 test "the offer is the one that the plain search finds, ties and all" {

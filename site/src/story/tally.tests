@@ -1,5 +1,9 @@
 import ./chapters
 
+// README.md's order of layouts, as a key that's least for the best. The slow models go by this, so
+// it has to stay apart from `beats`.
+pub fn rank(tally: Tally) -> (Int, Int, Int) { (-tally.usable, -tally.done, tally.waited) }
+
 fn tally(usable: Int, done: Int, waited: Int) -> Tally {
   Tally { usable, pieces: 5, done, tasks: 11, waited }
 }

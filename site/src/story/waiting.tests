@@ -2,8 +2,8 @@
 import ../day/agenda { Holdup }
 import ../day/day { Day }
 import ../day/errands { Errand, day_length }
-import ../rules/layout { Layout }
-import ./chapters { Chapter, laid_out }
+import ../rules/layout { Layout, laid_out }
+import ./chapters { Chapter }
 import ./referee
 import ./samples { Sample }
 import ./hours

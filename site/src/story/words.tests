@@ -1,4 +1,5 @@
-import ./chapters { Chapter, laid_out }
+import ../rules/layout { laid_out }
+import ./chapters { Chapter }
 
 test "a move says what goes where, and a turn on the spot says that it's one" {
   before = laid_out([(:futon, 0, :front), (:wall_bed, 9, :left)])
