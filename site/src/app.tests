@@ -1,5 +1,8 @@
 import test_tabs { BrowserTab, becomes_true, css, open_tab, wait }
-import ./helpers { arrange_badly, arrange_well, open_chapter, status_of, store_layout }
+import ./helpers {
+  arrange_badly, arrange_well, goals_of, open_chapter, open_on_a_phone, put, status_of,
+  store_layout,
+}
 import ./rules/layout { laid_out }
 import ./story/chapters { Chapter }
 import ./story/examples { crowded_elif }
@@ -40,9 +43,7 @@ test "a good day ends by letting the next roommate in, who finds the furniture w
 }
 
 test "two stars are enough to be asked to go on" {
-  tab = open_tab("/")
-  helpers.put(tab, "Spring mattress", "A4")
-  helpers.put(tab, "Drop-leaf table", "B2")
+  tab = helpers.open_with_a_wait()
   run_to_the_end(tab)
   expect tab.count(css("dialog .earned")) == 2
   expect tab.is_visible("Everyone managed, with some waiting") and tab.is_visible("Let Cleo in")
@@ -69,7 +70,7 @@ test "the last chapter ends the story, with nobody to let in" {
   tab = open_tab("/")
   open_chapter(tab, 4)
   while not tab.is_disabled("Hint") { tab.click("Hint") }
-  expect helpers.goals_of(tab) == ["7 of 7", "23 of 23", "1 h 25 min"]
+  expect goals_of(tab) == ["7 of 7", "23 of 23", "1 h 25 min"]
   run_to_the_end(tab)
   expect tab.is_visible("Like clockwork") and tab.count(css("dialog .earned")) == 3
   expect tab.is_visible(
@@ -139,7 +140,7 @@ test "a chapter stops following at its first change, even one that's undone" {
   }
 
   open_chapter(tab, 1)
-  helpers.put(tab, "Spring mattress", "A4")
+  put(tab, "Spring mattress", "A4")
   open_chapter(tab, 2)
   expect status_of(tab, "mattress")
     == if was_changed { "Still in the hall" } else { "Stored on A4" }
@@ -201,7 +202,7 @@ test "a save that can't be read starts a fresh game, which is then saved as usua
   expect tab.is_visible("Bo is moving in")
   expect ["futon", "kitchen", "tub"].map(kind => status_of(tab, kind))
     == ["Stored on A1", "Stored on D1", "Stored on E4"]
-  helpers.put(tab, "Spring mattress", "A4")
+  put(tab, "Spring mattress", "A4")
   tab.reload()
   expect status_of(tab, "mattress") == "Stored on A4"
 }
@@ -223,10 +224,7 @@ test "no run of clicks and keys breaks the page" {
 }
 
 test "the fullest chapter fits a phone, and is played by tapping" {
-  tab = test_tabs.open_blank_tab()
-  tab.add_touch_screen()
-  tab.resize(360, 740)
-  tab.visit("/")
+  tab = open_on_a_phone(360)
   open_chapter(tab, 4)
   tab.tap("Folding piano")
   tab.tap(css(".tile[data-square=B3]"))
@@ -236,17 +234,14 @@ test "the fullest chapter fits a phone, and is played by tapping" {
 
 test "Forecast and Suggest fit a phone, and work by touch" {
   set_time_limit(120s)
-  tab = test_tabs.open_blank_tab()
-  tab.add_touch_screen()
-  tab.resize(360, 740)
-  tab.visit("/")
+  tab = open_on_a_phone(360)
   store_layout(tab, :elif, laid_out(crowded_elif).placements())
   tab.tap("Suggest")
   wait(1s)
   tab.tap("Forecast")
   expect not tab.overflows_horizontally(css("html"))
   tab.tap("Do it")
-  expect helpers.goals_of(tab) == ["7 of 7", "21 of 23", "4 h 15 min"]
+  expect goals_of(tab) == ["7 of 7", "21 of 23", "4 h 15 min"]
 
   // A finger that goes down on the piece and slides reads the squares before it lets go.
   tab.tap("Folding piano")
@@ -257,7 +252,7 @@ test "Forecast and Suggest fit a phone, and work by touch" {
   tab.finger_move(css("main"), to.0, to.1)
   expect tab.texts(css(".forecast-note p")) == [promised] and promised.starts_with("E2")
   tab.finger_up()
-  goals = helpers.goals_of(tab)
+  goals = goals_of(tab)
   expect promised.ends_with(": {goals[0]} pieces, {goals[1]} tasks, {goals[2]} of waiting.")
   expect status_of(tab, "piano") == "Stored on E2"
 }

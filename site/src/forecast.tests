@@ -269,8 +269,7 @@ test "the mark on a piece's own square turns it to its best facing, in one step"
 // Drags from a point of the window to E2, says what's held and where everything is then, and takes
 // it all back.
 fn drag_from(tab: BrowserTab, x: F64, y: F64) -> List<Text> {
-  main = tab.bounding_box(css("main"))
-  tab.point_at(css("main"), x - main.x, y - main.y)
+  helpers.hover_point(tab, x, y)
   tab.pointer_down()
   hover_square(tab, "E2")
   tab.pointer_up()

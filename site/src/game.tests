@@ -1,6 +1,6 @@
 import random
 import test_tabs { BrowserTab, css, open_tab }
-import ./helpers { open_chapter, put, status_of }
+import ./helpers { goals_of, open_chapter, put, status_of }
 
 with test_tabs
 
@@ -10,7 +10,7 @@ fn take_out(tab: BrowserTab, piece: Str) {
 }
 
 fn stars_and_waiting(tab: BrowserTab) -> (Int, Text) {
-  (Int(tab.count(css(".goals .met"))), tab.texts(css(".goals b"))[2])
+  (Int(tab.count(css(".goals .met"))), goals_of(tab)[2])
 }
 
 fn has_no_steps(tab: BrowserTab) -> Bool { tab.is_disabled("Undo") and tab.is_disabled("Redo") }

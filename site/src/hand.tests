@@ -97,10 +97,10 @@ test "a second tab's changes show, and can't be undone by the first" {
 
 test "a piece that another tab's chapter doesn't have is let go" {
   first = open_tab("/")
-  first.click(css("[role=tab]:nth-child(3)"))
+  helpers.open_chapter(first, 3)
   first.click("Folding piano")
   second = open_tab("/")
-  second.click(css("[role=tab]:nth-child(1)"))
+  helpers.open_chapter(second, 1)
   helpers.press_square(first, "B3")
   expect guidance(first) == "Pick a piece first, and then a square for it."
 }

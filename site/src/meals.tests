@@ -1,6 +1,6 @@
 // What the page shows of a meal whose cooking was missed.
 import test_tabs { BrowserTab, css }
-import ./helpers { diary_of, open_saved }
+import ./helpers { diary_of, goals_of, open_saved }
 import ./story/examples { crowded_elif }
 
 with test_tabs
@@ -25,7 +25,7 @@ test "someone who's crowded out of the kitchen misses the meal too, and others s
     expect tab.count(css(".lane[data-person=bo] .miss[x='9.38%'][y='{y}']")) == 1
   }
 
-  expect tab.texts(css(".goals b"))[..2] == ["5 of 5", "9 of 11"]
+  expect goals_of(tab)[..2] == ["5 of 5", "9 of 11"]
   expect tab.count(css(".goals .met")) == 1
 }
 
@@ -43,7 +43,7 @@ test "with the kitchen in the hall, nobody eats, and the table is still drawn at
   ]
   expect blocks(tab, "bo", "table") == 0 and blocks(tab, "ada", "table") == 1
   expect tab.texts(css(".lane .block[data-kind=table] text")) == ["drawing"]
-  expect tab.texts(css(".goals b"))[..2] == ["4 of 5", "5 of 11"]
+  expect goals_of(tab)[..2] == ["4 of 5", "5 of 11"]
 }
 
 test "with the table in the hall too, a meal is put down to the table, and counted once" {
@@ -55,7 +55,7 @@ test "with the table in the hall too, a meal is put down to the table, and count
 
   // Each of them still has a bath and a night's sleep.
   expect diary_of(tab).size == 7 and tab.count(css(".lane .block")) == 4
-  expect tab.texts(css(".goals b"))[..2] == ["3 of 5", "4 of 11"]
+  expect goals_of(tab)[..2] == ["3 of 5", "4 of 11"]
 }
 
 test "a meal that wasn't cooked doesn't keep anyone else from their task" {

@@ -1,5 +1,5 @@
 import test_tabs { css, open_tab }
-import ../helpers { arrange_badly, arrange_well }
+import ../helpers { arrange_badly, arrange_well, clock, goals_of, open_chapter }
 
 with test_tabs
 
@@ -7,7 +7,7 @@ with test_tabs
 // and his sleep needs the mattress.
 test "with furniture still in the hall, no star is earned" {
   tab = open_tab("/")
-  expect tab.texts(css(".goals b")) == ["3 of 5", "7 of 11", "0 min"]
+  expect goals_of(tab) == ["3 of 5", "7 of 11", "0 min"]
   expect tab.count(css(".goals .met")) == 0
   expect tab.texts(css(".entry b")) == [
     "Ada doesn't get to eat",
@@ -21,7 +21,7 @@ test "with furniture still in the hall, no star is earned" {
 test "a good layout earns every star" {
   tab = open_tab("/")
   arrange_well(tab)
-  expect tab.texts(css(".goals b")) == ["5 of 5", "11 of 11", "0 min"]
+  expect goals_of(tab) == ["5 of 5", "11 of 11", "0 min"]
   expect tab.count(css(".goals .met")) == 3
   expect tab.is_visible("Nobody. The whole day runs like clockwork.")
 }
@@ -48,18 +48,18 @@ test "the diary tells who waits for whom, and each line leads to its moment" {
     "Ada was in the way, and now it's too late.",
     "There's nothing cooked.",
   ]
-  expect tab.texts(css(".goals b")) == ["5 of 5", "9 of 11", "1 h 21 min"]
+  expect goals_of(tab) == ["5 of 5", "9 of 11", "1 h 21 min"]
   expect tab.count(css(".goals .met")) == 1
 
   tab.click(css(".diary li:nth-child(3) button"))
-  expect tab.texts(css(".time")) == ["19:17"]
+  expect clock(tab) == "19:17"
   expect tab.attribute(css(".disputed"), "data-square") == "D2"
 }
 
 // In the last chapter's solution, Dev's piano needs a square that Cleo is cooking on.
 test "someone who picks another task is in the diary, and marked on the timeline" {
   tab = open_tab("/")
-  tab.click(css("[role=tab]:nth-child(4)"))
+  open_chapter(tab, 4)
   while not tab.is_disabled("Hint") { tab.click("Hint") }
   expect tab.texts(css(".entry.detour b")) == ["Dev goes to make coffee instead"]
   expect tab.texts(css(".entry.detour small"))
@@ -79,7 +79,7 @@ test "the third goal gives each chapter's limit on waiting" {
     "Waiting is 1 h 30 min at most",
     "Waiting is 2 h at most",
   ] {
-    helpers.open_chapter(tab, index + 1)
+    open_chapter(tab, index + 1)
     expect tab.texts(css(".goals .aim"))[2] == limit
   }
 }

@@ -1,5 +1,5 @@
 import test_tabs { BrowserTab, css, open_tab }
-import ../helpers { arrange_badly, arrange_well, guidance }
+import ../helpers { arrange_badly, arrange_well, clock, guidance }
 
 with test_tabs
 
@@ -47,7 +47,7 @@ test "winding the day to a wait shows it in the room, and in words" {
   tab = open_tab("/")
   arrange_badly(tab)
   tab.type("Time of day", "65")
-  expect tab.texts(css(".time")) == ["19:05"]
+  expect clock(tab) == "19:05"
   expect tab.texts(css(".names small")) == ["waiting for Bo", "in the bath"]
   expect guidance(tab)
     == "Ada is waiting to eat: the table would block Bo's path from the tub to the door."
@@ -91,10 +91,10 @@ test "the mouse winds the day from the moment that it's pressed, and the keys go
   lanes = tab.bounding_box(css(".lanes"))
   tab.point_at(css(".lanes"), lanes.width / 2.0, 30.0)
   tab.pointer_down()
-  expect helpers.clock(tab) == "06:00"
+  expect clock(tab) == "06:00"
   tab.point_at(css(".lanes"), lanes.width + 5.0, -200.0)
   tab.pointer_up()
-  expect helpers.clock(tab) == "18:00"
+  expect clock(tab) == "18:00"
   tab.press("left")
-  expect helpers.clock(tab) == "17:59"
+  expect clock(tab) == "17:59"
 }

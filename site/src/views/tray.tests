@@ -1,4 +1,5 @@
 import test_tabs { css, open_tab }
+import ../helpers { open_chapter }
 
 with test_tabs
 
@@ -11,6 +12,6 @@ test "a piece's card shows its shape, and the hours when it's wanted" {
   // Ada sleeps from 22:45 to 07:00, and once Dev has come, he takes over from 08:15 to 14:45.
   expect tab.count(css("[data-kind=futon] .hours rect")) == 1
   expect tab.count(css(`[data-kind=futon] .hours rect[x="285"][width="495"]`)) == 1
-  tab.click(css("[role=tab]:nth-child(3)"))
+  open_chapter(tab, 3)
   expect tab.count(css(`[data-kind=futon] .hours rect[x="855"][width="390"]`)) == 1
 }
