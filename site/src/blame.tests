@@ -2,6 +2,7 @@
 import test_tabs { BrowserTab, css }
 import ./helpers { diary_of, open_saved, put, status_of }
 import ./day/errands
+import ./rules/floor { a3, a4, b1, b2, b3, c3, d1, d2, d4 }
 import ./story/examples { crowded_elif }
 
 with test_tabs
@@ -17,8 +18,11 @@ test "the futon is named before the wall bed, whichever was brought in first" {
 
 test "a piece's label doesn't change when another is taken out and put back" {
   tab = open_saved(:bo, [
-    (:futon, 11, :front), (:kitchen, 6, :right), (:tub, 18, :left), (:mattress, 15, :back),
-    (:table, 10, :right),
+    (:futon, b3, :front),
+    (:kitchen, b2, :right),
+    (:tub, d4, :left),
+    (:mattress, a4, :back),
+    (:table, a3, :right),
   ])
   diary = diary_of(tab)
   expect status_of(tab, "table") == "Opens into the futon"
@@ -37,8 +41,11 @@ test "a piece's label doesn't change when another is taken out and put back" {
 // Bo is at the mattress from 22:45, and it begins to unfold at 22:57, once Ada is out of the way.
 fn open_with_a_late_mattress() -> BrowserTab {
   open_saved(:bo, [
-    (:futon, 10, :front), (:kitchen, 12, :front), (:tub, 3, :right), (:mattress, 8, :left),
-    (:table, 1, :front),
+    (:futon, a3, :front),
+    (:kitchen, c3, :front),
+    (:tub, d1, :right),
+    (:mattress, d2, :left),
+    (:table, b1, :front),
   ])
 }
 

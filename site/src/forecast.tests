@@ -2,7 +2,7 @@ import test_tabs { BrowserTab, css, open_tab, wait }
 import ./helpers {
   footprint_of, ghost_of, goals_of, hover_square, lift, open_with_a_wait, put, status_of,
 }
-import ./rules/floor { Square }
+import ./rules/floor { Square, c4 }
 import ./rules/furniture { Kind }
 import ./rules/layout { laid_out }
 import ./story/chapters { Chapter }
@@ -151,7 +151,7 @@ test "pointing at a square or dragging over it gives its facing and figures" {
 }
 
 test "a square behind the wall bed can be pointed at" {
-  tab = helpers.open_saved(:cleo, [(:wall_bed, 17, :back)])
+  tab = helpers.open_saved(:cleo, [(:wall_bed, c4, :back)])
   tab.click("Forecast")
   tab.click("Roll-up futon")
   wait(1s)

@@ -1,6 +1,7 @@
 // What the page shows of a meal whose cooking was missed.
 import test_tabs { BrowserTab, css }
 import ./helpers { diary_of, goals_of, open_saved }
+import ./rules/floor { a1, a4, b2, b3, c3, d2, e4 }
 import ./story/examples { crowded_elif }
 
 with test_tabs
@@ -11,8 +12,11 @@ fn blocks(tab: BrowserTab, person: Str, kind: Str) -> Int {
 
 test "someone who's crowded out of the kitchen misses the meal too, and others still eat" {
   tab = open_saved(:bo, [
-    (:futon, 6, :back), (:kitchen, 8, :front), (:tub, 0, :front), (:mattress, 19, :back),
-    (:table, 11, :right),
+    (:futon, b2, :back),
+    (:kitchen, d2, :front),
+    (:tub, a1, :front),
+    (:mattress, e4, :back),
+    (:table, b3, :right),
   ])
   expect diary_of(tab).filter(line => line.starts_with("20:")) == [
     "20:15 Bo doesn't get to cook. Ada was in the way, and now it's too late.",
@@ -31,7 +35,10 @@ test "someone who's crowded out of the kitchen misses the meal too, and others s
 
 test "with the kitchen in the hall, nobody eats, and the table is still drawn at" {
   tab = open_saved(:bo, [
-    (:futon, 0, :front), (:tub, 19, :back), (:mattress, 15, :right), (:table, 12, :left),
+    (:futon, a1, :front),
+    (:tub, e4, :back),
+    (:mattress, a4, :right),
+    (:table, c3, :left),
   ])
   expect diary_of(tab) == [
     "18:05 Ada doesn't get to cook. The kitchen is still in the hall.",
@@ -47,7 +54,7 @@ test "with the kitchen in the hall, nobody eats, and the table is still drawn at
 }
 
 test "with the table in the hall too, a meal is put down to the table, and counted once" {
-  tab = open_saved(:bo, [(:futon, 0, :front), (:tub, 19, :back), (:mattress, 15, :right)])
+  tab = open_saved(:bo, [(:futon, a1, :front), (:tub, e4, :back), (:mattress, a4, :right)])
   expect diary_of(tab).filter(line => line.contains("to eat")) == [
     "18:30 Ada doesn't get to eat. The table is still in the hall.",
     "19:00 Bo doesn't get to eat. The table is still in the hall.",

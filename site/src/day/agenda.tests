@@ -1,7 +1,8 @@
+import ../rules/floor { a1 }
 import ../rules/layout { laid_out }
 import ./errands { errand }
 
-fn with_a_tub() -> Layout { laid_out([(:tub, 0, :front)]) }
+fn with_a_tub() -> Layout { laid_out([(:tub, a1, :front)]) }
 
 test "an errand is due from its earliest minute to its latest" {
   agenda = Agenda([errand(:tub, 10, 20), errand(:tub, 20, 30)], with_a_tub())

@@ -1,31 +1,33 @@
+import ./floor { a1, a2, a3, a4, b1, b3, b4, c2, c3, c4, d3, e1 }
+
 fn piece(kind: Kind, anchor: Square, facing: Facing) -> Piece? {
   Piece.at(Placement { kind, anchor, facing })
 }
 
 test "the mattress springs one square further than it ends up" {
-  mattress = piece(:mattress, 0, :front) else panic("it fits")
-  expect mattress.stored == [0]
-  expect mattress.working == [0, 5, 10]
-  expect mattress.sweep == [0, 5, 10, 15]
-  expect mattress.seats == [5]
+  mattress = piece(:mattress, a1, :front) else panic("it fits")
+  expect mattress.stored == [a1]
+  expect mattress.working == [a1, a2, a3]
+  expect mattress.sweep == [a1, a2, a3, a4]
+  expect mattress.seats == [a2]
 }
 
 test "a piece is turned, and never mirrored" {
-  expect piece(:kitchen, 12, :front)?.working == [12, 13, 17]
-  expect piece(:kitchen, 12, :left)?.working == [12, 17, 11]
-  expect piece(:kitchen, 12, :back)?.working == [12, 11, 7]
-  expect piece(:kitchen, 12, :right)?.working == [12, 7, 13]
+  expect piece(:kitchen, c3, :front)?.working == [c3, d3, c4]
+  expect piece(:kitchen, c3, :left)?.working == [c3, c4, b3]
+  expect piece(:kitchen, c3, :back)?.working == [c3, b3, c2]
+  expect piece(:kitchen, c3, :right)?.working == [c3, c2, d3]
 }
 
 test "nothing unfolds through a wall or over the doormat" {
-  expect piece(:mattress, 5, :front) is none
-  expect piece(:futon, 4, :right) is none
-  expect piece(:futon, 1, :right) is none
+  expect piece(:mattress, a2, :front) is none
+  expect piece(:futon, e1, :right) is none
+  expect piece(:futon, b1, :right) is none
   expect piece(:futon, door, :front) is none
 }
 
 test "every kind is larger when it's working, and has a seat" (kind: Kind) {
-  fitted = piece(kind, 16, :back) else panic("it fits")
+  fitted = piece(kind, b4, :back) else panic("it fits")
   expect fitted.working.size > fitted.stored.size > 0
   expect not fitted.seats.is_empty()
 }
@@ -44,7 +46,7 @@ fn picture(fitted: Piece) -> Text {
 }
 
 test "each kind has its shape" {
-  expect Kind.all.map(kind => picture(piece(kind, 16, :back) else panic("it fits"))) == [
+  expect Kind.all.map(kind => picture(piece(kind, b4, :back) else panic("it fits"))) == [
     "..... ..... .o... .#...",
     "..... ..... .o... +#...",
     "..... ..... .o... .#...",
@@ -66,7 +68,7 @@ fn carried(squares: [Square], anchor: Square, facing: Facing) -> List<Int?> {
 }
 
 test "a piece keeps its shape wherever it's put, and goes wherever that fits" (kind: Kind) {
-  model = piece(kind, 16, :back) else panic("it fits")
+  model = piece(kind, b4, :back) else panic("it fits")
   for anchor in 0..20 {
     for facing in Facing.all {
       sweep = carried(model.sweep, anchor, facing)

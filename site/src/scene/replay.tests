@@ -1,3 +1,4 @@
+import ../rules/floor { a4, b4, c4, d4 }
 import ../story/chapters { Chapter }
 import ../story/samples { Sample }
 
@@ -29,7 +30,7 @@ test "at Bo's bedtime the mattress springs out, and then has his quilt on it" {
     else panic("he goes to bed")
   mattress = tableau_at(day, residents, F64(opening.minute) + 0.5).props[3]
   expect mattress.motion == Motion { openness: 0.375, is_opening: true }
-  expect mattress.squares == [15, 16, 17, 18]
+  expect mattress.squares == [a4, b4, c4, d4]
 
   quilts = tableau_at(day, residents, 480.0).props.map(prop => prop.quilt?.hue)
   expect quilts == [Person.ada.hue, none, none, Person.bo.hue, none]

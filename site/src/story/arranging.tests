@@ -1,3 +1,4 @@
+import ../rules/floor { a1, a2, a4, b1, c3, d1, d4, e1, e2, e4 }
 import ../rules/layout { laid_out }
 import ./chapters { Chapter }
 
@@ -6,31 +7,32 @@ fn spot(piece: Piece?) -> (Square, Facing)? {
 }
 
 test "a new piece turns away from the walls, and from furniture if it can" {
-  expect spot(put_down(Layout(), :futon, 19)) == (19, :left)
-  expect spot(put_down(laid_out([(:tub, 18, :back)]), :futon, 19)) == (19, :back)
+  expect spot(put_down(Layout(), :futon, e4)) == (e4, :left)
+  expect spot(put_down(laid_out([(:tub, d4, :back)]), :futon, e4)) == (e4, :back)
 }
 
 test "a piece that's moved keeps its facing, even toward furniture" {
-  layout = laid_out([(:tub, 18, :back), (:futon, 9, :left)])
-  expect spot(put_down(layout, :futon, 19)) == (19, :left)
+  layout = laid_out([(:tub, d4, :back), (:futon, e2, :left)])
+  expect spot(put_down(layout, :futon, e4)) == (e4, :left)
 }
 
 test "nothing is put on the doormat, on other furniture or where it can't open at all" {
-  layout = laid_out([(:tub, 18, :back)])
+  layout = laid_out([(:tub, d4, :back)])
   expect put_down(layout, :futon, floor.door) is none
-  expect put_down(layout, :futon, 18) is none
-  expect put_down(layout, :mattress, 12) is none
+  expect put_down(layout, :futon, d4) is none
+  expect put_down(layout, :mattress, c3) is none
 }
 
 test "turning skips the facings that a wall rules out" {
-  expect spot(turn(Layout(), Placement { kind: :futon, anchor: 0, facing: :front })) == (0, :right)
-  expect turn(Layout(), Placement { kind: :mattress, anchor: 5, facing: :right }) is none
+  expect spot(turn(Layout(), Placement { kind: :futon, anchor: a1, facing: :front }))
+    == (a1, :right)
+  expect turn(Layout(), Placement { kind: :mattress, anchor: a2, facing: :right }) is none
 }
 
 test "sliding jumps the doormat and other furniture, and stops at a wall" {
-  layout = laid_out([(:futon, 1, :front), (:tub, 3, :front)])
+  layout = laid_out([(:futon, b1, :front), (:tub, d1, :front)])
   placement = layout.pieces[0].placement
-  expect spot(slide(layout, placement, :right)) == (4, :front)
+  expect spot(slide(layout, placement, :right)) == (e1, :front)
   expect slide(layout, placement, :back) is none
 }
 
@@ -67,7 +69,7 @@ test hints_from_nothing {
 // The tub is on the mattress's square, the futon only faces the wrong way, and the kitchen is
 // right.
 test "hints pass over a locked piece, and over one whose place it has" {
-  layout = laid_out([(:futon, 0, :right), (:kitchen, 3, :front), (:tub, 15, :back)])
+  layout = laid_out([(:futon, a1, :right), (:kitchen, d1, :front), (:tub, a4, :back)])
   var now = Arrangement(layout, [:futon, :kitchen, :tub])
   expect follow_hints(:bo, edit now) == [:table]
   expect locked_against(now, Chapter.bo.hints()) == [:futon, :tub]

@@ -1,5 +1,6 @@
 // The story, in which one more roommate moves in each time.
 import ../day/day { Day }
+import ../rules/floor { a1, a2, a3, a4, b4, c3, c4, d1, d3, d4, e1, e2, e4 }
 import ../rules/furniture { Kind, Placement, placed }
 import ../rules/layout { Layout }
 import ./people { Person }
@@ -37,7 +38,7 @@ pub fn Chapter.play(self, layout: Layout) -> Day {
 
 // How Ada had things before anyone else came.
 pub fn first_layout() -> Layout {
-  Layout.of(placed([(:futon, 0, :front), (:kitchen, 3, :front), (:tub, 19, :back)]))
+  Layout.of(placed([(:futon, a1, :front), (:kitchen, d1, :front), (:tub, e4, :back)]))
 }
 
 // One of the layouts that earn three stars.
@@ -47,20 +48,23 @@ pub fn Chapter.solution(self) -> Layout { Layout.of(@hints()) }
 pub fn Chapter.hints(self) -> List<Placement> {
   placed(match self {
     :bo => [
-      (:futon, 0, :front), (:kitchen, 3, :front), (:tub, 19, :back), (:mattress, 15, :right),
-      (:table, 12, :left),
+      (:futon, a1, :front),
+      (:kitchen, d1, :front),
+      (:tub, e4, :back),
+      (:mattress, a4, :right),
+      (:table, c3, :left),
     ]
     :cleo => [
-      (:wall_bed, 9, :left), (:mattress, 18, :left), (:table, 10, :right), (:futon, 5, :right),
-      (:kitchen, 3, :front), (:tub, 0, :right),
+      (:wall_bed, e2, :left), (:mattress, d4, :left), (:table, a3, :right), (:futon, a2, :right),
+      (:kitchen, d1, :front), (:tub, a1, :right),
     ]
     :dev => [
-      (:wall_bed, 5, :right), (:mattress, 16, :back), (:table, 17, :back), (:futon, 19, :back),
-      (:piano, 10, :right), (:kitchen, 4, :left), (:tub, 18, :back),
+      (:wall_bed, a2, :right), (:mattress, b4, :back), (:table, c4, :back), (:futon, e4, :back),
+      (:piano, a3, :right), (:kitchen, e1, :left), (:tub, d4, :back),
     ]
     :elif => [
-      (:wall_bed, 3, :front), (:mattress, 15, :right), (:table, 10, :right), (:futon, 0, :right),
-      (:piano, 13, :back), (:kitchen, 19, :back), (:tub, 5, :right),
+      (:wall_bed, d1, :front), (:mattress, a4, :right), (:table, a3, :right), (:futon, a1, :right),
+      (:piano, d3, :back), (:kitchen, e4, :back), (:tub, a2, :right),
     ]
   })
 }

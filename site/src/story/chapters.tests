@@ -2,7 +2,7 @@
 import ../day/errands { day_length }
 import ../day/household { Household }
 import ../rules/apartment { Apartment }
-import ../rules/floor { are_neighbors, door }
+import ../rules/floor { are_neighbors, door, b1 }
 import ../rules/layout { laid_out }
 import ./samples { Sample }
 
@@ -63,8 +63,8 @@ test "nobody gets stuck in a rush either" (seed: u64) {
 
 test "four people who each want the next one's square get past each other" {
   layout = laid_out([
-    (:futon, 10, :front), (:kitchen, 13, :front), (:tub, 5, :right), (:mattress, 19, :left),
-    (:table, 12, :back), (:piano, 1, :front),
+    (:futon, a3, :front), (:kitchen, d3, :front), (:tub, a2, :right), (:mattress, e4, :left),
+    (:table, c3, :back), (:piano, b1, :front),
   ])
   expect_a_tidy_day(Chapter.elif.play(layout))
 }

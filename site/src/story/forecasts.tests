@@ -1,3 +1,4 @@
+import ../rules/floor { b3 }
 import ../rules/layout { laid_out }
 import ./arranging
 import ./examples { waiting_bo }
@@ -38,11 +39,11 @@ test "a piece in the hall is compared with leaving it there" {
 // Alone in the room, the futon does as well whichever way it faces.
 test "a tie keeps the present facing, or else goes to front, left, back and right in turn" {
   present = each(Facing.all)
-  expect reading(forecast(:bo, laid_out([(:futon, 11, present)]), :futon), "C3")?.0 == present
+  expect reading(forecast(:bo, laid_out([(:futon, b3, present)]), :futon), "C3")?.0 == present
 
   from_hall = forecast(:bo, Layout(), :futon)
   expect ["C3", "C4", "A4"].map(name => reading(from_hall, name)?.0) == [:front, :left, :back]
-  expect reading(forecast(:bo, laid_out([(:futon, 11, :right)]), :futon), "E4")?.0 == :left
+  expect reading(forecast(:bo, laid_out([(:futon, b3, :right)]), :futon), "E4")?.0 == :left
 }
 
 test "a forecast matches putting the piece on each square, each way round" (

@@ -5,7 +5,7 @@ import ./dead_ends
 import ./examples { blocked_dev, crowded_elif, stuck_elif, waiting_bo }
 import ./samples { Sample }
 import ./tally { rank }
-import ../rules/floor
+import ../rules/floor { a4, d2 }
 
 // Takes the next offer, and says what moved and the figures that it came to.
 fn follow(chapter: Chapter, edit layout: Layout, locked: [Kind] = []) -> Text {
@@ -48,7 +48,7 @@ test "a locked piece is left out of a swap" {
 test "a move of two that mends only one of two pieces isn't offered, and isn't denied" {
   stuck = laid_out(stuck_elif)
   others = stuck_elif.filter(spot => spot.0 is not :tub | :table)
-  better = Tally.of_layout(:elif, laid_out(others + [(:tub, 15, :back), (:table, 8, :right)]))
+  better = Tally.of_layout(:elif, laid_out(others + [(:tub, a4, :back), (:table, d2, :right)]))
   expect (better.usable, better.done) == (6, 20) and better.beats(Tally.of_layout(:elif, stuck))
   expect best_move(:elif, Arrangement(stuck)) is none
   expect dead_ends.dead_end(:elif, Arrangement(stuck)) == :no_better_single_and_no_usable_pair

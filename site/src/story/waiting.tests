@@ -2,6 +2,7 @@
 import ../day/agenda { Holdup }
 import ../day/day { Day }
 import ../day/errands { Errand, day_length }
+import ../rules/floor { a1, a2, a3, a4, b1, b2, b3, b4, c2, c3, d1, d2, d3, d4, e1, e2 }
 import ../rules/layout { Layout, laid_out }
 import ./chapters { Chapter }
 import ./referee
@@ -165,8 +166,8 @@ test "those who are kept from opening a piece in a rush are waiting too" (seed: 
 // At 20:35 Ada has got up from the table, and Bo is on his way to it.
 test "someone who has handed a piece on isn't blamed for it" {
   layout = laid_out([
-    (:futon, 9, :back), (:kitchen, 8, :back), (:tub, 10, :back), (:mattress, 16, :right),
-    (:table, 1, :front), (:wall_bed, 13, :front), (:piano, 11, :back),
+    (:futon, e2, :back), (:kitchen, d2, :back), (:tub, a3, :back), (:mattress, b4, :right),
+    (:table, b1, :front), (:wall_bed, d3, :front), (:piano, b3, :back),
   ])
   day = Chapter.dev.play(layout)
   expect day.activity_at(3, 154) is :waiting(Holdup { other: 0, .. })
@@ -177,8 +178,8 @@ test "someone who has handed a piece on isn't blamed for it" {
 // At 20:52 Ada has got up from the table, and Bo has missed his cooking.
 test "a piece isn't handed on for a meal that wasn't cooked" {
   layout = laid_out([
-    (:futon, 0, :front), (:piano, 12, :front), (:kitchen, 13, :right), (:table, 3, :front),
-    (:wall_bed, 15, :right), (:mattress, 4, :front), (:tub, 1, :front),
+    (:futon, a1, :front), (:piano, c3, :front), (:kitchen, d3, :right), (:table, d1, :front),
+    (:wall_bed, a4, :right), (:mattress, e1, :front), (:tub, b1, :front),
   ])
   expect Chapter.elif.play(layout).activity_at(3, 172) is :waiting(Holdup { other: 0, .. })
   expect_a_fair_day(:elif, layout)
@@ -187,10 +188,10 @@ test "a piece isn't handed on for a meal that wasn't cooked" {
 // At 20:37 Ada and Bo both have the table, but only Bo needs to stand on B3.
 test "a square to stand on is put down to whoever is going to stand there" {
   layout = laid_out([
-    (:kitchen, 7, :left), (:tub, 5, :right), (:table, 18, :back), (:wall_bed, 8, :front),
-    (:futon, 4, :left), (:mattress, 10, :right), (:piano, 16, :back),
+    (:kitchen, c2, :left), (:tub, a2, :right), (:table, d4, :back), (:wall_bed, d2, :front),
+    (:futon, e1, :left), (:mattress, a3, :right), (:piano, b4, :back),
   ])
-  holdup = Holdup { errand: 1, other: 1, cause: :floor_held(:table), squares: [11] }
+  holdup = Holdup { errand: 1, other: 1, cause: :floor_held(:table), squares: [b3] }
   expect Chapter.dev.play(layout).activity_at(3, 157) == :waiting(holdup)
   expect_a_fair_day(:dev, layout)
 }
@@ -199,8 +200,11 @@ test "a square to stand on is put down to whoever is going to stand there" {
 // the long way round, and only gets past her at 19:30.
 test "someone who's at a piece and mustn't open it yet is waiting" {
   layout = laid_out([
-    (:futon, 12, :left), (:kitchen, 8, :left), (:tub, 3, :right), (:mattress, 15, :right),
-    (:table, 6, :left),
+    (:futon, c3, :left),
+    (:kitchen, d2, :left),
+    (:tub, d1, :right),
+    (:mattress, a4, :right),
+    (:table, b2, :left),
   ])
   waits = Score.of_layout(:bo, layout).waits
   expect waits.any(it => (it.who, it.from, it.to, it.holdup.other) == (0, 77, 91, 1))

@@ -1,9 +1,10 @@
+import ../rules/floor { a1, c4, e2 }
 import ../rules/layout { laid_out }
 import ./chapters { Chapter }
 
 test "a move says what goes where, and a turn on the spot says that it's one" {
-  before = laid_out([(:futon, 0, :front), (:wall_bed, 9, :left)])
-  after = laid_out([(:futon, 0, :right), (:wall_bed, 17, :back)])
+  before = laid_out([(:futon, a1, :front), (:wall_bed, e2, :left)])
+  after = laid_out([(:futon, a1, :right), (:wall_bed, c4, :back)])
   expect what_goes_where(before, after.pieces[1..]) == "Move the wall bed to C4, facing back."
   expect what_goes_where(before, after.pieces)
     == "Turn the futon on A1 to face right. Move the wall bed to C4, facing back."
