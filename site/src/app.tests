@@ -42,6 +42,17 @@ test "a good day ends by letting the next roommate in, who finds the furniture w
   expect stars_in_tabs(tab) == [3, 0, 0, 0] and tab.is_disabled("Undo")
 }
 
+test "the first game in README.md runs as it's shown there" {
+  tab = open_tab("/")
+  put(tab, "Spring mattress", "A4")
+  put(tab, "Drop-leaf table", "C3")
+  expect goals_of(tab) == ["5 of 5", "11 of 11", "0 min"] and stars_in_tabs(tab) == [3, 0, 0, 0]
+  run_to_the_end(tab)
+  expect tab.is_visible("Like clockwork")
+  tab.click("Let Cleo in")
+  expect tab.is_visible("Cleo is moving in")
+}
+
 test "two stars are enough to be asked to go on" {
   tab = helpers.open_with_a_wait()
   run_to_the_end(tab)
