@@ -68,6 +68,23 @@ pub fn Score.of_day(chapter: Chapter, day: Day) -> Score {
 
 // In order of time.
 pub fn waits_in(day: Day) -> List<Wait> {
+  claim every who, spans in day.spans {
+    every span in spans {
+      if span.activity is :waiting(holdup) | :heading(_, _, some(holdup)) {
+        result.has(Wait { who, from: span.from, to: span.to, holdup })
+      }
+    }
+  }
+
+  claim every wait in result {
+    wait.who < day.spans.size and any span in day.spans[wait.who] {
+      span.from == wait.from
+        and span.to == wait.to
+        and span.activity is :waiting(holdup) | :heading(_, _, some(holdup))
+        and holdup == wait.holdup
+    }
+  }
+
   var waits = List<Wait>()
   for who, spans in day.spans {
     for span in spans {
