@@ -29,7 +29,7 @@ type Outcome =
 // `position` is where the pointer is in the window.
 data Carry { position: (F64, F64), outcome: Outcome, has_left_list: Bool }
 
-// While it's only pressed, it may yet turn out to be a click or a scroll, so nothing has changed.
+// While it's only pressed, it may yet turn out to be a click or a scroll.
 type Phase = pressed | carried(Carry)
 
 data Drag { kind: Kind, handle: Handle, press: Press, phase: Phase = :pressed }
@@ -39,12 +39,12 @@ var drag: Drag? = none
 pub live is_dragging = @drag?.phase is some(:carried(_))
 
 // The piece and the pointer's position, while the piece has nowhere to land.
-pub live in_the_air: (Kind, (F64, F64))? = if @drag
-      is some(Drag { kind, phase: :carried(carry), .. })
-    and carry.outcome is :only_picked | :does_not_fit(_) | :goes_to_the_hall {
-  (kind, carry.position)
-} else {
-  none
+pub live in_the_air: (Kind, (F64, F64))? = match @drag {
+  some(Drag { kind, phase: :carried(carry), .. }) => match carry.outcome {
+    :only_picked | :does_not_fit(_) | :goes_to_the_hall => (kind, carry.position)
+    :lands(_) | :stays_locked => none
+  }
+  else => none
 }
 
 // The piece as it would land if it were dropped now.
